@@ -1,0 +1,42 @@
+// A file, as the list of its chunks.
+//
+// New chunks get ascending ids, so a file that's like an earlier one is a few long runs of ids. Its
+// recipe takes room for each edit, and not for each chunk.
+
+pub type ChunkId = u32
+
+// The chunks from `first` up to `end`, which isn't included.
+pub data Run { first: ChunkId, end: ChunkId } where first < end
+
+pub data Recipe { runs: List<Run> = [] }
+
+pub fn Recipe.push(edit self, id: ChunkId) {
+  if edit @runs.last() is some(run) and run.end == id {
+    run.end += 1
+  } else {
+    @runs.push(Run { first: id, end: id + 1 })
+  }
+}
+
+// Visits the file's chunks in order, and stops if `visit` fails.
+pub fn Recipe.each_chunk<E>(self, visit: fn(ChunkId) fails E) fails E {
+  for run in @runs {
+    for id in run.first..run.end { visit(id) }
+  }
+}
+
+// Returns a number that's above every id in the recipe.
+pub fn Recipe.id_limit(self) -> Size {
+  claim every run in @runs { run.end <= result }
+
+  Int(@runs.map(run => run.end).max() else 0)
+}
+
+pub spec fn Run.covers(self, id: Int) -> Bool { @first <= id < @end }
+
+// How many times a chunk appears in these runs.
+pub spec fn appearances(runs: [Run], id: Int) -> Int { runs.count(run => run.covers(id)) }
+
+pub spec fn Recipe.uses(self, id: Int) -> Bool {
+  any run in @runs { run.covers(id) }
+}
