@@ -1,0 +1,85 @@
+// Where each stored chunk is, by its id.
+
+import ./recipe { ChunkId }
+
+// The fingerprint only narrows a search and detects decay. Different chunks may have the same one.
+pub data Chunk { container: u32, offset: u32, size: u32, fingerprint: u32 }
+
+pub data Entry { id: ChunkId, chunk: Chunk }
+
+// No chunk is empty, so a size of 0 can mark a slot that's not in use.
+const vacant = Chunk { container: 0, offset: 0, size: 0, fingerprint: 0 }
+
+pub type ChunkTable {
+  slots: List<Chunk> = [],
+
+  // No slot below this one is vacant.
+  search_from: Size = 0,
+
+  pub readonly count: Int = 0,
+  pub readonly total_size: Int = 0,
+}
+  claim @count == @slots.count(chunk => chunk.size > 0)
+  claim @total_size == @slots.sum(chunk => Int(chunk.size))
+
+pub fn ChunkTable.new() -> ChunkTable { ChunkTable {} }
+
+pub fn ChunkTable.get(self, id: ChunkId) -> Chunk? {
+  if id < @slots.size and @slots[id].size > 0 { @slots[id] } else { none }
+}
+
+// Returns a chunk that has to be there.
+pub fn ChunkTable.at(self, id: ChunkId) -> Chunk {
+  @get(id) else panic("only the ids of stored chunks are kept")
+}
+
+// Stores a new chunk under the lowest free id, which keeps the table short and recipes in runs.
+pub fn ChunkTable.add(edit self, chunk: Chunk) -> ChunkId {
+  require chunk.size > 0
+  claim (old self).get(result) is none and @get(result) == some(chunk)
+  claim every other: ChunkId { other == result or @get(other) == (old self).get(other) }
+
+  while @search_from < @slots.size and @slots[@search_from].size > 0 { @search_from += 1 }
+  id = u32(@search_from)
+  @put(id, chunk)
+  id
+}
+
+// Says where a chunk is, whether it's new or has moved.
+pub fn ChunkTable.put(edit self, id: ChunkId, chunk: Chunk) {
+  require chunk.size > 0
+  claim @get(id) == some(chunk)
+  claim every other: ChunkId { other == id or @get(other) == (old self).get(other) }
+
+  @slots.grow_to(Int(id) + 1, vacant)
+  if @slots[id].size == 0 { @count += 1 }
+  @total_size += Int(chunk.size) - Int(@slots[id].size)
+  @slots[id] = chunk
+}
+
+pub fn ChunkTable.remove(edit self, id: ChunkId) -> Chunk? {
+  claim result == (old self).get(id) and @get(id) is none
+  claim every other: ChunkId { other == id or @get(other) == (old self).get(other) }
+
+  chunk = try @get(id)
+  @slots[id] = vacant
+  @search_from = min(@search_from, Int(id))
+  @count -= 1
+  @total_size -= chunk.size
+  chunk
+}
+
+// Visits the stored chunks in the order of their ids.
+pub fn ChunkTable.each(self, visit: fn(ChunkId, Chunk)) {
+  for id, chunk in @slots {
+    if chunk.size > 0 { visit(u32(id), chunk) }
+  }
+}
+
+pub fn ChunkTable.entries_where(self, is_wanted: fn(Chunk) -> Bool) -> List<Entry> {
+  var entries = List<Entry>()
+  @each((id, chunk) => if is_wanted(chunk) { entries.push(Entry { id, chunk }) })
+  entries
+}
+
+pub fn ChunkTable.entries(self) -> List<Entry> { @entries_where(_ => true) }
