@@ -7,6 +7,12 @@ pub type References { pub readonly files: Map<Text, Recipe> = Map(), counts: Lis
   // Each count is exactly the number of times that the saved files use that chunk.
   claim every id in 0..@counts.size { @counts[id] == total_appearances(@files, id) }
 
+pub fn References.new() -> References {
+  claim result.files.size == 0
+
+  References {}
+}
+
 // Adds a file whose name isn't in use.
 pub fn References.add(edit self, name: Str, take recipe: Recipe) {
   require not @files.has(name)
