@@ -1,0 +1,32 @@
+// A few numbers that reach the disk all together or not at all.
+//
+// They're written to one sector, with a checksum that shows whether the write was torn. The next
+// sector is a copy, so that a header that has decayed isn't taken for one that was never written.
+
+import xxh
+import ./device { Device, sector_size }
+
+pub const disk_size = 2 * sector_size
+
+const checksum_at = sector_size - 8
+
+pub fn write(at: Size, numbers: [u64]) {
+  var sector = [u8(0); sector_size]
+  for index, number in numbers { sector.store_le64(8 * index, number) }
+  sector.store_le64(checksum_at, xxh.xxh64(sector[..checksum_at]))
+  Device.write(at, sector.repeat(2))
+}
+
+// Returns none if neither copy is whole, as when both are zeros.
+pub fn read(at: Size, count: Size) -> List<u64>? {
+  var copies = [u8(0); disk_size]
+  Device.read(at, edit copies)
+  sector = try copies.chunks(sector_size).first_where(is_whole)
+  sector[..8 * count].load_le64s(number => number)
+}
+
+pub fn erase(at: Size) { Device.write(at, [u8(0); disk_size]) }
+
+fn is_whole(sector: [u8]) -> Bool {
+  sector.load_le64(checksum_at) == xxh.xxh64(sector[..checksum_at])
+}

@@ -1,0 +1,99 @@
+// How a disk is divided. It has a header that records the layout, then the two halves of the
+// journal, and then as many containers as fit.
+
+import ./chunk_table { Chunk }
+import ./chunker { AverageSize }
+import ./device { Device, sector_size }
+import ./errors { Error }
+import ./header
+
+// "artstor1", where the last byte is the format's version.
+const magic: u64 = 0x3172_6f74_7374_7261
+
+const min_journal_size = 16 * sector_size
+
+// An offset in a container is a u32. So is a reference count, and a journal of this size can't hold
+// enough references to overflow one.
+const max_region_size = 1 << 31
+
+pub type ContainerSize = Int where 0 < it <= max_region_size and it % sector_size == 0
+pub type JournalSize = Int where min_journal_size <= it <= max_region_size
+
+pub data Options {
+  // Smaller chunks share more, and need a larger index. A chunk is from a quarter to four times
+  // this size, apart from a file's last.
+  average_chunk_size: AverageSize = 8 << 10,
+
+  // This has to hold four of the largest chunks, so that a full container is never mostly dead.
+  container_size: ContainerSize = 1 << 20,
+
+  // The default is 1/32 of the disk. Half of it has to hold 20 bytes for each chunk, and for each
+  // file its name, 8 bytes, and 8 more for each run of chunks that were stored together.
+  journal_size: JournalSize? = none,
+} where container_size >= 16 * average_chunk_size
+
+pub data Layout {
+  average_chunk_size: AverageSize,
+  container_size: ContainerSize,
+  journal_size: JournalSize,
+  container_count: u32,
+} where container_size >= 16 * average_chunk_size
+
+pub fn Layout.plan(disk_size: Size, options: Options) -> Layout fails Error {
+  journal_size = options.journal_size else (disk_size / 32).clamp(min_journal_size, max_region_size)
+  count = (disk_size - containers_start(journal_size)) / options.container_size
+  if count < 2 { fail :disk_too_small }  // One is kept empty for repacking.
+
+  Layout {
+    average_chunk_size: options.average_chunk_size,
+    container_size: options.container_size,
+    journal_size,
+    container_count: u32(min(count, Int(u32.max_value()))),
+  }
+}
+
+pub fn Layout.write(self) {
+  sizes = [u64(@average_chunk_size), u64(@container_size), u64(@journal_size)]
+  header.write(0, [magic] + sizes + [u64(@container_count)])
+}
+
+// Returns none if the disk has no store.
+pub fn Layout.read() -> Layout? {
+  if Device.size() < header.disk_size { return none }
+  [format, average, container_size, journal_size, count] = try header.read(0, 5) else return none
+  if format != magic { return none }
+  layout = Layout.checked(average, container_size, journal_size, count) else fail Error.damaged
+  if layout.container_start(layout.container_count) > Device.size() { fail Error.damaged }
+  layout
+}
+
+fn Layout.checked(average: u64, container_size: u64, journal_size: u64, count: u64) -> Layout? {
+  if average > container_size / 16 or count < 2 { return none }
+  Layout {
+    average_chunk_size: try AverageSize.of(average),
+    container_size: try ContainerSize.of(container_size),
+    journal_size: try JournalSize.of(journal_size),
+    container_count: try u32.of(count),
+  }
+}
+
+pub fn Layout.half_size(self) -> Size { half_size_of(@journal_size) }
+
+// Generations of the journal take turns in its two halves.
+pub fn Layout.half_start(self, generation: u64) -> Size {
+  header.disk_size + Int(generation % 2) * @half_size()
+}
+
+pub fn Layout.container_start(self, container: u32) -> Int {
+  containers_start(@journal_size) + Int(container) * @container_size
+}
+
+pub fn Layout.has_place_for(self, chunk: Chunk) -> Bool {
+  chunk.container < @container_count and Int(chunk.offset) + chunk.size <= @container_size
+}
+
+fn half_size_of(journal_size: JournalSize) -> Size { journal_size / 2 / sector_size * sector_size }
+
+fn containers_start(journal_size: JournalSize) -> Size {
+  header.disk_size + 2 * half_size_of(journal_size)
+}

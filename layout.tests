@@ -1,0 +1,35 @@
+import ./simulated_disk { SimulatedDisk }
+
+const small = Options { average_chunk_size: 256, container_size: 4096 }
+
+test "the regions fit on the disk, start at sectors and don't overlap" (disk_size: u32) {
+  layout = Layout.plan(disk_size, small) catch e {
+    expect e == :disk_too_small and disk_size < 1024 + 8192 + 2 * 4096
+    return
+  }
+
+  expect layout.half_start(0) == header.disk_size
+  expect layout.half_start(1) == layout.half_start(0) + layout.half_size()
+  expect layout.container_start(0) == layout.half_start(1) + layout.half_size()
+  expect layout.half_size() % sector_size == 0
+  expect 0 <= Int(disk_size) - layout.container_start(layout.container_count) < 4096
+}
+
+test "a layout reads back, even if one copy of it has decayed" {
+  var disk = SimulatedDisk(30_000)
+  layout = Layout.plan(30_000, small)
+  with Device = edit disk { layout.write() }
+  disk.flip_bit(each(9, 512 + 9))
+  with Device = edit disk { expect Layout.read() == layout }
+}
+
+test "a blank disk has no layout" {
+  with Device = SimulatedDisk(each(0, 1024)) { expect Layout.read() is none }
+}
+
+test "a layout that's larger than its disk, or impossible, is damage" {
+  with Device = SimulatedDisk(30_000) {
+    header.write(0, each([magic, 256, 4096, 8192, 99], [magic, 256, 4097, 8192, 2]))
+    expect Layout.read() fails Error.damaged
+  }
+}
