@@ -1,0 +1,97 @@
+import ./device { DeviceFailed }
+import ./layout { Options }
+import ./simulated_disk { PowerCut, SimulatedDisk }
+
+// The state in these tests is a list of bytes, and a batch is more bytes for it. Each half of the
+// journal has room for a snapshot and one batch.
+const disk_size = 20_000
+
+fn small_layout() -> Layout {
+  Layout.plan(disk_size, Options { average_chunk_size: 256, container_size: 4096 })
+}
+
+fn new_disk() -> SimulatedDisk {
+  var disk = SimulatedDisk(disk_size)
+  with Device = edit disk { _ = Journal.create(small_layout(), []) }
+  disk
+}
+
+fn recover() -> (Journal, List<u8>) {
+  var state = List<u8>()
+  journal = Journal.open(small_layout(), body => state.extend(body))
+  (journal, state)
+}
+
+fn state_on(edit disk: SimulatedDisk) -> List<u8> {
+  with Device = edit disk { recover().1 }
+}
+
+fn append(edit disk: SimulatedDisk, batch: [u8]) {
+  with Device = edit disk {
+    var (journal, state) = recover()
+    journal.commit(copy batch, () => concat([state, batch]))
+  }
+}
+
+test "batches read back in order, through many generations" {
+  var disk = new_disk()
+  for n in u8(1)..=9 { append(edit disk, [n]) }
+  disk.cut_power(:loses_all)
+  expect state_on(edit disk) == [1, 2, 3, 4, 5, 6, 7, 8, 9]
+  with Device = edit disk { expect recover().0.generation == 4 }
+}
+
+// Returns whether the append was interrupted.
+fn append_through_crash(edit disk: SimulatedDisk, batch: [u8], calls: Size, cut: PowerCut) -> Bool {
+  before = state_on(edit disk)
+  disk.fail_after(calls)
+  is_interrupted = {
+    append(edit disk, batch)
+    false
+  } catch DeviceFailed(_) {
+    true
+  }
+
+  disk.cut_power(cut)
+  after = state_on(edit disk)
+  expect after == concat([before, batch]) or (is_interrupted and after == before)
+  is_interrupted
+}
+
+// The second batch is like the first, so its sectors could complete what's left of that one.
+test "two crashes in a row keep each batch whole or not at all" {
+  earlier = each(0..3)
+  for seed in 0..4 {
+    for first in 4..14 {
+      for second in 4..14 {
+        var disk = new_disk()
+        for _ in 0..earlier { append(edit disk, [9]) }
+        _ = append_through_crash(edit disk, batch_from(1), first, :scrambles(100 * seed + first))
+        was_cut = append_through_crash(edit disk, batch_from(2), second, :scrambles(seed - second))
+        expect second < 13 or not was_cut
+      }
+    }
+  }
+}
+
+fn batch_from(first: u8) -> List<u8> { concat([[first], List.filled(600, u8(7))]) }
+
+test "a batch that was seen after a restart survives a later power cut" {
+  var disk = new_disk()
+  disk.fail_after(each(0..14))
+  append(edit disk, [1]) catch DeviceFailed(_) {}
+  disk.restart()
+  seen = state_on(edit disk)
+  disk.cut_power(:loses_all)
+  expect state_on(edit disk) == seen
+}
+
+test "a decayed header loses nothing, and a decayed body is reported" {
+  var disk = new_disk()
+  append(edit disk, [1])
+  batch_at = small_layout().half_start(0) + header.disk_size
+  disk.flip_bit(batch_at + each(0, sector_size))
+  expect state_on(edit disk) == [1]
+  disk.flip_bit(batch_at + header.disk_size)
+  expect state_on(edit disk) fails Error.damaged
+}
