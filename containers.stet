@@ -1,0 +1,110 @@
+// The part of the disk that holds the chunks' bytes.
+//
+// Chunks are appended to one container, the head, and nothing in a container is overwritten while a
+// live chunk shares its sector. Nothing here is journaled, since it all follows from the chunk
+// table.
+
+import ./chunk_table { Chunk, ChunkTable }
+import ./device { Device, pad_to_sector, sector_size }
+import ./errors { Error }
+import ./layout { Layout }
+
+pub type Containers {
+  layout: Layout,
+  live_bytes: List<Int>,
+  empty: List<u32>,
+  pub readonly head: Head?,
+
+  // What has been appended to the head since it was last written.
+  pending: List<u8> = [],
+}
+
+// `written` is a whole number of sectors.
+pub data Head { container: u32, written: Size }
+
+pub fn Containers.of(layout: Layout, chunks: ChunkTable) -> Containers {
+  count = layout.container_count
+  var live_bytes = List.filled(count, 0), ends = List.filled(count, 0)
+  chunks.each((_, chunk) => {
+    live_bytes[chunk.container] += chunk.size
+    ends[chunk.container] = max(ends[chunk.container], Int(chunk.offset) + chunk.size)
+  })
+
+  // The head is whichever has the most room after its last live chunk.
+  var empty = List<u32>(), head: Head? = none
+  for container in reverse u32(0)..count {
+    written = ends[container].round_up(sector_size)
+    if written == 0 {
+      empty.push(container)
+    } else if written < (head?.written else layout.container_size) {
+      head = Head { container, written }
+    }
+  }
+
+  Containers { layout, live_bytes, empty, head }
+}
+
+pub fn Containers.in_use(self) -> Int { @live_bytes.size - @empty.size }
+
+// Appends a new chunk. It never takes the last empty container, which repacking needs.
+pub fn Containers.add(edit self, bytes: [u8], fingerprint: u32) -> Chunk {
+  if bytes.size > @room() and @empty.size <= 1 { fail Error.disk_full }
+  @append(bytes, fingerprint)
+}
+
+// Reads as many bytes as the chunk has, whether or not they've reached the disk yet.
+pub fn Containers.read(self, chunk: Chunk, edit into: [u8]) {
+  require into.size == chunk.size
+
+  if @head is some(head) and head.container == chunk.container and chunk.offset >= head.written {
+    start = chunk.offset - head.written
+    into.copy_from(@pending[start..start + chunk.size])
+  } else {
+    Device.read(@layout.container_start(chunk.container) + chunk.offset, edit into)
+  }
+}
+
+// Writes what's pending. The rest of its last sector is given up, since writing that sector again
+// would let a crash spoil the chunks that are in it.
+pub fn Containers.flush(edit self) {
+  if @pending.is_empty() { return }
+  edit head = @head else panic("pending bytes belong to the head")
+  pad_to_sector(edit @pending)
+  Device.write(@layout.container_start(head.container) + head.written, @pending)
+  head.written += @pending.size
+  @pending.clear()
+}
+
+// Counts a chunk's bytes as dead. They may then be overwritten, so the journal on the disk must no
+// longer refer to them.
+pub fn Containers.release(edit self, chunk: Chunk) {
+  @live_bytes[chunk.container] -= chunk.size
+  if @live_bytes[chunk.container] > 0 { return }
+  @empty.push(chunk.container)
+  if @head?.container == chunk.container { @rewind(none) }
+}
+
+// Goes back to the head as it was after a flush. The chunks since then have to have been released.
+pub fn Containers.rewind(edit self, head: Head?) {
+  @head = head
+  @pending.clear()
+}
+
+fn Containers.append(edit self, bytes: [u8], fingerprint: u32) -> Chunk {
+  if bytes.size > @room() {
+    @flush()
+    container = @empty.pop() else panic("a container is always kept empty")
+    @head = Head { container, written: 0 }
+  }
+
+  head = @head else panic("there's room, so there's a head")
+  offset = u32(head.written + @pending.size)
+  @pending.extend(bytes)
+  @live_bytes[head.container] += bytes.size
+  Chunk { container: head.container, offset, size: u32(bytes.size), fingerprint }
+}
+
+fn Containers.room(self) -> Int {
+  head = @head else return 0
+  @layout.container_size - head.written - @pending.size
+}
