@@ -1,3 +1,150 @@
 // A store for large files that are mostly alike, which keeps each distinct chunk of them once.
+//
+// Every call needs the store's disk to be the provider of `Device`. A change is durable when its
+// call returns. If it fails with an Error, nothing has changed. If it fails with DeviceFailed, it
+// happened completely or not at all, and the store has to be opened again to see which.
 
 pub module
+
+part saving
+
+import xxh
+import ./batch { Batch, entry_size, file_size }
+import ./catalog { Catalog }
+import ./chunk_table { Entry }
+import ./chunker { Chunker }
+import ./containers { Containers }
+import ./device { Device, DeviceFailed }
+import ./errors
+import ./fingerprint_index { FingerprintIndex }
+import ./journal { Journal }
+import ./layout
+import ./layout { Layout }
+import ./recipe { ChunkId, Recipe }
+
+pub type JournalSize = layout.JournalSize
+
+pub type ContainerSize = layout.ContainerSize
+
+pub type AverageSize = chunker.AverageSize
+
+pub type Error = errors.Error
+pub type Options = layout.Options
+
+pub unique type Store {
+  chunker: Chunker,
+  catalog: Catalog,
+  index: FingerprintIndex,
+  containers: Containers,
+  journal: Journal,
+
+  // This is set for as long as memory may disagree with the disk, so a change that's cut short
+  // leaves it set.
+  is_stale: Bool = false,
+}
+
+pub data Stats {
+  files: Int,
+  chunks: Int,
+
+  // The total size of the distinct chunks.
+  chunk_bytes: Int,
+
+  // The containers that aren't empty.
+  containers: Int,
+}
+
+// Makes an empty store on a disk that doesn't have one.
+pub fn Store.create(options: Options = Options {}) -> Store fails DeviceFailed | Error uses Device {
+  if Layout.read() is not none { fail Error.already_a_store }
+  plan = Layout.plan(Device.size(), options)
+  journal = Journal.create(plan, Batch {}.encode())
+
+  // Until the layout is there, the disk isn't a store, so this comes last.
+  plan.write()
+  Device.sync()
+  Store.assemble(plan, Catalog(), journal)
+}
+
+// Opens a store, whether or not its last user crashed. A store never needs closing.
+pub fn Store.open() -> Store fails DeviceFailed | Error uses Device {
+  plan = Layout.read() else fail Error.not_a_store
+  var catalog = Catalog()
+  journal = Journal.open(plan, bytes => {
+    batch = Batch.decode(bytes) else fail Error.damaged
+    if not batch.placed.all(entry => is_possible(entry, plan)) { fail Error.damaged }
+    if not catalog.replay(batch) { fail Error.damaged }
+  })
+
+  Store.assemble(plan, catalog, journal)
+}
+
+// The lowest free id is always used, so no id reaches the number of chunks that a snapshot can
+// list.
+fn is_possible(entry: Entry, plan: Layout) -> Bool {
+  entry.id < plan.half_size() / entry_size and plan.has_place_for(entry.chunk)
+}
+
+fn Store.assemble(plan: Layout, take catalog: Catalog, take journal: Journal) -> Store {
+  index = FingerprintIndex.of(catalog.chunks)
+  containers = Containers.of(plan, catalog.chunks)
+  Store { chunker: Chunker(plan.average_chunk_size), catalog, index, containers, journal }
+}
+
+// Returns the names of the saved files, sorted by their bytes.
+pub fn Store.names(self) -> List<Text> fails Error {
+  @check_not_stale()
+  @catalog.references.files.keys().sorted()
+}
+
+pub fn Store.size_of(self, name: Str) -> Int fails Error { @catalog.content_size(@recipe(name)) }
+
+pub fn Store.read(self, name: Str) -> List<u8> fails DeviceFailed | Error uses Device {
+  var contents = List<u8>()
+  contents.reserve_exact(@size_of(name))
+  @read_with(name, piece => contents.extend(piece))
+  contents
+}
+
+// Passes a file to `consume` in pieces, each of which has been checked. It stops if `consume`
+// fails.
+pub fn Store.read_with<E>(self, name: Str, consume: fn([u8]) fails E) fails DeviceFailed | E | Error
+    uses Device {
+  var buffer = List<u8>()
+  @recipe(name).each_chunk(id => {
+    chunk = @catalog.chunks.at(id)
+    buffer.grow_to(chunk.size, 0)
+    @containers.read(chunk, edit buffer[..chunk.size])
+    if fingerprint_of(buffer[..chunk.size]) != chunk.fingerprint { fail Error.damaged }
+    consume(buffer[..chunk.size])
+  })
+}
+
+pub fn Store.stats(self) -> Stats fails Error {
+  @check_not_stale()
+  Stats {
+    files: @catalog.references.files.size,
+    chunks: @catalog.chunks.count,
+    chunk_bytes: @catalog.chunks.total_size,
+    containers: @containers.in_use(),
+  }
+}
+
+fn Store.recipe(self, name: Str) -> read Recipe {
+  @check_not_stale()
+  @catalog.references.files.get(name) else fail Error.no_such_file(name)
+}
+
+fn Store.check_not_stale(self) {
+  if @is_stale { fail Error.stale }
+}
+
+// Applies a batch whose chunks are already placed, and makes it durable.
+fn Store.commit(edit self, batch: Batch) {
+  @containers.flush()
+  freed = @catalog.change_files(batch.deleted, batch.saved)
+  @journal.commit(batch.encode(), () => @catalog.snapshot().encode())
+  for chunk in freed { @containers.release(chunk) }
+}
+
+fn fingerprint_of(bytes: [u8]) -> u32 { u32.wrap(xxh.xxh64(bytes)) }

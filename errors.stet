@@ -4,9 +4,13 @@ pub type Error =
   | disk_too_small
   | already_a_store
   | not_a_store
+  | no_such_file(Text)
   | disk_full
+  | journal_full
   // What the disk holds isn't what was written to it.
   | damaged
+  // This Store no longer knows what's on the disk. Open another.
+  | stale
 
 pub Error is Shown {
   fn text(self) -> Text {
@@ -14,8 +18,11 @@ pub Error is Shown {
       :disk_too_small => "the disk has no room for the journal and two containers"
       :already_a_store => "the disk already holds a store"
       :not_a_store => "the disk doesn't hold a store"
+      :no_such_file(name) => "there's no file named {name}"
       :disk_full => "the disk is full"
+      :journal_full => "the journal is full, and journal_size sets how much it holds"
       :damaged => "the stored data is damaged"
+      :stale => "the store has to be opened again"
     }
   }
 }

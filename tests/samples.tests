@@ -1,0 +1,27 @@
+// What the tests of a whole store share. Their chunks and containers are tiny, so that a few
+// kilobytes reach every boundary.
+
+import artstore { Options, Store }
+import random
+import ../simulated_disk { SimulatedDisk }
+
+pub const small = Options { average_chunk_size: 256, container_size: 4096, journal_size: 16_384 }
+
+pub fn disk_with(containers: Size) -> SimulatedDisk {
+  SimulatedDisk(1024 + 16_384 + containers * 4096)
+}
+
+pub fn noise(seed: Int, size: Size) -> List<u8> {
+  var rng = random.new(seed)
+  rng.bytes(size)
+}
+
+// The designs that have the same artwork differ only in their slogan.
+pub fn design(artwork: Int, slogan: Str, size: Size = 6000) -> List<u8> {
+  bytes = noise(artwork, size)
+  concat([bytes[..size / 2], slogan, bytes[size / 2..]])
+}
+
+pub fn files_in(store: Store) -> Map<Text, List<u8>> {
+  Map.of(store.names(), name => (name, store.read(name)))
+}

@@ -1,0 +1,114 @@
+import artstore { Error, Options, Store }
+import xxh
+import ../device { Device }
+import ./samples { design, disk_with, files_in, noise, small }
+
+with Device = disk_with(8)
+
+test "a file of any size reads back, before and after reopening" {
+  contents = noise(1, each(0, 1, 64, 65, 1024, 4096, 20_000))
+  var store = Store.create(small)
+  store.save("shirt", contents)
+  if each(false, true) { store = Store.open() }
+  expect store.read("shirt") == contents and store.size_of("shirt") == contents.size
+  expect store.stats().chunk_bytes == contents.size
+}
+
+test "any text is a name" {
+  var store = Store.create(small)
+  for name in ["é/../b", "", "a\n"] { store.save(name, name) }
+  expect Store.open().names() == ["", "a\n", "é/../b"]
+  expect store.read("a") fails Error.no_such_file("a")
+}
+
+test "a copy takes no room, and a new slogan takes little" {
+  var store = Store.create(small)
+  store.save("first", design(1, "HELLO"))
+  if each(false, true) { store = Store.open() }
+  store.save("copy", design(1, "HELLO"))
+  expect store.stats().chunk_bytes == 6005
+  store.save("second", design(1, "GOODBYE"))
+  expect 6005 < store.stats().chunk_bytes < 7000
+  expect store.read("second") == design(1, "GOODBYE") and store.read("copy") == design(1, "HELLO")
+}
+
+test "a file shares chunks with itself" {
+  var store = Store.create(small)
+  blank = List.filled(100 * 1024, u8(255))
+  store.save("blank", blank)
+  expect store.stats().chunks == 1 and store.read("blank") == blank
+}
+
+test "saving under the same name replaces the file, and frees what only the old one used" {
+  var store = Store.create(small)
+  for version in 0..40 {
+    store.save("shirt", design(version / 10, "V{version % 10}", 3000))
+  }
+
+  expect store.read("shirt") == design(3, "V9", 3000) and store.stats().chunk_bytes == 3002
+}
+
+// Returns two texts of the same size whose hashes have the same low 32 bits.
+fn colliding_slogans() -> (Text, Text) {
+  var seen = Map<u32, Text>(), number = 0
+  loop {
+    slogan = "SLOGAN {number.zero_pad(9)}"
+    if seen.put(u32.wrap(xxh.xxh64(slogan)), slogan) is some(other) { return (other, slogan) }
+    number += 1
+  }
+}
+
+test "chunks with the same fingerprint but different bytes aren't shared" {
+  (first, second) = colliding_slogans()
+  var store = Store.create(small)
+  for name in ["1", "2", "3", "4"] {
+    store.save(name, if name is "1" | "3" { first } else { second })
+  }
+
+  expect store.read("3") == first.bytes and store.read("4") == second.bytes
+  expect store.stats().chunks == 2
+}
+
+test "a decayed chunk is reported, and isn't shared with a new file" {
+  var disk = disk_with(8)
+  with Device = edit disk {
+    var store = Store.create(small)
+    store.save("old", noise(1, 3000))
+  }
+
+  disk.flip_bit(1024 + 16_384 + 1500)
+  with Device = edit disk {
+    var store = Store.open()
+    store.save("new", noise(1, 3000))
+    expect store.read("old") fails Error.damaged
+    expect store.read("new") == noise(1, 3000)
+  }
+}
+
+test "a save that doesn't fit changes nothing, and gives back its room" {
+  var store = Store.create(small)
+  store.save("kept", noise(1, 2000))
+  before = store.stats()
+  expect store.save(each("kept", "new"), noise(2, 30_000)) fails Error.disk_full
+  expect store.stats() == before and Store.open().stats() == before
+  store.save("fits", noise(2, 23_000))
+  expect files_in(Store.open())
+    == Map.of_pairs([("kept", noise(1, 2000)), ("fits", noise(2, 23_000))])
+}
+
+test "a save is refused when the journal couldn't hold a snapshot with it" {
+  var store = Store.create(small)
+
+  // A snapshot can have 8192 - 2048 bytes, and this one has 48 besides the name.
+  expect store.save("x".repeat(6097), "art") fails Error.journal_full
+  expect store.stats().chunks == 0
+  store.save("x".repeat(6096), "art")
+  expect Store.open().read("x".repeat(6096)) == "art".bytes
+}
+
+test "a store isn't made over another, or found where there's none" {
+  expect Store.open() fails Error.not_a_store
+  expect Store.create() fails Error.disk_too_small
+  _ = Store.create(small)
+  expect Store.create(small) fails Error.already_a_store
+}
