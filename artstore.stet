@@ -120,6 +120,22 @@ pub fn Store.read_with<E>(self, name: Str, consume: fn([u8]) fails E) fails Devi
   })
 }
 
+// Returns how many bytes deleting these files would free: those of the chunks that only they use.
+pub fn Store.freed_by_deleting(self, names: [Text]) -> Int fails Error {
+  @catalog.exclusive_size(@selection(names))
+}
+
+// Deletes all of these files in one batch, and returns how many bytes of chunks that freed. It
+// works however full the disk is.
+pub fn Store.delete(edit self, names: [Text]) -> Int fails DeviceFailed | Error uses Device {
+  batch = Batch { deleted: @selection(names) }
+  before = @catalog.chunks.total_size
+  @is_stale = true
+  @commit(batch)
+  @is_stale = false
+  before - @catalog.chunks.total_size
+}
+
 pub fn Store.stats(self) -> Stats fails Error {
   @check_not_stale()
   Stats {
@@ -133,6 +149,15 @@ pub fn Store.stats(self) -> Stats fails Error {
 fn Store.recipe(self, name: Str) -> read Recipe {
   @check_not_stale()
   @catalog.references.files.get(name) else fail Error.no_such_file(name)
+}
+
+fn Store.selection(self, names: [Text]) -> Set<Text> {
+  @check_not_stale()
+  for name in names {
+    if not @catalog.references.files.has(name) { fail Error.no_such_file(name) }
+  }
+
+  Set.of(names)
 }
 
 fn Store.check_not_stale(self) {
