@@ -6,7 +6,7 @@
 
 pub module
 
-part saving
+part repacking, saving
 
 import xxh
 import ./batch { Batch, entry_size, file_size }
@@ -22,14 +22,11 @@ import ./layout
 import ./layout { Layout }
 import ./recipe { ChunkId, Recipe }
 
-pub type JournalSize = layout.JournalSize
-
-pub type ContainerSize = layout.ContainerSize
-
-pub type AverageSize = chunker.AverageSize
-
 pub type Error = errors.Error
 pub type Options = layout.Options
+pub type AverageSize = chunker.AverageSize
+pub type ContainerSize = layout.ContainerSize
+pub type JournalSize = layout.JournalSize
 
 pub unique type Store {
   chunker: Chunker,
@@ -133,6 +130,7 @@ pub fn Store.delete(edit self, names: [Text]) -> Int fails DeviceFailed | Error 
   @is_stale = true
   @commit(batch)
   @is_stale = false
+  @repack_mostly_dead()
   before - @catalog.chunks.total_size
 }
 

@@ -52,6 +52,35 @@ pub fn Containers.add(edit self, bytes: [u8], fingerprint: u32) -> Chunk {
   @append(bytes, fingerprint)
 }
 
+// Appends a copy of a chunk that's being repacked. The one empty container is room enough for all
+// that's in the chunk's container, which then takes its place. The bytes aren't checked, since the
+// copy keeps the fingerprint and a read will still report any damage.
+pub fn Containers.relocate(edit self, chunk: Chunk) -> Chunk {
+  var bytes = List.filled(chunk.size, u8(0))
+  @read(chunk, edit bytes)
+  @append(bytes, chunk.fingerprint)
+}
+
+pub fn Containers.mostly_dead(self) -> Set<u32> { @wasting_more_than(@layout.container_size / 2) }
+
+// Returns the containers that have both live chunks and more than this many bytes that can't be
+// used.
+pub fn Containers.wasting_more_than(self, limit: Size) -> Set<u32> {
+  var found = Set<u32>()
+  for container, live in @live_bytes {
+    is_head = @head?.container == u32(container)
+    used = @layout.container_size - if is_head { @room() } else { 0 }
+    if live > 0 and used - live > limit { found.add(u32(container)) }
+  }
+
+  found
+}
+
+// Makes sure that nothing more is appended to these containers. Nothing may be pending.
+pub fn Containers.close(edit self, containers: Set<u32>) {
+  if @head is some(head) and containers.has(head.container) { @head = none }
+}
+
 // Reads as many bytes as the chunk has, whether or not they've reached the disk yet.
 pub fn Containers.read(self, chunk: Chunk, edit into: [u8]) {
   require into.size == chunk.size

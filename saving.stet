@@ -13,6 +13,7 @@ pub fn Store.save(edit self, name: Str, contents: [u8]) fails DeviceFailed | Err
 // Commits the files that `fill` adds, or else takes back their chunks.
 fn Store.save_batch<E>(edit self, fill: fn(edit Store, edit Draft) fails E) {
   @check_not_stale()
+  @repack_mostly_dead()  // A crash may have interrupted the last one.
   head = @containers.head
   var draft = Draft {}
   @is_stale = true
@@ -37,6 +38,7 @@ fn Store.save_batch<E>(edit self, fill: fn(edit Store, edit Draft) fails E) {
 
   @commit(draft.batch)
   @is_stale = false
+  @repack_mostly_dead()
 }
 
 // As long as a snapshot fits in the journal, any later deletion can be recorded.

@@ -1,0 +1,36 @@
+// Repacking: moving the live chunks out of a container, so that all of it can be used again.
+
+part of artstore
+
+// Repacks every container that has more dead bytes than the largest chunk would take. Mostly dead
+// containers are repacked without asking, so this is for when the disk is full.
+pub fn Store.compact(edit self) fails DeviceFailed | Error uses Device {
+  @check_not_stale()
+  @repack(@containers.wasting_more_than(@chunker.max_size))
+  @repack_mostly_dead()
+}
+
+// A pass can fill up a head that had dead bytes already, and so leave that mostly dead in its turn.
+fn Store.repack_mostly_dead(edit self) {
+  loop {
+    wasteful = @containers.mostly_dead()
+    if wasteful.is_empty() { return }
+    @repack(wasteful)
+  }
+}
+
+fn Store.repack(edit self, wasteful: Set<u32>) {
+  @is_stale = true
+  @containers.close(wasteful)
+  live = @catalog.chunks.entries_where(chunk => wasteful.has(chunk.container))
+  for _, entries in live.group_by(entry => entry.chunk.container) {
+    placed = entries.map(entry => Entry { id: entry.id, chunk: @containers.relocate(entry.chunk) })
+    for entry in placed { @catalog.chunks.put(entry.id, entry.chunk) }
+    @commit(Batch { placed })
+
+    // A crash before the commit would have needed the old copies.
+    for entry in entries { @containers.release(entry.chunk) }
+  }
+
+  @is_stale = false
+}
