@@ -1,0 +1,199 @@
+import artstore { Error, Store }
+import ../device { Device, DeviceFailed }
+import ../simulated_disk { SimulatedDisk }
+import ./model { Model, expect_packed }
+import ./samples { design, disk_with, files_in, small }
+
+// With so few of each, files often share chunks and replace each other.
+type Name = a | b | c | d | e
+type Artwork = Int where 0 <= it < 6
+data Design { artwork: Artwork, slogan: u8 }
+type Change = save(Name, Design) | delete(List<Name>) | compact
+
+type Crash = of_program | loses_all | scrambles(Int)
+
+fn Design.bytes(self) -> List<u8> { design(@artwork, "NO. {@slogan}", 700 + 1100 * @artwork) }
+
+// A store on a disk that's small enough to fill, beside the model of what it should hold.
+type World { disk: SimulatedDisk, store: Store, model: Model = Model {} }
+
+fn World.new() -> World {
+  var disk = disk_with(5)
+  store = with Device = edit disk { Store.create(small) }
+  World { disk, store }
+}
+
+fn Model.saved_among(self, names: [Name]) -> List<Text> {
+  names.map(name => "{name.name}").filter(name => @files.has(name))
+}
+
+fn Model.after(self, change: Change) -> Model {
+  var files = copy @files
+  match change {
+    :save(name, contents) => files[name.name] = contents.bytes()
+    :delete(names) => for name in names { files.swap_remove(name.name) }
+    :compact => {}
+  }
+
+  Model { files }
+}
+
+// Makes a change in the store, and in the model if the store accepts it.
+fn World.make(edit self, change: Change) {
+  with Device = edit @disk {
+    match change {
+      :save(name, contents) => @store.save(name.name, contents.bytes()) catch Error(e) {
+        // Four containers that are at least half alive have over 6 KB between them.
+        expect e == :disk_full and @store.stats().chunk_bytes + contents.bytes().size > 6144
+        return
+      }
+      :delete(names) => {
+        selection = @model.saved_among(names)
+        saving = @model.bytes_only_used_by(selection)
+        expect @store.freed_by_deleting(selection) == saving
+        freed = @store.delete(selection)
+        expect freed == saving
+      }
+      :compact => @store.compact()
+    }
+  }
+
+  @model = @model.after(change)
+  expect_packed(@store)
+}
+
+// Crashes at one of a change's calls to the disk, or after it if it makes fewer, and then recovers.
+// Returns whether the change was interrupted.
+fn World.crash_during(edit self, change: Change, calls: Size, crash: Crash) -> Bool {
+  @disk.fail_after(calls)
+  is_interrupted = {
+    @make(change)
+    false
+  } catch DeviceFailed(_) {
+    true
+  }
+
+  match crash {
+    :of_program => @disk.restart()
+    :loses_all => @disk.cut_power(:loses_all)
+    :scrambles(seed) => @disk.cut_power(:scrambles(seed))
+  }
+
+  with Device = edit @disk {
+    @store = Store.open()
+    if is_interrupted and files_in(@store) != @model.files { @model = @model.after(change) }
+  }
+
+  @check()
+  is_interrupted
+}
+
+fn World.check(edit self) {
+  with Device = edit @disk { @model.expect_matches(@store) }
+}
+
+// A count that's too high leaks a chunk at this point, and one that's too low frees it too soon.
+fn World.delete_one_by_one(edit self) {
+  for name in Name.all {
+    @make(:delete([name]))
+    @check()
+  }
+
+  expect @store.stats().containers == 0
+}
+
+fn save(name: Name, artwork: Artwork, slogan: u8) -> Change {
+  :save(name, Design { artwork, slogan })
+}
+
+// This shares, replaces, overfills the disk, repacks, and goes through both halves of the journal.
+fn story() -> List<Change> {
+  [
+    save(:a, 2, 1),
+    save(:b, 2, 2),
+    save(:c, 1, 1),
+    save(:d, 4, 1),
+    save(:e, 5, 1),
+    save(:b, 0, 1),
+    :delete([:a]),
+    :delete([:b, :d]),
+    save(:a, 3, 1),
+    save(:e, 1, 2),
+    :delete([:c]),
+    :compact,
+  ]
+}
+
+test "a crash at any call to the disk loses no chunk and leaks none" {
+  set_time_limit(120s)
+  step = each(0..story().size)
+  var calls = 0, is_interrupted = true
+  while is_interrupted {
+    for crash in [Crash.of_program, :loses_all, :scrambles(calls), :scrambles(-1 - calls)] {
+      var world = World()
+      for change in story()[..step] { world.make(change) }
+      is_interrupted = world.crash_during(story()[step], calls, crash)
+      world.delete_one_by_one()
+    }
+
+    calls += 1
+  }
+}
+
+type Calls = Int where 0 <= it < 40
+type Step = make(Change) | crash_during(Change, Calls, Crash)
+type Steps = List<Step> where it.size <= 30
+
+test "the store agrees with the model, however many crashes there are" (steps: Steps) {
+  set_time_limit(120s)
+  var world = World()
+  for step in steps {
+    match step {
+      :make(change) => world.make(change)
+      :crash_during(change, calls, crash) => _ = world.crash_during(change, calls, crash)
+    }
+
+    world.check()
+  }
+
+  world.delete_one_by_one()
+}
+
+test "a crash while a store is being made leaves an empty store or none" {
+  var disk = disk_with(2)
+  disk.fail_after(each(0..12))
+  is_made = with Device = edit disk {
+    {
+      _ = Store.create(small)
+      true
+    } catch DeviceFailed(_) {
+      false
+    }
+  }
+
+  disk.cut_power(:scrambles(each(0..8)))
+  with Device = edit disk {
+    var store = Store.open() catch Error(e) {
+      expect e == :not_a_store and not is_made
+      Store.create(small)
+    }
+
+    store.save("shirt", "art")
+    expect Store.open().names() == ["shirt"]
+  }
+}
+
+test "a store whose commit failed refuses every call" {
+  var world = World()
+  world.disk.fail_after(2)
+  expect world.make(save(:a, 0, 0)) fails DeviceFailed {}
+  world.disk.restart()
+  with Device = edit world.disk {
+    expect world.store.read("a") fails Error.stale
+    expect world.store.names() fails Error.stale
+    expect world.store.stats() fails Error.stale
+    expect world.store.save("b", "art") fails Error.stale
+    expect world.store.delete([]) fails Error.stale
+    expect world.store.compact() fails Error.stale
+  }
+}
