@@ -1,5 +1,5 @@
 import artstore { Error, Store }
-import ../device { Device }
+import ../device { Device, DeviceFailed }
 import ./samples { disk_with, files_in, noise, small }
 
 with Device = disk_with(8)
@@ -62,4 +62,34 @@ test "repacking doesn't hide damage, or stop at it" {
     expect store.read("7") fails Error.damaged
     expect store.read("15") == noise(15, 512)
   }
+}
+
+test "the next save finishes a repacking that a crash interrupted" {
+  var disk = disk_with(8), calls = 0
+  var store = with Device = edit disk { full_store() }
+
+  // This finds the first crash that lets the deletion commit.
+  while store.stats().files == 56 {
+    disk.fail_after(calls)
+    with Device = edit disk {
+      delete_from_each_container(edit store, 6) catch DeviceFailed(_) {}
+    }
+
+    disk.restart()
+    store = with Device = edit disk { Store.open() }
+    calls += 1
+  }
+
+  expect store.stats().containers == 7
+  with Device = edit disk { store.save("large", noise(99, 17_000)) }
+}
+
+test "the container that's being filled isn't repacked into itself" {
+  var store = Store.create(small)
+  store.save("dead", noise(1, 2500))
+  store.save("0", noise(0, 512))
+  writes = Device.write.calls.size
+  _ = store.delete(["dead"])
+  copies = Device.write.calls[writes..].count(call => call.args.bytes == noise(0, 512))
+  expect copies == 1 and are_intact(store)
 }
