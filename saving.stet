@@ -10,6 +10,31 @@ pub fn Store.save(edit self, name: Str, contents: [u8]) fails DeviceFailed | Err
   @save_batch((edit store, edit draft) => store.add_file(name, contents, edit draft))
 }
 
+// Saves several files in one batch, so that either all of them are saved or none is.
+pub fn Store.save_all(edit self, files: Map<Text, List<u8>>) fails DeviceFailed | Error
+    uses Device {
+  @save_batch((edit store, edit draft) => {
+    for name, contents in files { store.add_file(name, contents, edit draft) }
+  })
+}
+
+// Saves a file that needn't fit in memory. It calls `next_piece` until that returns none, and if
+// that fails, nothing is saved. The sizes of the pieces don't affect where the file is cut.
+pub fn Store.save_from<E>(edit self, name: Str, next_piece: fn() -> List<u8>? fails E)
+    fails DeviceFailed | Error | E uses Device {
+  @save_batch((edit store, edit draft) => {
+    var recipe = Recipe {}, uncut = List<u8>()
+    while next_piece() is some(piece) {
+      uncut.extend(piece)
+      stored = store.add_chunks(uncut, store.chunker.max_size, edit recipe, edit draft)
+      uncut.remove_range(0, stored)
+    }
+
+    _ = store.add_chunks(uncut, 1, edit recipe, edit draft)
+    draft.batch.saved[name] = recipe
+  })
+}
+
 // Commits the files that `fill` adds, or else takes back their chunks.
 fn Store.save_batch<E>(edit self, fill: fn(edit Store, edit Draft) fails E) {
   @check_not_stale()
@@ -49,14 +74,27 @@ fn Store.check_journal_room(self, batch: Batch) {
 }
 
 fn Store.add_file(edit self, name: Str, contents: [u8], edit draft: Draft) {
-  var recipe = Recipe {}, at = 0
-  while at < contents.size {
-    size = @chunker.first_chunk_size(contents[at..])
-    recipe.push(@store_chunk(contents[at..at + size], edit draft))
+  var recipe = Recipe {}
+  _ = @add_chunks(contents, 1, edit recipe, edit draft)
+  draft.batch.saved[name] = recipe
+}
+
+// Stores chunks for as long as `lookahead` bytes are left, and returns how many bytes they had.
+fn Store.add_chunks(
+  edit self,
+  bytes: [u8],
+  lookahead: Size,
+  edit recipe: Recipe,
+  edit draft: Draft,
+) -> Size {
+  var at = 0
+  while bytes.size - at >= lookahead {
+    size = @chunker.first_chunk_size(bytes[at..])
+    recipe.push(@store_chunk(bytes[at..at + size], edit draft))
     at += size
   }
 
-  draft.batch.saved[name] = recipe
+  at
 }
 
 // Returns a chunk that has these bytes, which is only new if there wasn't one.

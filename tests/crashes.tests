@@ -8,11 +8,19 @@ import ./samples { design, disk_with, files_in, small }
 type Name = a | b | c | d | e
 type Artwork = Int where 0 <= it < 6
 data Design { artwork: Artwork, slogan: u8 }
-type Change = save(Name, Design) | delete(List<Name>) | compact
+type Designs = List<(Name, Design)> where it.size <= 3
+type Change = save(Name, Design) | save_all(Designs) | delete(List<Name>) | compact
 
 type Crash = of_program | loses_all | scrambles(Int)
 
 fn Design.bytes(self) -> List<u8> { design(@artwork, "NO. {@slogan}", 700 + 1100 * @artwork) }
+
+fn files_of(designs: Designs) -> Map<Text, List<u8>> {
+  Map.of(designs, ((name, contents)) => ("{name.name}", contents.bytes()))
+}
+
+// Four containers that are at least half alive have over 6 KB between them.
+fn is_nearly_full(store: Store, more: Int) -> Bool { store.stats().chunk_bytes + more > 6144 }
 
 // A store on a disk that's small enough to fill, beside the model of what it should hold.
 type World { disk: SimulatedDisk, store: Store, model: Model = Model {} }
@@ -31,6 +39,7 @@ fn Model.after(self, change: Change) -> Model {
   var files = copy @files
   match change {
     :save(name, contents) => files[name.name] = contents.bytes()
+    :save_all(designs) => for name, contents in files_of(designs) { files[name] = contents }
     :delete(names) => for name in names { files.swap_remove(name.name) }
     :compact => {}
   }
@@ -43,8 +52,12 @@ fn World.make(edit self, change: Change) {
   with Device = edit @disk {
     match change {
       :save(name, contents) => @store.save(name.name, contents.bytes()) catch Error(e) {
-        // Four containers that are at least half alive have over 6 KB between them.
-        expect e == :disk_full and @store.stats().chunk_bytes + contents.bytes().size > 6144
+        expect e == :disk_full and is_nearly_full(@store, contents.bytes().size)
+        return
+      }
+      :save_all(designs) => @store.save_all(files_of(designs)) catch Error(e) {
+        size = files_of(designs).values().sum(contents => contents.size)
+        expect e == :disk_full and is_nearly_full(@store, size)
         return
       }
       :delete(names) => {
@@ -121,6 +134,7 @@ fn story() -> List<Change> {
     save(:e, 1, 2),
     :delete([:c]),
     :compact,
+    :save_all([(:a, Design { artwork: 1, slogan: 2 }), (:e, Design { artwork: 3, slogan: 2 })]),
   ]
 }
 

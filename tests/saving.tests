@@ -112,3 +112,47 @@ test "a store isn't made over another, or found where there's none" {
   _ = Store.create(small)
   expect Store.create(small) fails Error.already_a_store
 }
+
+test "files that are saved together share chunks, and fail together" {
+  var store = Store.create(small)
+  files: Map<Text, List<u8>> = Map.of_pairs([("a", design(1, "A")), ("b", design(1, "B"))])
+  store.save_all(files)
+  expect store.stats().chunk_bytes < 7000
+  expect store.save_all(Map.of_pairs([
+    ("a", noise(2, 9)),
+    ("c", noise(3, 30_000)),
+  ])) fails :disk_full
+  expect files_in(store) == files and files_in(Store.open()) == files
+}
+
+test "a file is cut in the same places whatever pieces it comes in" {
+  contents = concat([noise(1, 4000), List.filled(3000, u8(255)), noise(2, 1500)])
+  var store = Store.create(small), pieces = contents.chunks(each(1, 100, 1023, 1024, 1025, 9000))
+  store.save_from("streamed", () => pieces.next().map(piece => copy piece))
+  store.save("whole", contents)
+  expect store.read("streamed") == contents
+  expect store.freed_by_deleting(["streamed"]) == 0 and store.freed_by_deleting(["whole"]) == 0
+}
+
+data Interrupted {}
+
+test "a source that fails leaves nothing behind, not even dead bytes" {
+  var store = Store.create(small), count = 0
+  store.save("shirt", "art")
+  before = store.stats()
+  expect store.save_from("shirt", () => {
+    count += 1
+    if count > 5 { fail Interrupted {} }
+    noise(count, 2000)
+  }) fails Interrupted {}
+
+  expect store.stats() == before and store.read("shirt") == "art".bytes
+  store.save("next", noise(1, 3500))
+  expect store.stats().containers == 1
+}
+
+test "a read stops when its consumer fails" {
+  var store = Store.create(small)
+  store.save("shirt", noise(1, 5000))
+  expect store.read_with("shirt", _ => fail Interrupted {}) fails Interrupted {}
+}
