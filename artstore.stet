@@ -112,7 +112,10 @@ pub fn Store.read_with<E>(self, name: Str, consume: fn([u8]) fails E) fails Devi
     chunk = @catalog.chunks.at(id)
     buffer.grow_to(chunk.size, 0)
     @containers.read(chunk, edit buffer[..chunk.size])
-    if fingerprint_of(buffer[..chunk.size]) != chunk.fingerprint { fail Error.damaged }
+    if fingerprint_of(buffer[..chunk.size]) != chunk.fingerprint {
+      fail if @journal.is_current() { Error.damaged } else { Error.stale }
+    }
+
     consume(buffer[..chunk.size])
   })
 }
@@ -125,6 +128,7 @@ pub fn Store.freed_by_deleting(self, names: [Text]) -> Int fails Error {
 // Deletes all of these files in one batch, and returns how many bytes of chunks that freed. It
 // works however full the disk is.
 pub fn Store.delete(edit self, names: [Text]) -> Int fails DeviceFailed | Error uses Device {
+  @check_can_change()
   batch = Batch { deleted: @selection(names) }
   before = @catalog.chunks.total_size
   @is_stale = true
@@ -160,6 +164,12 @@ fn Store.selection(self, names: [Text]) -> Set<Text> {
 
 fn Store.check_not_stale(self) {
   if @is_stale { fail Error.stale }
+}
+
+// Two Stores that both changed one disk would overwrite each other's chunks.
+fn Store.check_can_change(self) {
+  @check_not_stale()
+  if not @journal.is_current() { fail Error.stale }
 }
 
 // Applies a batch whose chunks are already placed, and makes it durable.

@@ -9,7 +9,8 @@ pub type Error =
   | journal_full
   // What the disk holds isn't what was written to it.
   | damaged
-  // This Store no longer knows what's on the disk. Open another.
+  // This Store no longer knows what's on the disk, since a change was cut short or another Store
+  // has made one. Open it again.
   | stale
 
 pub Error is Shown {

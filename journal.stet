@@ -14,19 +14,14 @@ import ./errors { Error }
 import ./header
 import ./layout { Layout }
 
-pub type Journal {
-  layout: Layout,
-  generation: u64,
+pub type Journal { layout: Layout, newest: Record }
 
-  // Where the next record goes.
-  end: Int,
-}
-
-data RecordHeader { generation: u64, size: Size, checksum: u64 }
+// A record's checksum is seeded by the one before it, so it stands for its generation so far.
+data Record { at: Size, generation: u64, size: Size, checksum: u64 }
 
 pub fn Journal.create(layout: Layout, take snapshot: List<u8>) -> Journal {
   header.erase(layout.half_start(1))
-  Journal { layout, generation: 0, end: write_record(layout.half_start(0), 0, snapshot) }
+  Journal { layout, newest: write_record(layout.half_start(0), 0, 0, snapshot) }
 }
 
 // Passes the newest snapshot to `replay`, and then each later batch.
@@ -35,61 +30,77 @@ pub fn Journal.open<E>(layout: Layout, replay: fn([u8]) fails E) -> Journal {
   // durable before the room that its batch freed is used again.
   Device.sync()
 
-  generation = newest_generation(layout) else fail Error.damaged
-  var journal = Journal { layout, generation, end: layout.half_start(generation) }
-  while read_header(journal.end) is some(record) {
-    if record.generation != generation or record.size > journal.room() { fail Error.damaged }
-    var body = List.filled(record.size, u8(0))
-    Device.read(journal.end + header.disk_size, edit body)
-    if xxh.xxh64(body) != record.checksum { fail Error.damaged }
-    replay(body)
-    journal.end += header.disk_size + body.size.round_up(sector_size)
+  snapshot = newest_snapshot(layout) else fail Error.damaged
+  replay(read_body(layout, snapshot, 0))
+  var newest = snapshot
+  while read_record(newest.end()) is some(batch) {
+    replay(read_body(layout, batch, newest.checksum))
+    newest = batch
   }
 
-  journal
+  Journal { layout, newest }
 }
 
-pub fn Journal.max_snapshot_size(self) -> Int { @layout.half_size() - 2 * header.disk_size }
+// Returns false if someone else has written to the journal, or if this is another disk.
+pub fn Journal.is_current(self) -> Bool {
+  Layout.read() == @layout
+    and newest_snapshot(@layout)?.generation == @newest.generation
+    and read_record(@newest.at) == @newest
+    and read_record(@newest.end()) is none
+}
+
+pub fn Journal.max_snapshot_size(self) -> Int { room_at(@layout, 0, @layout.half_start(0)) }
 
 // Makes a batch durable, along with all that was written to the disk before it. If it doesn't fit,
 // this writes a snapshot instead, which has to include the batch's changes.
 pub fn Journal.commit(edit self, take batch: List<u8>, snapshot: fn() -> List<u8>) {
-  if batch.size <= @room() {
-    @end = write_record(@end, @generation, batch)
+  if batch.size <= room_at(@layout, @newest.generation, @newest.end()) {
+    @newest = write_record(@newest.end(), @newest.generation, @newest.checksum, batch)
     return
   }
 
   body = snapshot()
   if body.size > @max_snapshot_size() { panic("a save is refused unless its snapshot would fit") }
-  @generation += 1
-  @end = write_record(@layout.half_start(@generation), @generation, body)
+  generation = @newest.generation + 1
+  @newest = write_record(@layout.half_start(generation), generation, 0, body)
 }
 
-// Returns the size of the largest body that can be appended, which may be negative.
-fn Journal.room(self) -> Int {
-  @layout.half_start(@generation) + @max_snapshot_size() - @end
+fn Record.end(self) -> Size { @at + header.disk_size + @size.round_up(sector_size) }
+
+// Returns the size of the largest body that fits between a header and a blank. It may be negative.
+fn room_at(layout: Layout, generation: u64, at: Size) -> Int {
+  layout.half_start(generation) + layout.half_size() - at - 2 * header.disk_size
 }
 
-// Returns where the record ends.
-fn write_record(at: Size, generation: u64, take body: List<u8>) -> Int {
-  numbers = [generation, u64(body.size), xxh.xxh64(body)]
+fn write_record(at: Size, generation: u64, seed: u64, take body: List<u8>) -> Record {
+  record = Record { at, generation, size: body.size, checksum: xxh.xxh64(body, seed) }
   pad_to_sector(edit body)
-  end = at + header.disk_size + body.size
   Device.write(at + header.disk_size, body)
-  header.erase(end)
+  header.erase(record.end())
   Device.sync()
 
-  header.write(at, numbers)
+  header.write(at, [generation, u64(record.size), record.checksum])
   Device.sync()
-  end
+  record
 }
 
-fn read_header(at: Size) -> RecordHeader? {
+fn read_record(at: Size) -> Record? {
   numbers = try header.read(at, 3)
   size = Size.of(numbers[1]) else fail Error.damaged
-  RecordHeader { generation: numbers[0], size, checksum: numbers[2] }
+  Record { at, generation: numbers[0], size, checksum: numbers[2] }
 }
 
-fn newest_generation(layout: Layout) -> u64? {
-  [u64(0), 1].filter_map(half => read_header(layout.half_start(half))?.generation).max()
+fn read_body(layout: Layout, record: Record, seed: u64) -> List<u8> {
+  is_in_its_half = layout.half_start(record.generation) <= record.at
+    and record.size <= room_at(layout, record.generation, record.at)
+  if not is_in_its_half { fail Error.damaged }
+  var body = List.filled(record.size, u8(0))
+  Device.read(record.at + header.disk_size, edit body)
+  if xxh.xxh64(body, seed) != record.checksum { fail Error.damaged }
+  body
+}
+
+fn newest_snapshot(layout: Layout) -> Record? {
+  snapshots = [u64(0), 1].filter_map(half => read_record(layout.half_start(half)))
+  snapshots.max_by(record => record.generation)
 }

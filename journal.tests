@@ -38,7 +38,7 @@ test "batches read back in order, through many generations" {
   for n in u8(1)..=9 { append(edit disk, [n]) }
   disk.cut_power(:loses_all)
   expect state_on(edit disk) == [1, 2, 3, 4, 5, 6, 7, 8, 9]
-  with Device = edit disk { expect recover().0.generation == 4 }
+  with Device = edit disk { expect recover().0.newest.generation == 4 }
 }
 
 // Returns whether the append was interrupted.

@@ -5,7 +5,7 @@ part of artstore
 // Repacks every container that has more dead bytes than the largest chunk would take. Mostly dead
 // containers are repacked without asking, so this is for when the disk is full.
 pub fn Store.compact(edit self) fails DeviceFailed | Error uses Device {
-  @check_not_stale()
+  @check_can_change()
   @repack(@containers.wasting_more_than(@chunker.max_size))
   @repack_mostly_dead()
 }

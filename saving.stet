@@ -37,7 +37,7 @@ pub fn Store.save_from<E>(edit self, name: Str, next_piece: fn() -> List<u8>? fa
 
 // Commits the files that `fill` adds, or else takes back their chunks.
 fn Store.save_batch<E>(edit self, fill: fn(edit Store, edit Draft) fails E) {
-  @check_not_stale()
+  @check_can_change()
   @repack_mostly_dead()  // A crash may have interrupted the last one.
   head = @containers.head
   var draft = Draft {}

@@ -154,7 +154,7 @@ test "a crash at any call to the disk loses no chunk and leaks none" {
   }
 }
 
-type Calls = Int where 0 <= it < 40
+type Calls = Int where 0 <= it < 48
 type Step = make(Change) | crash_during(Change, Calls, Crash)
 type Steps = List<Step> where it.size <= 30
 
@@ -199,7 +199,7 @@ test "a crash while a store is being made leaves an empty store or none" {
 
 test "a store whose commit failed refuses every call" {
   var world = World()
-  world.disk.fail_after(2)
+  world.disk.fail_after(7)
   expect world.make(save(:a, 0, 0)) fails DeviceFailed {}
   world.disk.restart()
   with Device = edit world.disk {
