@@ -37,6 +37,13 @@ pub fn Chunker.first_chunk_size(self, bytes: [u8]) -> Size {
   candidates.size
 }
 
+// Returns whether the first chunk has this size, supposing that it isn't cut sooner. It isn't if
+// those bytes have been a chunk before, so a good guess only needs one window's checksum.
+pub fn Chunker.can_cut_at(self, bytes: [u8], size: Size) -> Bool {
+  if size < @min_size or size > min(@max_size, bytes.size) { return false }
+  size == @max_size or checksum_of(bytes[size - window_size..size]) < @threshold
+}
+
 fn checksum_of(window: [u8]) -> u64 {
   var checksum: u64 = 0
   for byte in window { checksum = roll(checksum, byte) }

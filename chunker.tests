@@ -39,6 +39,17 @@ test "cuts a solid color where the plain version does" (color: u8, size: SampleS
   expect Chunker(256).first_chunk_size(bytes) == plain_first_chunk_size(bytes)
 }
 
+test "a chunk ends at the first place where it can be cut" (
+  seed: Int,
+  size: SampleSize,
+  is_solid: Bool,
+) {
+  bytes = if is_solid { List.filled(size, u8.wrap(seed)) } else { noise(seed, size) }
+  chunker = Chunker(256)
+  cuts = List.filled_by(2000, end => end).filter(end => chunker.can_cut_at(bytes, end))
+  expect (cuts.first() else bytes.size) == plain_first_chunk_size(bytes)
+}
+
 test "chunks have about the average size" {
   count = Chunker(1024).split(noise(1, 1 << 20)).size
   expect 950 <= count <= 1100

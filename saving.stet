@@ -89,12 +89,25 @@ fn Store.add_chunks(
 ) -> Size {
   var at = 0
   while bytes.size - at >= lookahead {
-    size = @chunker.first_chunk_size(bytes[at..])
-    recipe.push(@store_chunk(bytes[at..at + size], edit draft))
-    at += size
+    rest = bytes[at..]
+    id = @guess_chunk(rest, recipe, edit draft.buffer) else {
+      @store_chunk(rest[..@chunker.first_chunk_size(rest)], edit draft)
+    }
+
+    recipe.push(id)
+    at += @catalog.chunks.at(id).size
   }
 
   at
+}
+
+// In a file that's like an earlier one, a chunk is usually followed by the one with the next id.
+// Trying that size first saves rolling the checksum over it, and gives the same cuts.
+fn Store.guess_chunk(self, rest: [u8], recipe: Recipe, edit buffer: List<u8>) -> ChunkId? {
+  next = try recipe.runs.last()?.end
+  size = try @catalog.chunks.get(next)?.size
+  if not @chunker.can_cut_at(rest, size) { return none }
+  @find_copy(rest[..size], fingerprint_of(rest[..size]), edit buffer)
 }
 
 // Returns a chunk that has these bytes, which is only new if there wasn't one.

@@ -1,6 +1,7 @@
 import artstore { Error, Options, Store }
 import xxh
 import ../device { Device }
+import ./model { Model }
 import ./samples { design, disk_with, files_in, noise, small }
 
 with Device = disk_with(8)
@@ -155,4 +156,12 @@ test "a read stops when its consumer fails" {
   var store = Store.create(small)
   store.save("shirt", noise(1, 5000))
   expect store.read_with("shirt", _ => fail Interrupted {}) fails Interrupted {}
+}
+
+test "a file that goes on past the end of a saved one is cut as it would be alone" {
+  var store = Store.create(small)
+  store.save("short", noise(1, 3000))
+  store.save("long", concat([noise(1, 3000), noise(2, 2000)]))
+  _ = store.delete(["short"])
+  Model { files: files_in(store) }.expect_matches(store)
 }
