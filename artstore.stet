@@ -174,6 +174,9 @@ fn Store.check_can_change(self) {
 
 // Applies a batch whose chunks are already placed, and makes it durable.
 fn Store.commit(edit self, batch: Batch) {
+  claim before Journal.commit { Containers.flush returned _ }
+  claim before Containers.release { Journal.commit returned _ }
+
   @containers.flush()
   freed = @catalog.change_files(batch.deleted, batch.saved)
   @journal.commit(batch.encode(), () => @catalog.snapshot().encode())

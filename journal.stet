@@ -73,6 +73,15 @@ fn room_at(layout: Layout, generation: u64, at: Size) -> Int {
 }
 
 fn write_record(at: Size, generation: u64, seed: u64, take body: List<u8>) -> Record {
+  // The header is only written once all else is durable, and is itself durable before this returns.
+  claim before header.write(_, _) {
+    Device.sync returned _ and after Device.write(_, _) returned _ { Device.sync returned _ }
+  }
+
+  claim if succeeds {
+    header.write returned _ and after Device.write(_, _) returned _ { Device.sync returned _ }
+  }
+
   record = Record { at, generation, size: body.size, checksum: xxh.xxh64(body, seed) }
   pad_to_sector(edit body)
   Device.write(at + header.disk_size, body)

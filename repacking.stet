@@ -20,6 +20,10 @@ fn Store.repack_mostly_dead(edit self) {
 }
 
 fn Store.repack(edit self, wasteful: Set<u32>) {
+  claim before Containers.release {
+    after Containers.relocate returned _ { Journal.commit returned _ }
+  }
+
   @is_stale = true
   @containers.close(wasteful)
   live = @catalog.chunks.entries_where(chunk => wasteful.has(chunk.container))

@@ -124,6 +124,13 @@ fn Store.store_chunk(edit self, bytes: [u8], edit draft: Draft) -> ChunkId {
 
 // Returns a stored chunk whose bytes have just compared equal to these.
 fn Store.find_copy(self, bytes: [u8], fingerprint: u32, edit buffer: List<u8>) -> ChunkId? {
+  claim if succeeds and result is some(id) {
+    last Containers.read(chunk: compared) returned _
+      and @catalog.chunks.get(id) == some(compared)
+      and buffer.size >= compared.size
+      and buffer[..compared.size] == bytes
+  }
+
   buffer.grow_to(bytes.size, 0)
   for id in @index.find(fingerprint, @catalog.chunks) {
     chunk = @catalog.chunks.at(id)
