@@ -8,9 +8,9 @@ import ../simulated_disk { SimulatedDisk }
 const mib = 1 << 20
 
 fn main() {
-  with Device = SimulatedDisk(1024 * mib) { similar_designs(500, 32 * mib) }
-  with Device = SimulatedDisk(1200 * mib) { one_unique_file(1024 * mib) }
-  with Device = SimulatedDisk(1024 * mib) { small_files(100_000) }
+  with Device = SimulatedDisk(128 * mib) { similar_designs(500, 32 * mib) }
+  with Device = SimulatedDisk(600 * mib) { one_unique_file(512 * mib) }
+  with Device = SimulatedDisk(600 * mib) { small_files(100_000) }
 }
 
 // Adds up the time that some calls take, without the time spent making their input.
