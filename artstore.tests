@@ -1,0 +1,25 @@
+import ./chunk_table { Chunk }
+import ./simulated_disk { SimulatedDisk }
+
+fn placing(id: u32, container: u32, offset: u32) -> List<u8> {
+  chunk = Chunk { container, offset, size: 100, fingerprint: 0 }
+  Batch { placed: [Entry { id, chunk }] }.encode()
+}
+
+test "a batch that has the right checksum but that no store would write is damage" {
+  with Device = SimulatedDisk(20_000) {
+    var store = Store.create(Options { average_chunk_size: 256, container_size: 4096 })
+    forged = each(
+      copy "not a batch".bytes,
+      placing(0xffff_fffe, 0, 0),
+      placing(0, 2, 0),
+      placing(0, 0, 4000),
+      Batch { deleted: Set.of(["missing"]) }.encode(),
+    )
+
+    store.journal.commit(forged, () => panic("the batch fits"))
+    expect Store.open() fails Error.damaged
+  }
+}
+
+expect "{Error.no_such_file("fox")}" == "there's no file named fox"

@@ -1,0 +1,31 @@
+import artstore { Error, Store }
+import ../device { Device }
+import ./samples { design, disk_with, files_in, small }
+
+test "a flipped bit in any sector is harmless or reported, and never loses a file silently" {
+  var disk = disk_with(4), files = Map<Text, List<u8>>()
+  with Device = edit disk {
+    var store = Store.create(small)
+    for number in 0..7 {
+      files["{number % 4}"] = design(number % 2, "NO. {number}", 2000)
+      store.save("{number % 4}", files["{number % 4}"])
+    }
+  }
+
+  var reported = 0
+  for at in 9..1024 + 16_384 + 4 * 4096 by 512 {
+    disk.flip_bit(at)
+    found = with Device = edit disk {
+      files_in(Store.open()) catch Error(e) {
+        expect e == :damaged
+        reported += 1
+        copy files
+      }
+    }
+
+    expect found == files
+    disk.flip_bit(at)
+  }
+
+  expect reported > 0
+}
