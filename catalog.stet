@@ -105,8 +105,6 @@ fn Catalog.add_files(edit self, files: Map<Text, Recipe>) {
         }
     }
 
-    invariant every other, _ in files { _rest.has(other) or not before.has(other) }
-
     @references.add(name, recipe)
     @files_size += file_size(name, recipe)
   }
@@ -119,12 +117,7 @@ fn free_unreferenced(edit chunks: ChunkTable, references: References, runs: [Run
   }
 
   var freed = List<Chunk>()
-  for at, run in runs {
-    invariant every id: ChunkId {
-      chunks.get(id)
-        == if is_garbage(references, runs[..at], id) { none } else { (old chunks).get(id) }
-    }
-
+  for run in runs {
     spec before = chunks
     for id in run.first..run.end {
       invariant every other: ChunkId {

@@ -78,7 +78,6 @@ fn References.counts_without(self, names: Set<Text>) -> List<u32> {
   var left = copy @counts
   spec files = @files.entry_list()
   for at in 0..@files.size {
-    invariant left.size == @counts.size
     invariant every id in 0..left.size {
       left[id]
         == appearances_outside(files[..at], names, id)
