@@ -19,3 +19,19 @@
 5. The saving that's predicted for a deletion is the bytes of the chunks that only those files use,
    and it's what the deletion then frees.
 6. I can always delete a file, however full the disk is.
+
+## Other rules
+- A name is any text, even an empty one, and names are compared by their bytes. A file may be empty.
+- A selection with an unknown name is refused as a whole. A name that's repeated counts once.
+- Replacing a file needs room for both versions, on the disk and in the journal, until it's done.
+- A save fails with `:journal_full` if the list of all chunks and files wouldn't fit in half of the
+  journal, even if the containers have room. The sizes are fixed when the store is created.
+- Up to half of each container may be dead, so a save may fail with `:disk_full` and then succeed
+  after `compact`.
+- Only one Store may change a disk at a time. Once another has, a Store's changes fail with `:stale`,
+  as they do on the wrong disk. It still lists the files that it knew, and reads those that it can.
+- After a commit or a repacking has failed with `DeviceFailed`, every call fails with `:stale`.
+- Decay is reported, and isn't repaired. A damaged chunk fails the reads of its files with
+  `:damaged`, and saving such a file again stores a good copy for that file. A damaged batch fails
+  `open`. A batch's header is stored twice, and if both copies are destroyed, the store opens as it
+  was before that batch.
