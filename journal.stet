@@ -54,6 +54,9 @@ pub fn Journal.max_snapshot_size(self) -> Int { room_at(@layout, 0, @layout.half
 // Makes a batch durable, along with all that was written to the disk before it. If it doesn't fit,
 // this writes a snapshot instead, which has to include the batch's changes.
 pub fn Journal.commit(edit self, take batch: List<u8>, snapshot: fn() -> List<u8>) {
+  claim if succeeds { write_record returned _ }
+  claim never uses Device except [write_record, snapshot]
+
   if batch.size <= room_at(@layout, @newest.generation, @newest.end()) {
     @newest = write_record(@newest.end(), @newest.generation, @newest.checksum, batch)
     return
