@@ -27,6 +27,9 @@ pub fn read(at: Size, count: Size) -> List<u64>? {
 
 pub fn erase(at: Size) { Device.write(at, [u8(0); disk_size]) }
 
+// A read doesn't see the second copy for as long as the first is whole.
+pub fn erase_second_copy(at: Size) { Device.write(at + sector_size, [u8(0); sector_size]) }
+
 fn is_whole(sector: [u8]) -> Bool {
   sector.load_le64(checksum_at) == xxh.xxh64(sector[..checksum_at])
 }

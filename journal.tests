@@ -62,13 +62,13 @@ fn append_through_crash(edit disk: SimulatedDisk, batch: [u8], calls: Size, cut:
 test "two crashes in a row keep each batch whole or not at all" {
   earlier = each(0..3)
   for seed in 0..4 {
-    for first in 4..14 {
-      for second in 4..14 {
+    for first in 4..16 {
+      for second in 4..16 {
         var disk = new_disk()
         for _ in 0..earlier { append(edit disk, [9]) }
         _ = append_through_crash(edit disk, batch_from(1), first, :scrambles(100 * seed + first))
         was_cut = append_through_crash(edit disk, batch_from(2), second, :scrambles(seed - second))
-        expect second < 13 or not was_cut
+        expect second < 15 or not was_cut
       }
     }
   }
@@ -78,7 +78,7 @@ fn batch_from(first: u8) -> List<u8> { concat([[first], List.filled(600, u8(7))]
 
 test "a batch that was seen after a restart survives a later power cut" {
   var disk = new_disk()
-  disk.fail_after(each(0..14))
+  disk.fail_after(each(0..16))
   append(edit disk, [1]) catch DeviceFailed(_) {}
   disk.restart()
   seen = state_on(edit disk)
@@ -94,4 +94,63 @@ test "a decayed header loses nothing, and a decayed body is reported" {
   expect state_on(edit disk) == [1]
   disk.flip_bit(batch_at + header.disk_size)
   expect state_on(edit disk) fails Error.damaged
+}
+
+// A disk that lists everything that a power cut could leave on it. It does so at each sync, since a
+// cut between two writes is like a later one that loses the second.
+type ForkingDisk { durable: List<u8>, cached: List<u8>, outcomes: Set<List<u8>> = Set() }
+
+fn ForkingDisk.new(image: [u8]) -> ForkingDisk { ForkingDisk { durable: image, cached: image } }
+
+ForkingDisk is Device {
+  fn size(self) -> Size { @cached.size }
+
+  fn read(self, at: Size, edit into: [u8]) { into.copy_from(@cached[at..at + into.size]) }
+
+  fn write(edit self, at: Size, bytes: [u8]) { @cached[at..at + bytes.size].copy_from(bytes) }
+
+  fn sync(edit self) {
+    var images: List<List<u8>> = [@durable]
+    for at in 0..@cached.size by sector_size {
+      written = @cached[at..at + sector_size]
+      if written == @durable[at..at + sector_size] { continue }
+      images = images.flat_map(lost => {
+        [copy lost, with_sector(lost, at, written), with_sector(lost, at, [u8(255); sector_size])]
+      })
+    }
+
+    @outcomes.extend(images)
+    @durable = @cached
+  }
+}
+
+fn with_sector(image: [u8], at: Size, sector: [u8]) -> List<u8> {
+  concat([image[..at], sector, image[at + sector_size..]])
+}
+
+// Appends a batch, and goes on in the same way from each disk that a cut could have left.
+fn cut_in_every_way(image: [u8], batch_sizes: [Size]) {
+  size = batch_sizes.first() else return
+  batch = List.filled(size, u8(batch_sizes.size))
+  var disk = ForkingDisk(image)
+  before = with Device = edit disk {
+    var (journal, state) = recover()
+    journal.commit(copy batch, () => concat([state, batch]))
+    state
+  }
+
+  for outcome in disk.outcomes {
+    after = with Device = ForkingDisk(outcome) { recover().1 }
+    expect after == concat([before, batch]) or (after == before and outcome != disk.durable)
+    cut_in_every_way(outcome, batch_sizes[1..])
+  }
+}
+
+// From the third generation on, a snapshot's header replaces an older one, and not a blank.
+test "whichever sectors two cuts keep, lose or spoil, each batch is whole or not there" {
+  set_time_limit(120s)
+  var disk = new_disk(), image = List.filled(small_layout().container_start(0), u8(0))
+  for _ in 0..each(0..5) { append(edit disk, [9]) }
+  with Device = edit disk { Device.read(0, edit image) }
+  cut_in_every_way(image, [each(1, 600), each(1, 600)])
 }
