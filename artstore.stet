@@ -166,9 +166,13 @@ fn Store.check_not_stale(self) {
   if @is_stale { fail Error.stale }
 }
 
-// Two Stores that both changed one disk would overwrite each other's chunks.
 fn Store.check_can_change(self) {
   @check_not_stale()
+  @check_is_current()
+}
+
+// Two Stores that both changed one disk would overwrite each other's chunks.
+fn Store.check_is_current(self) {
   if not @journal.is_current() { fail Error.stale }
 }
 

@@ -26,10 +26,16 @@ pub fn Store.save_from<E>(edit self, name: Str, next_piece: fn() -> List<u8>? fa
     var recipe = Recipe {}, uncut = List<u8>()
     while next_piece() is some(piece) {
       uncut.extend(piece)
+      if uncut.size < 2 * store.chunker.max_size { continue }
+
+      // Another Store may have changed the disk while the caller's code ran. Waiting for enough
+      // bytes makes this one check for every few chunks, however small the pieces are.
+      store.check_is_current()
       stored = store.add_chunks(uncut, store.chunker.max_size, edit recipe, edit draft)
       uncut.remove_range(0, stored)
     }
 
+    store.check_is_current()
     _ = store.add_chunks(uncut, 1, edit recipe, edit draft)
     draft.batch.saved[name] = recipe
   })

@@ -83,6 +83,10 @@ fn one_unique_file(size: Size) {
 
   if at != size { panic("the file came back short") }
   watch.report("read in pieces", size)
+  var pieces = contents.chunks(4096)
+  watch.time(() => store.save_from("copy", () => pieces.next().map(piece => copy piece)))
+  watch.report("save a copy in pieces of 4 KiB", size)
+  if store.stats().chunk_bytes != size { panic("the copy wasn't shared") }
 }
 
 fn small_files(count: Size) {

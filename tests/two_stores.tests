@@ -1,6 +1,6 @@
 import artstore { Error, Store }
 import ../device { Device }
-import ./samples { disk_with, noise, small }
+import ./samples { disk_with, files_in, noise, small }
 
 with Device = disk_with(8)
 
@@ -37,4 +37,18 @@ test "a Store doesn't write to the wrong disk, even if their last batches are th
   }
 
   store.save("mug", "art")
+}
+
+// The source of a save is the caller's code, so another Store can get in while it runs.
+test "a Store that saves in pieces doesn't overwrite what another has saved meanwhile" {
+  var first = Store.create(small), second = Store.open(), count = 0
+  interruption = each(1..=6)
+  expect first.save_from("slow", () => {
+    count += 1
+    if count == interruption { second.save("quick", noise(99, 5000)) }
+    if count < 6 { noise(count, 2000) } else { none }
+  }) fails Error.stale
+
+  expect files_in(Store.open()) == Map.of_pairs([("quick", noise(99, 5000))])
+  expect first.save("slow", "art") fails Error.stale
 }
