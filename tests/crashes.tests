@@ -9,9 +9,25 @@ type Name = a | b | c | d | e
 type Artwork = Int where 0 <= it < 6
 data Design { artwork: Artwork, slogan: u8 }
 type Designs = List<(Name, Design)> where it.size <= 3
-type Change = save(Name, Design) | save_all(Designs) | delete(List<Name>) | compact
+type PieceSize = Int where 1 <= it <= 3000
+
+type Change =
+  | save(Name, Design)
+  | save_from(Name, Design, PieceSize)
+  | save_all(Designs)
+  | delete(List<Name>)
+  | compact
 
 type Crash = of_program | loses_all | scrambles(Int)
+type Calls = Int where 0 <= it < 48
+
+// What the program does once a change has been cut short.
+type Recovery =
+  | reopens
+  // Its first try at opening the store ends in another crash.
+  | crashes_in_open(Calls, Crash)
+  // It keeps its Store, unless that says to open it again.
+  | carries_on
 
 fn Design.bytes(self) -> List<u8> { design(@artwork, "NO. {@slogan}", 700 + 1100 * @artwork) }
 
@@ -38,7 +54,7 @@ fn Model.saved_among(self, names: [Name]) -> List<Text> {
 fn Model.after(self, change: Change) -> Model {
   var files = copy @files
   match change {
-    :save(name, contents) => files[name.name] = contents.bytes()
+    :save(name, contents) | :save_from(name, contents, _) => files[name.name] = contents.bytes()
     :save_all(designs) => for name, contents in files_of(designs) { files[name] = contents }
     :delete(names) => for name in names { files.swap_remove(name.name) }
     :compact => {}
@@ -47,19 +63,31 @@ fn Model.after(self, change: Change) -> Model {
   Model { files }
 }
 
+// Returns the files that a change saves.
+fn Change.files(self) -> Map<Text, List<u8>> { Model {}.after(self).files }
+
 // Makes a change in the store, and in the model if the store accepts it.
 fn World.make(edit self, change: Change) {
+  @send(change) catch Error(e) {
+    size = change.files().values().sum(contents => contents.size)
+    expect size > 0 and e == :disk_full and is_nearly_full(@store, size)
+    return
+  }
+
+  @model = @model.after(change)
+  expect_packed(@store)
+}
+
+fn World.send(edit self, change: Change) {
   with Device = edit @disk {
     match change {
-      :save(name, contents) => @store.save(name.name, contents.bytes()) catch Error(e) {
-        expect e == :disk_full and is_nearly_full(@store, contents.bytes().size)
-        return
+      :save(name, contents) => @store.save(name.name, contents.bytes())
+      :save_from(name, contents, piece_size) => {
+        bytes = contents.bytes()
+        var pieces = bytes.chunks(piece_size)
+        @store.save_from(name.name, () => pieces.next().map(piece => copy piece))
       }
-      :save_all(designs) => @store.save_all(files_of(designs)) catch Error(e) {
-        size = files_of(designs).values().sum(contents => contents.size)
-        expect e == :disk_full and is_nearly_full(@store, size)
-        return
-      }
+      :save_all(designs) => @store.save_all(files_of(designs))
       :delete(names) => {
         selection = @model.saved_among(names)
         saving = @model.bytes_only_used_by(selection)
@@ -70,39 +98,75 @@ fn World.make(edit self, change: Change) {
       :compact => @store.compact()
     }
   }
-
-  @model = @model.after(change)
-  expect_packed(@store)
 }
 
 // Crashes at one of a change's calls to the disk, or after it if it makes fewer, and then recovers.
 // Returns whether the change was interrupted.
-fn World.crash_during(edit self, change: Change, calls: Size, crash: Crash) -> Bool {
+fn World.crash_during(
+  edit self,
+  change: Change,
+  calls: Size,
+  crash: Crash,
+  recovery: Recovery = :reopens,
+) -> Bool {
   @disk.fail_after(calls)
-  is_interrupted = {
-    @make(change)
-    false
-  } catch DeviceFailed(_) {
-    true
+  is_interrupted = device_fails(() => @make(change))
+  @restart(crash)
+  if recovery is :crashes_in_open(open_calls, second_crash) {
+    _ = @crash_in_open(open_calls, second_crash)
   }
 
-  match crash {
-    :of_program => @disk.restart()
-    :loses_all => @disk.cut_power(:loses_all)
-    :scrambles(seed) => @disk.cut_power(:scrambles(seed))
-  }
-
-  with Device = edit @disk {
-    @store = Store.open()
-    if is_interrupted and files_in(@store) != @model.files { @model = @model.after(change) }
+  if recovery is not :carries_on or is_stale(@store) {
+    with Device = edit @disk {
+      @store = Store.open()
+      if is_interrupted and files_in(@store) != @model.files { @model = @model.after(change) }
+    }
   }
 
   @check()
   is_interrupted
 }
 
+// Returns whether the opening was interrupted.
+fn World.crash_in_open(edit self, calls: Size, crash: Crash) -> Bool {
+  @disk.fail_after(calls)
+  is_interrupted = with Device = edit @disk {
+    device_fails(() => { _ = Store.open() })
+  }
+
+  @restart(crash)
+  is_interrupted
+}
+
+fn World.restart(edit self, crash: Crash) {
+  match crash {
+    :of_program => @disk.restart()
+    :loses_all => @disk.cut_power(:loses_all)
+    :scrambles(seed) => @disk.cut_power(:scrambles(seed))
+  }
+}
+
+fn device_fails<E>(work: fn() fails DeviceFailed | E) -> Bool fails E {
+  work() catch DeviceFailed(_) { return true }
+  false
+}
+
+fn is_stale(store: Store) -> Bool {
+  _ = store.names() catch e {
+    expect e == :stale
+    return true
+  }
+
+  false
+}
+
+// The Store agrees with the model, and so would one that was opened after a power cut. That's tried
+// on a copy of the disk, since opening a store syncs what this one may have left unsynced.
 fn World.check(edit self) {
   with Device = edit @disk { @model.expect_matches(@store) }
+  var after_cut = copy @disk
+  after_cut.cut_power(:loses_all)
+  with Device = edit after_cut { @model.expect_matches(Store.open()) }
 }
 
 // A count that's too high leaks a chunk at this point, and one that's too low frees it too soon.
@@ -135,7 +199,15 @@ fn story() -> List<Change> {
     :delete([:c]),
     :compact,
     :save_all([(:a, Design { artwork: 1, slogan: 2 }), (:e, Design { artwork: 3, slogan: 2 })]),
+    :delete([:a]),
+    :save_from(:e, Design { artwork: 4, slogan: 2 }, 700),
   ]
+}
+
+fn World.before_step(step: Size) -> World {
+  var world = World()
+  for change in story()[..step] { world.make(change) }
+  world
 }
 
 test "a crash at any call to the disk loses no chunk and leaks none" {
@@ -144,8 +216,7 @@ test "a crash at any call to the disk loses no chunk and leaks none" {
   var calls = 0, is_interrupted = true
   while is_interrupted {
     for crash in [Crash.of_program, :loses_all, :scrambles(calls), :scrambles(-1 - calls)] {
-      var world = World()
-      for change in story()[..step] { world.make(change) }
+      var world = World.before_step(step)
       is_interrupted = world.crash_during(story()[step], calls, crash)
       world.delete_one_by_one()
     }
@@ -154,8 +225,44 @@ test "a crash at any call to the disk loses no chunk and leaks none" {
   }
 }
 
-type Calls = Int where 0 <= it < 48
-type Step = make(Change) | crash_during(Change, Calls, Crash)
+test "a Store that outlives a failure at any call can be trusted, unless it says that it's stale" {
+  set_time_limit(120s)
+  step = each(0..story().size)
+  var calls = 0, is_interrupted = true
+  while is_interrupted {
+    var world = World.before_step(step)
+    is_interrupted = world.crash_during(story()[step], calls, :of_program, :carries_on)
+
+    // What the failed change left unsynced may be where this one goes.
+    _ = world.crash_during(save(:c, 3, 9), calls % 24, :scrambles(calls), :carries_on)
+    world.make(story()[step])
+    world.check()
+    world.delete_one_by_one()
+    calls += 1
+  }
+}
+
+// Only the program crashes at first, so the opening finds a change that's partly in the cache.
+test "a crash at any call while a store is being opened loses no chunk and leaks none" {
+  set_time_limit(120s)
+  step = each(5, 7)
+  var calls = 0, is_interrupted = true
+  while is_interrupted {
+    var open_calls = 0, is_open_interrupted = true
+    while is_open_interrupted {
+      var world = World.before_step(step)
+      recovery = Recovery.crashes_in_open(open_calls, :scrambles(calls + open_calls))
+      is_interrupted = world.crash_during(story()[step], calls, :of_program, recovery)
+      is_open_interrupted = world.crash_in_open(open_calls, :loses_all)
+      world.delete_one_by_one()
+      open_calls += 1
+    }
+
+    calls += 1
+  }
+}
+
+type Step = make(Change) | crash_during(Change, Calls, Crash, Recovery)
 type Steps = List<Step> where it.size <= 30
 
 test "the store agrees with the model, however many crashes there are" (steps: Steps) {
@@ -164,7 +271,9 @@ test "the store agrees with the model, however many crashes there are" (steps: S
   for step in steps {
     match step {
       :make(change) => world.make(change)
-      :crash_during(change, calls, crash) => _ = world.crash_during(change, calls, crash)
+      :crash_during(change, calls, crash, recovery) => {
+        _ = world.crash_during(change, calls, crash, recovery)
+      }
     }
 
     world.check()
@@ -177,12 +286,7 @@ test "a crash while a store is being made leaves an empty store or none" {
   var disk = disk_with(2)
   disk.fail_after(each(0..12))
   is_made = with Device = edit disk {
-    {
-      _ = Store.create(small)
-      true
-    } catch DeviceFailed(_) {
-      false
-    }
+    not device_fails(() => { _ = Store.create(small) })
   }
 
   disk.cut_power(:scrambles(each(0..8)))
@@ -195,6 +299,21 @@ test "a crash while a store is being made leaves an empty store or none" {
     store.save("shirt", "art")
     expect Store.open().names() == ["shirt"]
   }
+}
+
+// A save of this size reads the journal's headers, and then writes a whole container.
+test "a save that the device fails before its commit leaves the Store as it was" {
+  var world = World()
+  world.make(save(:a, 0, 0))
+  before = world.store.stats()
+  world.disk.fail_after(5)
+  expect world.send(save(:a, 5, 0)) fails DeviceFailed {}
+  world.disk.restart()
+  expect world.store.stats() == before
+  world.send(save(:b, 5, 0))
+  world.model = world.model.after(save(:b, 5, 0))
+  world.check()
+  world.delete_one_by_one()
 }
 
 test "a store whose commit failed refuses every call" {
