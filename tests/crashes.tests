@@ -1,12 +1,36 @@
-import artstore { Error, Store }
+import artstore { Error, Options, Store }
 import ../device { Device, DeviceFailed }
 import ../simulated_disk { SimulatedDisk }
-import ./model { Model, expect_packed }
+import ./model { Model }
 import ./samples { design, disk_with, files_in, small }
 
-// With so few of each, files often share chunks and replace each other.
-type Name = a | b | c | d | e
-type Artwork = Int where 0 <= it < 6
+// Each of these disks is small enough to fill.
+table Shape | average_chunk_size: Size | container_size: Size | journal_size: Size
+    | containers: Size {
+  usual    | 256 | 4096   | 16_384 | 5
+  smallest | 256 | 4096   | 8192   | 2
+  uneven   | 301 | 5632   | 11_111 | 4
+  coarse   | 700 | 11_264 | 8192   | 3
+  roomy    | 256 | 4096   | 50_000 | 12
+}
+
+// With so few of each, files often share chunks and replace each other. A long name makes a batch
+// of several sectors, and the two of them can fill a journal.
+table Name | spelling: Str | repeats: Size {
+  a        | "a"           | 1
+  b        | "b"           | 1
+  c        | "c"           | 1
+  d        | "d"           | 1
+  e        | "e"           | 1
+  empty    | ""            | 1
+  long     | "a"           | 700
+  longer   | "é/../"       | 250
+}
+
+fn Name.spelled(self) -> Text { @spelling.repeat(@repeats) }
+
+// The last two are a solid color, whose chunks repeat, and an empty file.
+type Artwork = Int where 0 <= it < 8
 data Design { artwork: Artwork, slogan: u8 }
 type Designs = List<(Name, Design)> where it.size <= 3
 type PieceSize = Int where 1 <= it <= 3000
@@ -29,63 +53,83 @@ type Recovery =
   // It keeps its Store, unless that says to open it again.
   | carries_on
 
-fn Design.bytes(self) -> List<u8> { design(@artwork, "NO. {@slogan}", 700 + 1100 * @artwork) }
-
-fn files_of(designs: Designs) -> Map<Text, List<u8>> {
-  Map.of(designs, ((name, contents)) => ("{name.name}", contents.bytes()))
+fn Design.bytes(self) -> List<u8> {
+  match @artwork {
+    6 => concat([List.filled(6000, u8(255)), "NO. {@slogan}"])
+    7 => []
+    else => design(@artwork, "NO. {@slogan}", 700 + 1100 * @artwork)
+  }
 }
 
-// Four containers that are at least half alive have over 6 KB between them.
-fn is_nearly_full(store: Store, more: Int) -> Bool { store.stats().chunk_bytes + more > 6144 }
+fn files_of(designs: Designs) -> Map<Text, List<u8>> {
+  Map.of(designs, ((name, contents)) => (name.spelled(), contents.bytes()))
+}
 
-// A store on a disk that's small enough to fill, beside the model of what it should hold.
-type World { disk: SimulatedDisk, store: Store, model: Model = Model {} }
+// A store on a disk, beside the model of what it should hold.
+type World { shape: Shape, disk: SimulatedDisk, store: Store, model: Model }
 
-fn World.new() -> World {
-  var disk = disk_with(5)
-  store = with Device = edit disk { Store.create(small) }
-  World { disk, store }
+fn World.new(shape: Shape = :usual) -> World {
+  options = Options {
+    average_chunk_size: shape.average_chunk_size,
+    container_size: shape.container_size,
+    journal_size: shape.journal_size,
+  }
+
+  var disk = SimulatedDisk(1024 + shape.journal_size + shape.containers * shape.container_size)
+  store = with Device = edit disk { Store.create(options) }
+  World { shape, disk, store, model: Model { options } }
+}
+
+// One container is kept empty, one is being filled, and the rest are at least half alive.
+fn World.is_disk_nearly_full(self, more: Model) -> Bool {
+  size = @store.stats().chunk_bytes + more.files.values().sum(contents => contents.size)
+  2 * size > (@shape.containers - 2) * @shape.container_size
+}
+
+// Half of the journal has to hold the list, and four sectors of headers.
+fn World.is_journal_nearly_full(self, more: Model) -> Bool {
+  @model.largest_list_size() + more.largest_list_size() > (@shape.journal_size / 1024 - 4) * 512
 }
 
 fn Model.saved_among(self, names: [Name]) -> List<Text> {
-  names.map(name => "{name.name}").filter(name => @files.has(name))
+  names.map(name => name.spelled()).filter(name => @files.has(name))
 }
 
 fn Model.after(self, change: Change) -> Model {
   var files = copy @files
   match change {
-    :save(name, contents) | :save_from(name, contents, _) => files[name.name] = contents.bytes()
+    :save(name, contents) | :save_from(name, contents, _) =>
+      files[name.spelled()] = contents.bytes()
     :save_all(designs) => for name, contents in files_of(designs) { files[name] = contents }
-    :delete(names) => for name in names { files.swap_remove(name.name) }
+    :delete(names) => for name in names { files.swap_remove(name.spelled()) }
     :compact => {}
   }
 
-  Model { files }
+  Model { ..self, files }
 }
-
-// Returns the files that a change saves.
-fn Change.files(self) -> Map<Text, List<u8>> { Model {}.after(self).files }
 
 // Makes a change in the store, and in the model if the store accepts it.
 fn World.make(edit self, change: Change) {
   @send(change) catch Error(e) {
-    size = change.files().values().sum(contents => contents.size)
-    expect size > 0 and e == :disk_full and is_nearly_full(@store, size)
+    more = Model { options: @model.options }.after(change)
+    expect not more.files.is_empty()
+    expect (e == :disk_full and @is_disk_nearly_full(more))
+      or (e == :journal_full and @is_journal_nearly_full(more))
     return
   }
 
   @model = @model.after(change)
-  expect_packed(@store)
+  @model.expect_packed(@store)
 }
 
 fn World.send(edit self, change: Change) {
   with Device = edit @disk {
     match change {
-      :save(name, contents) => @store.save(name.name, contents.bytes())
+      :save(name, contents) => @store.save(name.spelled(), contents.bytes())
       :save_from(name, contents, piece_size) => {
         bytes = contents.bytes()
         var pieces = bytes.chunks(piece_size)
-        @store.save_from(name.name, () => pieces.next().map(piece => copy piece))
+        @store.save_from(name.spelled(), () => pieces.next().map(piece => copy piece))
       }
       :save_all(designs) => @store.save_all(files_of(designs))
       :delete(names) => {
@@ -201,22 +245,45 @@ fn story() -> List<Change> {
     :save_all([(:a, Design { artwork: 1, slogan: 2 }), (:e, Design { artwork: 3, slogan: 2 })]),
     :delete([:a]),
     :save_from(:e, Design { artwork: 4, slogan: 2 }, 700),
+    :save_all([
+      (:long, Design { artwork: 7, slogan: 0 }),
+      (:empty, Design { artwork: 6, slogan: 0 }),
+    ]),
+    save(:longer, 0, 2),
+    :delete([:long, :e]),
   ]
 }
 
-fn World.before_step(step: Size) -> World {
-  var world = World()
+fn World.before_step(step: Size, shape: Shape = :usual) -> World {
+  var world = World(shape)
   for change in story()[..step] { world.make(change) }
   world
 }
 
+test "the story fills a disk and a journal, and all of it fits on the roomy disk" {
+  expect refusals_in_story(:usual).has(:disk_full)
+  expect refusals_in_story(:coarse).has(:journal_full)
+  expect refusals_in_story(:roomy).is_empty()
+}
+
+fn refusals_in_story(shape: Shape) -> List<Error> {
+  var refusals = List<Error>()
+  for step, change in story() {
+    var world = World.before_step(step, shape)
+    world.send(change) catch Error(e) { refusals.push(e) }
+  }
+
+  refusals
+}
+
 test "a crash at any call to the disk loses no chunk and leaks none" {
   set_time_limit(120s)
+  shape = each(Shape.all)
   step = each(0..story().size)
   var calls = 0, is_interrupted = true
   while is_interrupted {
     for crash in [Crash.of_program, :loses_all, :scrambles(calls), :scrambles(-1 - calls)] {
-      var world = World.before_step(step)
+      var world = World.before_step(step, shape)
       is_interrupted = world.crash_during(story()[step], calls, crash)
       world.delete_one_by_one()
     }
@@ -227,10 +294,11 @@ test "a crash at any call to the disk loses no chunk and leaks none" {
 
 test "a Store that outlives a failure at any call can be trusted, unless it says that it's stale" {
   set_time_limit(120s)
+  shape = each(Shape.all)
   step = each(0..story().size)
   var calls = 0, is_interrupted = true
   while is_interrupted {
-    var world = World.before_step(step)
+    var world = World.before_step(step, shape)
     is_interrupted = world.crash_during(story()[step], calls, :of_program, :carries_on)
 
     // What the failed change left unsynced may be where this one goes.
@@ -265,9 +333,12 @@ test "a crash at any call while a store is being opened loses no chunk and leaks
 type Step = make(Change) | crash_during(Change, Calls, Crash, Recovery)
 type Steps = List<Step> where it.size <= 30
 
-test "the store agrees with the model, however many crashes there are" (steps: Steps) {
+test "the store agrees with the model, however many crashes there are" (
+  shape: Shape,
+  steps: Steps,
+) {
   set_time_limit(120s)
-  var world = World()
+  var world = World(shape)
   for step in steps {
     match step {
       :make(change) => world.make(change)

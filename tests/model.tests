@@ -1,38 +1,39 @@
 // A plain version of the store, from the spec's words: it keeps whole files, and works out which
 // chunks there should be by cutting them all up again.
 
-import artstore { Store }
+import artstore { Options, Store }
 import splitmix
 import ./samples { files_in, small }
 
-pub data Model { files: Map<Text, List<u8>> = Map() }
+pub data Model { options: Options = small, files: Map<Text, List<u8>> = Map() }
 
 const gear: List<u64> = List.filled_by(256, n => splitmix.mix(u64(n + 1) *% splitmix.increment))
 
-// This is for an average size of 256.
-fn first_chunk_size(bytes: [u8]) -> Size {
+fn first_chunk_size(bytes: [u8], average: Size) -> Size {
+  threshold = u64.max_value() / u64(average - average / 4)
   var checksum: u64 = 0
   for size, byte in bytes {
-    if size == 1024 or (size >= 64 and checksum < u64.max_value() / 192) { return size }
+    if size == 4 * average or (size >= average / 4 and checksum < threshold) { return size }
     checksum = (checksum *% 2) +% gear[byte]
   }
 
   bytes.size
 }
 
-// The distinct chunks of some of the files.
-fn Model.chunks(self, names: [Text]) -> Set<List<u8>> {
-  var chunks = Set<List<u8>>()
-  for name in names {
-    var rest = @files[name][..]
-    while not rest.is_empty() {
-      size = first_chunk_size(rest)
-      chunks.add(rest[..size])
-      rest = rest[size..]
-    }
+fn Model.cut(self, contents: [u8]) -> List<List<u8>> {
+  var chunks = List<List<u8>>(), rest = contents
+  while not rest.is_empty() {
+    size = first_chunk_size(rest, @options.average_chunk_size)
+    chunks.push(rest[..size])
+    rest = rest[size..]
   }
 
   chunks
+}
+
+// The distinct chunks of some of the files.
+fn Model.chunks(self, names: [Text]) -> Set<List<u8>> {
+  Set.of(names.flat_map(name => @cut(@files[name])))
 }
 
 pub fn Model.bytes_only_used_by(self, names: [Text]) -> Int {
@@ -48,7 +49,13 @@ pub fn Model.expect_matches(self, store: Store) {
 }
 
 // Each container in use is at least half alive, apart from the one that's being filled.
-pub fn expect_packed(store: Store) {
+pub fn Model.expect_packed(self, store: Store) {
   stats = store.stats()
-  expect (stats.containers - 1) * small.container_size <= 2 * stats.chunk_bytes
+  expect (stats.containers - 1) * @options.container_size <= 2 * stats.chunk_bytes
+}
+
+// The most that a list of the files and their chunks can take, which is if no two chunks are a run.
+pub fn Model.largest_list_size(self) -> Int {
+  files = @files.map((name, contents) => name.size + 8 + 8 * @cut(contents).size)
+  12 + 20 * @chunks(@files.keys()).size + files.sum()
 }
