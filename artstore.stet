@@ -11,7 +11,7 @@ part repacking, saving
 import xxh
 import ./batch { Batch, entry_size, file_size }
 import ./catalog { Catalog }
-import ./chunk_table { Entry }
+import ./chunk_table { Chunk, Entry }
 import ./chunker { Chunker }
 import ./containers { Containers }
 import ./device { Device, DeviceFailed }

@@ -49,6 +49,9 @@ pub fn Containers.in_use(self) -> Int { @live_bytes.size - @empty.size }
 // Appends a new chunk. It never takes the last empty container, which repacking needs.
 pub fn Containers.add(edit self, bytes: [u8], fingerprint: u32) -> Chunk {
   require 0 < bytes.size <= @layout.container_size
+  claim if succeeds {
+    result.size == bytes.size and result.fingerprint == fingerprint
+  }
 
   if bytes.size > @room() and @empty.size <= 1 { fail Error.disk_full }
   @append(bytes, fingerprint)

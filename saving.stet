@@ -93,13 +93,11 @@ fn Store.add_chunks(
   edit recipe: Recipe,
   edit draft: Draft,
 ) -> Size {
+  claim before Recipe.push(_, id) { last Store.first_chunk returned chosen and chosen == id }
+
   var at = 0
   while bytes.size - at >= lookahead {
-    rest = bytes[at..]
-    id = @guess_chunk(rest, recipe, edit draft.buffer) else {
-      @store_chunk(rest[..@chunker.first_chunk_size(rest)], edit draft)
-    }
-
+    id = @first_chunk(bytes[at..], recipe, edit draft)
     recipe.push(id)
     at += @catalog.chunks.at(id).size
   }
@@ -107,9 +105,41 @@ fn Store.add_chunks(
   at
 }
 
+// Returns a chunk that has the first of these bytes.
+fn Store.first_chunk(edit self, rest: [u8], recipe: Recipe, edit draft: Draft) -> ChunkId {
+  // A chunk is either new, or shared after its bytes have compared equal.
+  claim if succeeds {
+    @catalog.chunks.get(result) is some(chunk)
+      and chunk.size <= rest.size
+      and if (old self).catalog.chunks.get(result) is none {
+        was_just_added(chunk, rest[..chunk.size])
+      } else {
+        was_just_read(chunk, rest[..chunk.size])
+      }
+  }
+
+  @guess_chunk(rest, recipe, edit draft.buffer) else {
+    @store_chunk(rest[..@chunker.first_chunk_size(rest)], edit draft)
+  }
+}
+
+spec fn was_just_read(chunk: Chunk, bytes: [u8]) -> Bool {
+  last Containers.read(_, source, found) returned _ and source == chunk and found == bytes
+}
+
+spec fn was_just_added(chunk: Chunk, bytes: [u8]) -> Bool {
+  last Containers.add(_, given, _) returned added and added == chunk and given == bytes
+}
+
 // In a file that's like an earlier one, a chunk is usually followed by the one with the next id.
 // Trying that size first saves rolling the checksum over it, and gives the same cuts.
 fn Store.guess_chunk(self, rest: [u8], recipe: Recipe, edit buffer: List<u8>) -> ChunkId? {
+  claim if succeeds and result is some(id) {
+    @catalog.chunks.get(id) is some(chunk)
+      and chunk.size <= rest.size
+      and was_just_read(chunk, rest[..chunk.size])
+  }
+
   next = try recipe.runs.last()?.end
   size = try @catalog.chunks.get(next)?.size
   if not @chunker.can_cut_at(rest, size) { return none }
@@ -118,6 +148,16 @@ fn Store.guess_chunk(self, rest: [u8], recipe: Recipe, edit buffer: List<u8>) ->
 
 // Returns a chunk that has these bytes, which is only new if there wasn't one.
 fn Store.store_chunk(edit self, bytes: [u8], edit draft: Draft) -> ChunkId {
+  claim if succeeds {
+    @catalog.chunks.get(result) is some(chunk)
+      and chunk.size == bytes.size
+      and if (old self).catalog.chunks.get(result) is none {
+        was_just_added(chunk, bytes)
+      } else {
+        was_just_read(chunk, bytes)
+      }
+  }
+
   fingerprint = fingerprint_of(bytes)
   if @find_copy(bytes, fingerprint, edit draft.buffer) is some(id) { return id }
 
@@ -131,10 +171,9 @@ fn Store.store_chunk(edit self, bytes: [u8], edit draft: Draft) -> ChunkId {
 // Returns a stored chunk whose bytes have just compared equal to these.
 fn Store.find_copy(self, bytes: [u8], fingerprint: u32, edit buffer: List<u8>) -> ChunkId? {
   claim if succeeds and result is some(id) {
-    last Containers.read(chunk: compared) returned _
-      and @catalog.chunks.get(id) == some(compared)
-      and buffer.size >= compared.size
-      and buffer[..compared.size] == bytes
+    @catalog.chunks.get(id) is some(chunk)
+      and chunk.size == bytes.size
+      and was_just_read(chunk, bytes)
   }
 
   buffer.grow_to(bytes.size, 0)

@@ -20,7 +20,7 @@ fn first_chunk_size(bytes: [u8], average: Size) -> Size {
   bytes.size
 }
 
-fn Model.cut(self, contents: [u8]) -> List<List<u8>> {
+pub fn Model.cut(self, contents: [u8]) -> List<List<u8>> {
   var chunks = List<List<u8>>(), rest = contents
   while not rest.is_empty() {
     size = first_chunk_size(rest, @options.average_chunk_size)

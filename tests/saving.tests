@@ -70,6 +70,40 @@ test "chunks with the same fingerprint but different bytes aren't shared" {
   expect store.stats().chunks == 2
 }
 
+// Returns two chunks that have the same fingerprint, and that are like this one but for its start.
+fn colliding_chunks(chunk: [u8]) -> (List<u8>, List<u8>) {
+  var seen = Map<u32, Text>(), number = 0
+  loop {
+    start = number.zero_pad(9)
+    number += 1
+    second = concat([start, chunk[9..]])
+    first = concat([seen.put(u32.wrap(xxh.xxh64(second)), start) else continue, chunk[9..]])
+    if Model {}.cut(concat([first, second, "."])) == [first, second, ".".bytes] {
+      return (first, second)
+    }
+  }
+}
+
+// After a chunk that they share, a save expects the one that came next in the earlier file.
+test "a chunk that's where one with its fingerprint was expected isn't shared, whatever its size" {
+  largest = List.filled(1024, u8(255))
+  chunks = Model {}.cut(noise(1, 3000))
+  (first, second) = colliding_chunks(each(copy largest, copy chunks[0]))
+  files: Map<Text, List<u8>> = Map.of_pairs([
+    ("first", concat([chunks[1], first, chunks[2]])),
+    ("second", concat([chunks[1], second, chunks[2]])),
+  ])
+
+  var store = Store.create(small)
+  if each(false, true) {
+    store.save_all(files)
+  } else {
+    for name, contents in files { store.save(name, contents) }
+  }
+
+  Model { files }.expect_matches(store)
+}
+
 test "a decayed chunk is reported, and isn't shared with a new file" {
   var disk = disk_with(8)
   with Device = edit disk {
