@@ -39,6 +39,14 @@ pub unique type Store {
   // leaves it set.
   is_stale: Bool = false,
 }
+  // A stale Store refuses every call, and stays stale.
+  claim every pub method {
+    if old @is_stale { fails and @is_stale }
+  }
+  // A commit or a repacking that fails leaves the Store stale.
+  claim every pub method {
+    if Store.commit failed _ or Store.repack failed _ { @is_stale }
+  }
 
 pub data Stats {
   files: Int,
@@ -178,6 +186,9 @@ fn Store.check_is_current(self) {
 
 // Applies a batch whose chunks are already placed, and makes it durable.
 fn Store.commit(edit self, batch: Batch) {
+  proved require @is_stale
+  claim @is_stale
+  claim if succeeds { Device.write never failed and Device.sync never failed }
   claim before Journal.commit { Containers.flush returned _ }
   claim before Containers.release { Journal.commit returned _ }
 

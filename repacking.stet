@@ -12,6 +12,10 @@ pub fn Store.compact(edit self) fails DeviceFailed | Error uses Device {
 
 // A pass can fill up a head that had dead bytes already, and so leave that mostly dead in its turn.
 fn Store.repack_mostly_dead(edit self) {
+  proved require not @is_stale
+  claim @is_stale == fails
+  claim if succeeds { Store.commit never failed and Store.repack never failed }
+
   loop {
     wasteful = @containers.mostly_dead()
     if wasteful.is_empty() { return }
@@ -20,6 +24,8 @@ fn Store.repack_mostly_dead(edit self) {
 }
 
 fn Store.repack(edit self, wasteful: Set<u32>) {
+  claim @is_stale == fails
+  claim if succeeds { Store.commit never failed }
   claim before Containers.release {
     after Containers.relocate returned _ { Journal.commit returned _ }
   }

@@ -43,6 +43,9 @@ pub fn Store.save_from<E>(edit self, name: Str, next_piece: fn() -> List<u8>? fa
 
 // Commits the files that `fill` adds, or else takes back their chunks.
 fn Store.save_batch<E>(edit self, fill: fn(edit Store, edit Draft) fails E) {
+  claim if old @is_stale { fails and @is_stale }
+  claim if Store.commit failed _ or Store.repack failed _ { @is_stale }
+
   @check_can_change()
   @repack_mostly_dead()  // A crash may have interrupted the last one.
   head = @containers.head

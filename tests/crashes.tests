@@ -391,13 +391,37 @@ test "a store whose commit failed refuses every call" {
   var world = World()
   world.disk.fail_after(7)
   expect world.make(save(:a, 0, 0)) fails DeviceFailed {}
-  world.disk.restart()
-  with Device = edit world.disk {
-    expect world.store.read("a") fails Error.stale
-    expect world.store.names() fails Error.stale
-    expect world.store.stats() fails Error.stale
-    expect world.store.save("b", "art") fails Error.stale
-    expect world.store.delete([]) fails Error.stale
-    expect world.store.compact() fails Error.stale
+  world.expect_every_call_refused()
+}
+
+// The first five calls only read the journal's headers.
+test "a store whose deletion or repacking failed at any later call refuses every call" {
+  (step, change) =
+    each((6, Change.delete([:a])), (7, Change.delete([:b, :d])), (11, Change.compact))
+  var calls = 5
+  loop {
+    var world = World.before_step(step)
+    world.disk.fail_after(calls)
+    if not device_fails(() => world.make(change)) { break }
+    world.expect_every_call_refused()
+    calls += 1
+  }
+
+  expect calls >= 10
+}
+
+fn World.expect_every_call_refused(edit self) {
+  @disk.restart()
+  with Device = edit @disk {
+    expect @store.read("a") fails Error.stale
+    expect @store.size_of("a") fails Error.stale
+    expect @store.names() fails Error.stale
+    expect @store.stats() fails Error.stale
+    expect @store.freed_by_deleting([]) fails Error.stale
+    expect @store.save("b", "art") fails Error.stale
+    expect @store.save_all(Map()) fails Error.stale
+    expect @store.save_from("b", () => none) fails Error.stale
+    expect @store.delete([]) fails Error.stale
+    expect @store.compact() fails Error.stale
   }
 }
