@@ -9,11 +9,11 @@ pub module
 part repacking, saving
 
 import xxh
-import ./batch { Batch, entry_size, file_size }
-import ./catalog { Catalog }
+import ./batch { Batch, entry_size, file_size, places }
+import ./catalog { Catalog, has_changed }
 import ./chunk_table { Chunk, Entry }
 import ./chunker { Chunker }
-import ./containers { Containers }
+import ./containers { Containers, Head }
 import ./device { Device, DeviceFailed }
 import ./errors
 import ./fingerprint_index { FingerprintIndex }
@@ -21,6 +21,7 @@ import ./journal { Journal }
 import ./layout
 import ./layout { Layout }
 import ./recipe { ChunkId, Recipe }
+import ./references { is_used }
 
 pub type Error = errors.Error
 pub type Options = layout.Options
@@ -39,6 +40,8 @@ pub unique type Store {
   // leaves it set.
   is_stale: Bool = false,
 }
+  // However a call ends, every chunk that a file uses is stored, and no other chunk is.
+  claim @is_stale or @catalog.has_just_used_chunks()
   // A stale Store refuses every call, and stays stale.
   claim every pub method {
     if old @is_stale { fails and @is_stale }
@@ -76,6 +79,8 @@ pub fn Store.open() -> Store fails DeviceFailed | Error uses Device {
   plan = Layout.read() else fail Error.not_a_store
   var catalog = Catalog()
   journal = Journal.open(plan, bytes => {
+    invariant catalog.has_just_used_chunks()
+
     batch = Batch.decode(bytes) else fail Error.damaged
     if not batch.placed.all(entry => is_possible(entry, plan)) { fail Error.damaged }
     if not catalog.replay(batch) { fail Error.damaged }
@@ -91,6 +96,8 @@ fn is_possible(entry: Entry, plan: Layout) -> Bool {
 }
 
 fn Store.assemble(plan: Layout, take catalog: Catalog, take journal: Journal) -> Store {
+  proved require catalog.has_just_used_chunks()
+
   index = FingerprintIndex.of(catalog.chunks)
   containers = Containers.of(plan, catalog.chunks)
   Store { chunker: Chunker(plan.average_chunk_size), catalog, index, containers, journal }
@@ -186,9 +193,20 @@ fn Store.check_is_current(self) {
 
 // Applies a batch whose chunks are already placed, and makes it durable.
 fn Store.commit(edit self, batch: Batch) {
-  proved require @is_stale
+  proved require @is_stale and @catalog.is_ready_for(batch.saved)
   claim @is_stale
+  claim if succeeds {
+    @catalog.has_just_used_chunks()
+      and has_changed(
+        old @catalog.references.files,
+        @catalog.references.files,
+        batch.deleted,
+        batch.saved,
+      )
+  }
+
   claim if succeeds { Device.write never failed and Device.sync never failed }
+  claim if batch.deleted.is_empty() and batch.saved.is_empty() { identical(@catalog, old @catalog) }
   claim before Journal.commit { Containers.flush returned _ }
   claim before Containers.release { Journal.commit returned _ }
 

@@ -1,9 +1,14 @@
-import ./chunk_table { Chunk }
 import ./simulated_disk { SimulatedDisk }
 
+fn entry_at(id: u32, container: u32, offset: u32) -> Entry {
+  Entry { id, chunk: Chunk { container, offset, size: 100, fingerprint: 0 } }
+}
+
+// The chunk has a user, so only its id or its place can be wrong.
 fn placing(id: u32, container: u32, offset: u32) -> List<u8> {
-  chunk = Chunk { container, offset, size: 100, fingerprint: 0 }
-  Batch { placed: [Entry { id, chunk }] }.encode()
+  var batch = Batch { placed: [entry_at(id, container, offset)] }
+  batch.saved.get_or_insert("shirt", Recipe {}).push(id)
+  batch.encode()
 }
 
 test "a batch that has the right checksum but that no store would write is damage" {
@@ -13,6 +18,7 @@ test "a batch that has the right checksum but that no store would write is damag
       copy "not a batch".bytes,
       placing(0xffff_fffe, 0, 0),
       placing(0, 2, 0),
+      Batch { placed: [entry_at(0, 0, 0)] }.encode(),
       placing(0, 0, 4000),
       Batch { deleted: Set.of(["missing"]) }.encode(),
     )

@@ -2,7 +2,7 @@
 
 import cursor { Cursor }
 import ./chunk_table { Chunk, Entry }
-import ./recipe { Recipe, Run }
+import ./recipe { ChunkId, Recipe, Run }
 
 pub data Batch {
   // The chunks that are new or have moved.
@@ -13,6 +13,10 @@ pub data Batch {
 
   // Each use of a chunk in one of these adds a reference.
   saved: Map<Text, Recipe> = Map(),
+}
+
+pub spec fn places(placed: [Entry], id: ChunkId) -> Bool {
+  any entry in placed { entry.id == id }
 }
 
 // Every number is a little-endian u32. Their width is fixed so that the size of a snapshot can be

@@ -1,7 +1,7 @@
 // All that the journal records: the saved files, their references, and where the chunks are.
 
-import ./batch { Batch, empty_size, entry_size, file_size }
-import ./chunk_table { Chunk, ChunkTable }
+import ./batch { Batch, empty_size, entry_size, file_size, places }
+import ./chunk_table { Chunk, ChunkTable, Entry }
 import ./recipe { ChunkId, Recipe, Run }
 import ./references { References, is_only_used_by, is_used }
 
@@ -15,7 +15,26 @@ pub type Catalog {
   files_size: Int,
 }
 
+// No chunk that a file uses is missing, and none has leaked.
+pub spec fn Catalog.has_just_used_chunks(self) -> Bool {
+  every id: ChunkId { @chunks.has(id) == is_used(@references.files, id) }
+}
+
+// The same, but for the chunks of some files that are about to be added.
+pub spec fn Catalog.is_ready_for(self, saved: Map<Text, Recipe>) -> Bool {
+  every id: ChunkId {
+    @chunks.has(id) == (is_used(@references.files, id) or is_used(saved, id))
+  }
+}
+
+// The files and the chunks are the same, though chunks may have moved.
+pub spec fn Catalog.has_same_contents(self, other: Catalog) -> Bool {
+  identical(@references, other.references) and @chunks.has_same_chunks(other.chunks)
+}
+
 pub fn Catalog.new() -> Catalog {
+  claim result.has_just_used_chunks()
+
   Catalog { chunks: ChunkTable(), references: References(), files_size: 0 }
 }
 
@@ -25,16 +44,7 @@ pub fn Catalog.change_files(
   deleted: Set<Text>,
   saved: Map<Text, Recipe>,
 ) -> List<Chunk> {
-  claim every name: Text {
-    @references.files.get(name)
-      == if saved.has(name) {
-        saved.get(name)
-      } else if deleted.has(name) {
-        none
-      } else {
-        (old @references.files).get(name)
-      }
-  }
+  claim has_changed(old @references.files, @references.files, deleted, saved)
 
   // A chunk that a saved file uses is never freed, and one that has lost its last user always is.
   claim every id: ChunkId {
@@ -47,10 +57,44 @@ pub fn Catalog.change_files(
     }
   }
 
+  // The new files have their chunks, and no other chunk gains a user or is touched.
+  claim every id: ChunkId {
+    if is_used(saved, id) {
+      is_used(@references.files, id)
+    } else if not is_used(old @references.files, id) {
+      not is_used(@references.files, id) and @chunks.get(id) == (old @chunks).get(id)
+    } else {
+      true
+    }
+  }
+
+  claim if (old self).is_ready_for(saved) { @has_just_used_chunks() }
+
+  claim if deleted.is_empty() and saved.is_empty() { identical(self, old self) }
+
   // A new version may share chunks with the one it replaces, so none is freed until it's in.
   released = @remove_files(deleted)
   @add_files(saved)
   free_unreferenced(edit @chunks, @references, released)
+}
+
+// These files have been deleted, and those saved, and the rest are as they were.
+pub spec fn has_changed(
+  before: Map<Text, Recipe>,
+  after: Map<Text, Recipe>,
+  deleted: Set<Text>,
+  saved: Map<Text, Recipe>,
+) -> Bool {
+  every name: Text {
+    after.get(name)
+      == if saved.has(name) {
+        saved.get(name)
+      } else if deleted.has(name) {
+        none
+      } else {
+        before.get(name)
+      }
+  }
 }
 
 // Returns the chunks that have lost a reference.
@@ -65,6 +109,10 @@ fn Catalog.remove_files(edit self, names: Set<Text>) -> List<Run> {
     not names.has(name) or every run in recipe.runs { result.has(run) }
   }
 
+  claim every run in result {
+    any _, recipe in old @references.files { recipe.runs.has(run) }
+  }
+
   spec before = @references.files
   var released = List<Run>()
   for name in names {
@@ -75,6 +123,10 @@ fn Catalog.remove_files(edit self, names: Set<Text>) -> List<Run> {
 
     invariant every other, recipe in before {
       @references.files.has(other) or every run in recipe.runs { released.has(run) }
+    }
+
+    invariant every run in released {
+      any _, recipe in before { recipe.runs.has(run) }
     }
 
     recipe = @references.remove(name) else panic("a batch only deletes files that exist")
@@ -140,6 +192,19 @@ spec fn is_garbage(references: References, runs: [Run], id: Int) -> Bool {
   not is_used(references.files, id) and any run in runs { run.covers(id) }
 }
 
+// Says where some stored chunks have been copied to.
+pub fn Catalog.move(edit self, placed: [Entry]) {
+  proved require every entry in placed { @chunks.size_of(entry.id) == entry.chunk.size }
+  claim @has_same_contents(old self)
+  claim if (old self).has_just_used_chunks() { @has_just_used_chunks() }
+
+  for entry in placed {
+    invariant @has_same_contents(old self)
+
+    @chunks.put(entry.id, entry.chunk)
+  }
+}
+
 // Returns the bytes of the chunks that only these files use.
 pub fn Catalog.exclusive_size(self, names: Set<Text>) -> Int {
   @references.only_used_by(names).sum(id => Int(@chunks.at(id).size))
@@ -161,7 +226,17 @@ pub fn Catalog.snapshot_size(self) -> Int { empty_size + @chunks.count * entry_s
 // Applies a batch from the journal. Returns false if it doesn't follow from the ones before it, and
 // the catalog is then of no use.
 pub fn Catalog.replay(edit self, batch: Batch) -> Bool {
-  for entry in batch.placed {
+  claim if result and (old self).has_just_used_chunks() { @has_just_used_chunks() }
+  claim if result {
+    has_changed(old @references.files, @references.files, batch.deleted, batch.saved)
+  }
+
+  spec before = @chunks
+  for at, entry in batch.placed {
+    invariant every id: ChunkId {
+      @chunks.has(id) == (before.has(id) or places(batch.placed[..at], id))
+    }
+
     if entry.chunk.size == 0 { return false }
     @chunks.put(entry.id, entry.chunk)
   }
@@ -171,15 +246,23 @@ pub fn Catalog.replay(edit self, batch: Batch) -> Bool {
   }
 
   for name, recipe in batch.saved {
+    invariant every other, done in batch.saved { _rest.has(other) or @has_chunks_of(done) }
+
     if @references.files.has(name) and not batch.deleted.has(name) { return false }
     if not @has_chunks_of(recipe) { return false }
   }
 
   _ = @change_files(batch.deleted, batch.saved)
-  true
+
+  // No deletion would ever free a chunk that came without a user.
+  batch.placed.all(entry => @references.is_referenced(entry.id))
 }
 
 fn Catalog.has_chunks_of(self, recipe: Recipe) -> Bool {
+  claim if result {
+    every id: ChunkId { not recipe.uses(id) or @chunks.has(id) }
+  }
+
   for run in recipe.runs {
     for id in run.first..run.end {
       if @chunks.get(id) is none { return false }

@@ -47,6 +47,7 @@ test "a batch that makes no sense is refused" {
     Batch { deleted: Set.of(["c"]) },
     Batch { saved: file("a", 0, 1) },
     Batch { saved: file("c", 2, 4) },
+    Batch { placed: [entry(3)] },
     Batch { placed: [Entry { id: 3, chunk: Chunk { ..entry(3).chunk, size: 0 } }] },
   )
 

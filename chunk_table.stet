@@ -28,6 +28,20 @@ pub fn ChunkTable.get(self, id: ChunkId) -> Chunk? {
   if id < @slots.size and @slots[id].size > 0 { @slots[id] } else { none }
 }
 
+// The size of a chunk, or 0 if there's none with this id.
+pub spec fn ChunkTable.size_of(self, id: Int) -> Int {
+  if 0 <= id < @slots.size { Int(@slots[id].size) } else { 0 }
+}
+
+// The same chunks are stored, though they may have moved.
+pub spec fn ChunkTable.has_same_chunks(self, other: ChunkTable) -> Bool {
+  @count == other.count
+    and @total_size == other.total_size
+    and every id: ChunkId { @size_of(id) == other.size_of(id) }
+}
+
+pub spec fn ChunkTable.has(self, id: ChunkId) -> Bool { @get(id) is not none }
+
 // Returns a chunk that has to be there.
 pub fn ChunkTable.at(self, id: ChunkId) -> Chunk {
   @get(id) else panic("only the ids of stored chunks are kept")
@@ -50,6 +64,7 @@ pub fn ChunkTable.put(edit self, id: ChunkId, chunk: Chunk) {
   require chunk.size > 0
   claim @get(id) == some(chunk)
   claim every other: ChunkId { other == id or @get(other) == (old self).get(other) }
+  claim if (old self).size_of(id) == chunk.size { @has_same_chunks(old self) }
 
   @slots.grow_to(Int(id) + 1, vacant)
   if @slots[id].size == 0 { @count += 1 }
@@ -77,6 +92,8 @@ pub fn ChunkTable.each(self, visit: fn(ChunkId, Chunk)) {
 }
 
 pub fn ChunkTable.entries_where(self, is_wanted: fn(Chunk) -> Bool) -> List<Entry> {
+  claim every entry in result { @get(entry.id) == some(entry.chunk) }
+
   var entries = List<Entry>()
   @each((id, chunk) => if is_wanted(chunk) { entries.push(Entry { id, chunk }) })
   entries

@@ -61,6 +61,10 @@ pub fn Containers.add(edit self, bytes: [u8], fingerprint: u32) -> Chunk {
 // that's in the chunk's container, which then takes its place. The bytes aren't checked, since the
 // copy keeps the fingerprint and a read will still report any damage.
 pub fn Containers.relocate(edit self, chunk: Chunk) -> Chunk {
+  claim if succeeds {
+    result.size == chunk.size and result.fingerprint == chunk.fingerprint
+  }
+
   var bytes = List.filled(chunk.size, u8(0))
   @read(chunk, edit bytes)
   @append(bytes, chunk.fingerprint)

@@ -11,6 +11,8 @@ pub data Run { first: ChunkId, end: ChunkId } where first < end
 pub data Recipe { runs: List<Run> = [] }
 
 pub fn Recipe.push(edit self, id: ChunkId) {
+  claim every other: ChunkId { @uses(other) == (other == id or (old self).uses(other)) }
+
   if edit @runs.last() is some(run) and run.end == id {
     run.end += 1
   } else {

@@ -5,6 +5,8 @@ part of artstore
 // Repacks every container that has more dead bytes than the largest chunk would take. Mostly dead
 // containers are repacked without asking, so this is for when the disk is full.
 pub fn Store.compact(edit self) fails DeviceFailed | Error uses Device {
+  claim if succeeds { @catalog.has_same_contents(old @catalog) }
+
   @check_can_change()
   @repack(@containers.wasting_more_than(@chunker.max_size))
   @repack_mostly_dead()
@@ -15,6 +17,7 @@ fn Store.repack_mostly_dead(edit self) {
   proved require not @is_stale
   claim @is_stale == fails
   claim if succeeds { Store.commit never failed and Store.repack never failed }
+  claim if succeeds { @catalog.has_same_contents(old @catalog) }
 
   loop {
     wasteful = @containers.mostly_dead()
@@ -24,8 +27,12 @@ fn Store.repack_mostly_dead(edit self) {
 }
 
 fn Store.repack(edit self, wasteful: Set<u32>) {
+  proved require not @is_stale
   claim @is_stale == fails
-  claim if succeeds { Store.commit never failed }
+  claim if succeeds {
+    Store.commit never failed and @catalog.has_same_contents(old @catalog)
+  }
+
   claim before Containers.release {
     after Containers.relocate returned _ { Journal.commit returned _ }
   }
@@ -34,8 +41,16 @@ fn Store.repack(edit self, wasteful: Set<u32>) {
   @containers.close(wasteful)
   live = @catalog.chunks.entries_where(chunk => wasteful.has(chunk.container))
   for _, entries in live.group_by(entry => entry.chunk.container) {
+    invariant @is_stale and @catalog.has_just_used_chunks()
+    invariant @catalog.has_same_contents(old @catalog)
+
     placed = entries.map(entry => Entry { id: entry.id, chunk: @containers.relocate(entry.chunk) })
-    for entry in placed { @catalog.chunks.put(entry.id, entry.chunk) }
+    prove every entry in entries { (old @catalog).chunks.size_of(entry.id) == entry.chunk.size }
+    prove placed.size == entries.size and every i in 0..placed.size {
+      placed[i].id == entries[i].id and placed[i].chunk.size == entries[i].chunk.size
+    }
+
+    @catalog.move(placed)
     @commit(Batch { placed })
 
     // A crash before the commit would have needed the old copies.

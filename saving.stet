@@ -5,6 +5,28 @@ part of artstore
 // A save that hasn't been committed.
 type Draft { batch: Batch = Batch {}, buffer: List<u8> = [] }
 
+// The chunks that no saved file uses are just those that this draft has placed.
+spec fn Store.can_take_back(self, draft: Draft) -> Bool {
+  @is_stale and every id: ChunkId {
+    if is_used(@catalog.references.files, id) {
+      @catalog.chunks.has(id) and not places(draft.batch.placed, id)
+    } else {
+      @catalog.chunks.has(id) == places(draft.batch.placed, id)
+    }
+  }
+}
+
+// Each stored chunk has a user, and each user has its chunks, counting the draft's files and the
+// one that's being cut.
+spec fn Store.accounts_for(self, draft: Draft, recipe: Recipe) -> Bool {
+  every id: ChunkId {
+    @catalog.chunks.has(id)
+      == (is_used(@catalog.references.files, id)
+        or is_used(draft.batch.saved, id)
+        or recipe.uses(id))
+  }
+}
+
 // Saves a file, in place of any that has its name.
 pub fn Store.save(edit self, name: Str, contents: [u8]) fails DeviceFailed | Error uses Device {
   @save_batch((edit store, edit draft) => store.add_file(name, contents, edit draft))
@@ -13,9 +35,7 @@ pub fn Store.save(edit self, name: Str, contents: [u8]) fails DeviceFailed | Err
 // Saves several files in one batch, so that either all of them are saved or none is.
 pub fn Store.save_all(edit self, files: Map<Text, List<u8>>) fails DeviceFailed | Error
     uses Device {
-  @save_batch((edit store, edit draft) => {
-    for name, contents in files { store.add_file(name, contents, edit draft) }
-  })
+  @save_batch((edit store, edit draft) => store.add_files(files, edit draft))
 }
 
 // Saves a file that needn't fit in memory. It calls `next_piece` until that returns none, and if
@@ -25,6 +45,9 @@ pub fn Store.save_from<E>(edit self, name: Str, next_piece: fn() -> List<u8>? fa
   @save_batch((edit store, edit draft) => {
     var recipe = Recipe {}, uncut = List<u8>()
     while next_piece() is some(piece) {
+      invariant store.can_take_back(draft) and store.accounts_for(draft, recipe)
+      invariant draft.batch.saved.is_empty()
+
       uncut.extend(piece)
       if uncut.size < 2 * store.chunker.max_size { continue }
 
@@ -55,14 +78,7 @@ fn Store.save_batch<E>(edit self, fill: fn(edit Store, edit Draft) fails E) {
     fill(edit self, edit draft)
     @check_journal_room(draft.batch)
   } catch e {
-    // Neither the journal nor a live chunk has been touched, even if the device is what failed.
-    for entry in draft.batch.placed {
-      _ = @catalog.chunks.remove(entry.id)
-      @containers.release(entry.chunk)
-    }
-
-    @containers.rewind(head)
-    @is_stale = false
+    @take_back(draft, head)
     fail e
   }
 
@@ -75,6 +91,26 @@ fn Store.save_batch<E>(edit self, fill: fn(edit Store, edit Draft) fails E) {
   @repack_mostly_dead()
 }
 
+// Undoes a save that wasn't committed. Neither the journal nor a live chunk has been touched, even
+// if the device is what failed.
+fn Store.take_back(edit self, draft: Draft, head: Head?) {
+  proved require @can_take_back(draft)
+  claim not @is_stale and identical(@catalog.references, old @catalog.references)
+
+  spec before = @catalog.chunks
+  for at, entry in draft.batch.placed {
+    invariant every id: ChunkId {
+      @catalog.chunks.has(id) == (before.has(id) and not places(draft.batch.placed[..at], id))
+    }
+
+    _ = @catalog.chunks.remove(entry.id)
+    @containers.release(entry.chunk)
+  }
+
+  @containers.rewind(head)
+  @is_stale = false
+}
+
 // As long as a snapshot fits in the journal, any later deletion can be recorded.
 fn Store.check_journal_room(self, batch: Batch) {
   var size = @catalog.snapshot_size()
@@ -82,7 +118,36 @@ fn Store.check_journal_room(self, batch: Batch) {
   if size > @journal.max_snapshot_size() { fail Error.journal_full }
 }
 
+fn Store.add_files(edit self, files: Map<Text, List<u8>>, edit draft: Draft) {
+  proved require @can_take_back(draft) and @catalog.is_ready_for(draft.batch.saved)
+  proved require draft.batch.saved.is_empty()
+  claim @can_take_back(draft)
+  claim if succeeds { @catalog.is_ready_for(draft.batch.saved) }
+  claim if succeeds {
+    every name: Text { draft.batch.saved.has(name) == files.has(name) }
+  }
+
+  for name, contents in files {
+    invariant @can_take_back(draft) and @catalog.is_ready_for(draft.batch.saved)
+    invariant every other: Text {
+      draft.batch.saved.has(other) == (files.has(other) and not _rest.has(other))
+    }
+
+    @add_file(name, contents, edit draft)
+  }
+}
+
 fn Store.add_file(edit self, name: Str, contents: [u8], edit draft: Draft) {
+  proved require @can_take_back(draft) and @catalog.is_ready_for(draft.batch.saved)
+  proved require not draft.batch.saved.has(name)
+  claim @can_take_back(draft)
+  claim if succeeds { @catalog.is_ready_for(draft.batch.saved) }
+  claim if succeeds {
+    every other: Text {
+      draft.batch.saved.has(other) == (other == name or (old draft.batch.saved).has(other))
+    }
+  }
+
   var recipe = Recipe {}
   _ = @add_chunks(contents, 1, edit recipe, edit draft)
   draft.batch.saved[name] = recipe
@@ -96,10 +161,16 @@ fn Store.add_chunks(
   edit recipe: Recipe,
   edit draft: Draft,
 ) -> Size {
+  proved require @is_stale
+  claim if (old self).can_take_back(old draft) { @can_take_back(draft) }
+  claim if (old self).accounts_for(old draft, old recipe) { @accounts_for(draft, recipe) }
   claim before Recipe.push(_, id) { last Store.first_chunk returned chosen and chosen == id }
 
   var at = 0
   while bytes.size - at >= lookahead {
+    invariant if (old self).can_take_back(old draft) { @can_take_back(draft) }
+    invariant if (old self).accounts_for(old draft, old recipe) { @accounts_for(draft, recipe) }
+
     id = @first_chunk(bytes[at..], recipe, edit draft)
     recipe.push(id)
     at += @catalog.chunks.at(id).size
@@ -110,6 +181,12 @@ fn Store.add_chunks(
 
 // Returns a chunk that has the first of these bytes.
 fn Store.first_chunk(edit self, rest: [u8], recipe: Recipe, edit draft: Draft) -> ChunkId {
+  proved require @is_stale
+  claim if (old self).can_take_back(old draft) { @can_take_back(draft) }
+  claim every id: ChunkId {
+    (succeeds and id == result) or @catalog.chunks.get(id) == (old @catalog.chunks).get(id)
+  }
+
   // A chunk is either new, or shared after its bytes have compared equal.
   claim if succeeds {
     @catalog.chunks.get(result) is some(chunk)
@@ -151,6 +228,12 @@ fn Store.guess_chunk(self, rest: [u8], recipe: Recipe, edit buffer: List<u8>) ->
 
 // Returns a chunk that has these bytes, which is only new if there wasn't one.
 fn Store.store_chunk(edit self, bytes: [u8], edit draft: Draft) -> ChunkId {
+  proved require @is_stale
+  claim if (old self).can_take_back(old draft) { @can_take_back(draft) }
+  claim every id: ChunkId {
+    (succeeds and id == result) or @catalog.chunks.get(id) == (old @catalog.chunks).get(id)
+  }
+
   claim if succeeds {
     @catalog.chunks.get(result) is some(chunk)
       and chunk.size == bytes.size
