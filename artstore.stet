@@ -137,12 +137,27 @@ pub fn Store.read_with<E>(self, name: Str, consume: fn([u8]) fails E) fails Devi
 
 // Returns how many bytes deleting these files would free: those of the chunks that only they use.
 pub fn Store.freed_by_deleting(self, names: [Text]) -> Int fails Error {
+  claim fails == (@is_stale or any name in names { not @catalog.references.files.has(name) })
+  claim if succeeds { result == @catalog.bytes_only_used_by(Set.of(names)) }
+
   @catalog.exclusive_size(@selection(names))
 }
 
 // Deletes all of these files in one batch, and returns how many bytes of chunks that freed. It
 // works however full the disk is.
 pub fn Store.delete(edit self, names: [Text]) -> Int fails DeviceFailed | Error uses Device {
+  claim if succeeds { result == (old @catalog).bytes_only_used_by(Set.of(names)) }
+  claim if succeeds {
+    result == old @catalog.chunks.total_size - @catalog.chunks.total_size
+  }
+
+  claim if succeeds {
+    every name: Text {
+      @catalog.references.files.get(name)
+        == if names.has(name) { none } else { (old @catalog.references.files).get(name) }
+    }
+  }
+
   @check_can_change()
   batch = Batch { deleted: @selection(names) }
   before = @catalog.chunks.total_size
@@ -207,6 +222,11 @@ fn Store.commit(edit self, batch: Batch) {
 
   claim if succeeds { Device.write never failed and Device.sync never failed }
   claim if batch.deleted.is_empty() and batch.saved.is_empty() { identical(@catalog, old @catalog) }
+  claim if succeeds and batch.saved.is_empty() {
+    old @catalog.chunks.total_size - @catalog.chunks.total_size
+      == (old @catalog).bytes_only_used_by(batch.deleted)
+  }
+
   claim before Journal.commit { Containers.flush returned _ }
   claim before Containers.release { Journal.commit returned _ }
 

@@ -1,8 +1,10 @@
 // All that the journal records: the saved files, their references, and where the chunks are.
 
+part proofs/catalog
+
 import ./batch { Batch, empty_size, entry_size, file_size, places }
-import ./chunk_table { Chunk, ChunkTable, Entry }
-import ./recipe { ChunkId, Recipe, Run }
+import ./chunk_table { Chunk, ChunkTable, Entry, total_size_by_ids }
+import ./recipe { ChunkId, Recipe, Run, id_count }
 import ./references { References, is_only_used_by, is_used }
 
 pub type Catalog {
@@ -71,6 +73,17 @@ pub fn Catalog.change_files(
   claim if (old self).is_ready_for(saved) { @has_just_used_chunks() }
 
   claim if deleted.is_empty() and saved.is_empty() { identical(self, old self) }
+
+  claim if saved.is_empty() {
+    old @chunks.total_size - @chunks.total_size == (old self).bytes_only_used_by(deleted)
+  } by {
+    prove every id: ChunkId {
+      is_only_used_by(old @references.files, deleted, id)
+        == (is_used(old @references.files, id) and not is_used(@references.files, id))
+    }
+
+    deletion_frees(old self, self, deleted)
+  }
 
   // A new version may share chunks with the one it replaces, so none is freed until it's in.
   released = @remove_files(deleted)
@@ -205,9 +218,21 @@ pub fn Catalog.move(edit self, placed: [Entry]) {
   }
 }
 
-// Returns the bytes of the chunks that only these files use.
+// The bytes of the chunks that only these files use.
+pub spec fn Catalog.bytes_only_used_by(self, names: Set<Text>) -> Int {
+  range_list(0, id_count).sum(id => @size_if_only_used_by(names, id))
+}
+
+spec fn Catalog.size_if_only_used_by(self, names: Set<Text>, id: Int) -> Int {
+  if is_only_used_by(@references.files, names, id) { @chunks.size_of(id) } else { 0 }
+}
+
 pub fn Catalog.exclusive_size(self, names: Set<Text>) -> Int {
-  @references.only_used_by(names).sum(id => Int(@chunks.at(id).size))
+  claim result == @bytes_only_used_by(names)
+
+  ids = @references.only_used_by(names)
+  proof sum_of_sorted_ids(ids, id_count, id => @size_if_only_used_by(names, id))
+  ids.sum(id => Int(@chunks.at(id).size))
 }
 
 pub fn Catalog.content_size(self, recipe: Recipe) -> Int {

@@ -1,6 +1,6 @@
 // Where each stored chunk is, by its id.
 
-import ./recipe { ChunkId }
+import ./recipe { ChunkId, id_count }
 
 // The fingerprint only narrows a search and detects decay. Different chunks may have the same one.
 pub data Chunk { container: u32, offset: u32, size: u32, fingerprint: u32 }
@@ -21,6 +21,7 @@ pub type ChunkTable {
 }
   claim @count == @slots.count(chunk => chunk.size > 0)
   claim @total_size == @slots.sum(chunk => Int(chunk.size))
+  claim @slots.size <= id_count
 
 pub fn ChunkTable.new() -> ChunkTable { ChunkTable {} }
 
@@ -100,3 +101,10 @@ pub fn ChunkTable.entries_where(self, is_wanted: fn(Chunk) -> Bool) -> List<Entr
 }
 
 pub fn ChunkTable.entries(self) -> List<Entry> { @entries_where(_ => true) }
+
+pub proof fn total_size_by_ids(chunks: ChunkTable) {
+  claim chunks.total_size == range_list(0, id_count).sum(id => chunks.size_of(id))
+
+  prove chunks.total_size == range_list(0, chunks.slots.size).sum(id => chunks.size_of(id))
+  prove range_list(chunks.slots.size, id_count).sum(id => chunks.size_of(id)) == 0
+}

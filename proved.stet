@@ -1,5 +1,6 @@
 // Laws about several calls. This file is only here for its proofs.
 
+import ./artstore { Store }
 import ./catalog { Catalog }
 import ./recipe { ChunkId }
 import ./references { is_used }
@@ -16,3 +17,27 @@ pub fn predict_then_delete(edit catalog: Catalog, names: Set<Text>) -> List<Chun
   _ = catalog.change_files(names, Map())
   predicted
 }
+
+// A deletion frees the number of bytes that was predicted, and the store shrinks by that many.
+pub fn predict_then_measure(edit store: Store, names: [Text]) -> Savings {
+  claim if succeeds { result.predicted == result.reported == result.measured }
+
+  before = store.stats().chunk_bytes
+  predicted = store.freed_by_deleting(names)
+  reported = store.delete(names)
+  Savings { predicted, reported, measured: before - store.stats().chunk_bytes }
+}
+
+pub data Savings { predicted: Int, reported: Int, measured: Int }
+
+// `save_from` is generic, so it's only proved for the sources that something gives it. This one may
+// give any pieces, and fail at any point.
+pub fn save_from_any_source(edit store: Store, name: Str) {
+  store.save_from(name, () => Source.next_piece())
+}
+
+pub port Source {
+  next_piece() -> List<u8>? fails SourceFailed
+}
+
+pub data SourceFailed {}

@@ -5,6 +5,8 @@
 
 pub type ChunkId = u32
 
+pub const id_count = 1 << 32
+
 // The chunks from `first` up to `end`, which isn't included.
 pub data Run { first: ChunkId, end: ChunkId } where first < end
 

@@ -42,26 +42,7 @@ pub fn Store.save_all(edit self, files: Map<Text, List<u8>>) fails DeviceFailed 
 // that fails, nothing is saved. The sizes of the pieces don't affect where the file is cut.
 pub fn Store.save_from<E>(edit self, name: Str, next_piece: fn() -> List<u8>? fails E)
     fails DeviceFailed | Error | E uses Device {
-  @save_batch((edit store, edit draft) => {
-    var recipe = Recipe {}, uncut = List<u8>()
-    while next_piece() is some(piece) {
-      invariant store.can_take_back(draft) and store.accounts_for(draft, recipe)
-      invariant draft.batch.saved.is_empty()
-
-      uncut.extend(piece)
-      if uncut.size < 2 * store.chunker.max_size { continue }
-
-      // Another Store may have changed the disk while the caller's code ran. Waiting for enough
-      // bytes makes this one check for every few chunks, however small the pieces are.
-      store.check_is_current()
-      stored = store.add_chunks(uncut, store.chunker.max_size, edit recipe, edit draft)
-      uncut.remove_range(0, stored)
-    }
-
-    store.check_is_current()
-    _ = store.add_chunks(uncut, 1, edit recipe, edit draft)
-    draft.batch.saved[name] = recipe
-  })
+  @save_batch((edit store, edit draft) => store.add_pieces(name, next_piece, edit draft))
 }
 
 // Commits the files that `fill` adds, or else takes back their chunks.
@@ -150,6 +131,38 @@ fn Store.add_file(edit self, name: Str, contents: [u8], edit draft: Draft) {
 
   var recipe = Recipe {}
   _ = @add_chunks(contents, 1, edit recipe, edit draft)
+  draft.batch.saved[name] = recipe
+}
+
+fn Store.add_pieces<E>(
+  edit self,
+  name: Str,
+  next_piece: fn() -> List<u8>? fails E,
+  edit draft: Draft,
+) {
+  proved require @can_take_back(draft) and @catalog.is_ready_for(draft.batch.saved)
+  proved require draft.batch.saved.is_empty()
+  claim @can_take_back(draft)
+  claim if succeeds {
+    @catalog.is_ready_for(draft.batch.saved) and draft.batch.saved.has(name)
+  }
+
+  var recipe = Recipe {}, uncut = List<u8>()
+  while next_piece() is some(piece) {
+    invariant @can_take_back(draft) and @accounts_for(draft, recipe)
+
+    uncut.extend(piece)
+    if uncut.size < 2 * @chunker.max_size { continue }
+
+    // Another Store may have changed the disk while the caller's code ran. Waiting for enough bytes
+    // makes this one check for every few chunks, however small the pieces are.
+    @check_is_current()
+    stored = @add_chunks(uncut, @chunker.max_size, edit recipe, edit draft)
+    uncut.remove_range(0, stored)
+  }
+
+  @check_is_current()
+  _ = @add_chunks(uncut, 1, edit recipe, edit draft)
   draft.batch.saved[name] = recipe
 }
 
