@@ -9,9 +9,9 @@ pub module
 part repacking, saving
 
 import xxh
-import ./batch { Batch, entry_size, file_size, places }
+import ./batch { Batch, entry_size, file_size, listed_size, places }
 import ./catalog { Catalog, has_changed }
-import ./chunk_table { Chunk, Entry }
+import ./chunk_table { Chunk, Entry, same_ids_same_count }
 import ./chunker { Chunker }
 import ./containers { Containers, Head }
 import ./device { Device, DeviceFailed }
@@ -42,6 +42,8 @@ pub unique type Store {
 }
   // However a call ends, every chunk that a file uses is stored, and no other chunk is.
   claim @is_stale or @catalog.has_just_used_chunks()
+  // The journal always has room for a snapshot, and so for any deletion.
+  claim @is_stale or @has_journal_room_for(Map())
   // A stale Store refuses every call, and stays stale.
   claim every pub method {
     if old @is_stale { fails and @is_stale }
@@ -50,6 +52,10 @@ pub unique type Store {
   claim every pub method {
     if Store.commit failed _ or Store.repack failed _ { @is_stale }
   }
+
+spec fn Store.has_journal_room_for(self, saved: Map<Text, Recipe>) -> Bool {
+  @catalog.encoded_size() + listed_size(saved) <= @journal.max_snapshot_size()
+}
 
 pub data Stats {
   files: Int,
@@ -86,6 +92,8 @@ pub fn Store.open() -> Store fails DeviceFailed | Error uses Device {
     if not catalog.replay(batch) { fail Error.damaged }
   })
 
+  // Records that fit in half of the journal can't add up to more, but no proof covers the disk.
+  if catalog.snapshot_size() > journal.max_snapshot_size() { fail Error.damaged }
   Store.assemble(plan, catalog, journal)
 }
 
@@ -97,6 +105,7 @@ fn is_possible(entry: Entry, plan: Layout) -> Bool {
 
 fn Store.assemble(plan: Layout, take catalog: Catalog, take journal: Journal) -> Store {
   proved require catalog.has_just_used_chunks()
+  proved require catalog.encoded_size() <= journal.max_snapshot_size()
 
   index = FingerprintIndex.of(catalog.chunks)
   containers = Containers.of(plan, catalog.chunks)
@@ -146,6 +155,7 @@ pub fn Store.freed_by_deleting(self, names: [Text]) -> Int fails Error {
 // Deletes all of these files in one batch, and returns how many bytes of chunks that freed. It
 // works however full the disk is.
 pub fn Store.delete(edit self, names: [Text]) -> Int fails DeviceFailed | Error uses Device {
+  claim not fails Error.disk_full and not fails Error.journal_full
   claim if succeeds { result == (old @catalog).bytes_only_used_by(Set.of(names)) }
   claim if succeeds {
     result == old @catalog.chunks.total_size - @catalog.chunks.total_size
@@ -209,6 +219,8 @@ fn Store.check_is_current(self) {
 // Applies a batch whose chunks are already placed, and makes it durable.
 fn Store.commit(edit self, batch: Batch) {
   proved require @is_stale and @catalog.is_ready_for(batch.saved)
+  proved require @has_journal_room_for(batch.saved)
+  claim if succeeds { @has_journal_room_for(Map()) }
   claim @is_stale
   claim if succeeds {
     @catalog.has_just_used_chunks()
@@ -232,7 +244,12 @@ fn Store.commit(edit self, batch: Batch) {
 
   @containers.flush()
   freed = @catalog.change_files(batch.deleted, batch.saved)
-  @journal.commit(batch.encode(), () => @catalog.snapshot().encode())
+  @journal.commit(batch.encode(), () => {
+    snapshot = @catalog.snapshot().encode()
+    prove snapshot.size <= @journal.max_snapshot_size()
+    snapshot
+  })
+
   for chunk in freed { @containers.release(chunk) }
 }
 

@@ -26,7 +26,14 @@ pub const entry_size = 5 * 4
 
 pub fn file_size(name: Str, recipe: Recipe) -> Int { 4 + name.size + 4 + 2 * 4 * recipe.runs.size }
 
+// The bytes that these files take in a batch.
+pub spec fn listed_size(files: Map<Text, Recipe>) -> Int {
+  files.entry_list().sum(file => 8 + file.key.size + 8 * file.value.runs.size)
+}
+
 pub fn Batch.encode(self) -> List<u8> {
+  claim if @deleted.is_empty() { result.size == 12 + 20 * @placed.size + listed_size(@saved) }
+
   var out = List<u8>()
   out.put_le32(u32(@placed.size))
   for entry in @placed {

@@ -2,7 +2,7 @@
 
 part proofs/catalog
 
-import ./batch { Batch, empty_size, entry_size, file_size, places }
+import ./batch { Batch, empty_size, entry_size, file_size, listed_size, places }
 import ./chunk_table { Chunk, ChunkTable, Entry, total_size_by_ids }
 import ./recipe { ChunkId, Recipe, Run, id_count }
 import ./references { References, is_only_used_by, is_used }
@@ -15,6 +15,12 @@ pub type Catalog {
 
   // The bytes that the files take in a snapshot.
   files_size: Int,
+}
+  claim @files_size == listed_size(@references.files)
+
+// The bytes that a snapshot takes.
+pub spec fn Catalog.encoded_size(self) -> Int {
+  12 + 20 * @chunks.count + listed_size(@references.files)
 }
 
 // No chunk that a file uses is missing, and none has leaked.
@@ -85,6 +91,8 @@ pub fn Catalog.change_files(
     deletion_frees(old self, self, deleted)
   }
 
+  claim @encoded_size() <= (old self).encoded_size() + listed_size(saved)
+
   // A new version may share chunks with the one it replaces, so none is freed until it's in.
   released = @remove_files(deleted)
   @add_files(saved)
@@ -126,6 +134,8 @@ fn Catalog.remove_files(edit self, names: Set<Text>) -> List<Run> {
     any _, recipe in old @references.files { recipe.runs.has(run) }
   }
 
+  claim @files_size <= old @files_size
+
   spec before = @references.files
   var released = List<Run>()
   for name in names {
@@ -159,6 +169,8 @@ fn Catalog.add_files(edit self, files: Map<Text, Recipe>) {
 
   claim every name, _ in files { not (old @references.files).has(name) }
 
+  claim @files_size == old @files_size + listed_size(files)
+
   spec before = @references.files
   for name, recipe in files {
     invariant every other: Text {
@@ -180,6 +192,8 @@ fn free_unreferenced(edit chunks: ChunkTable, references: References, runs: [Run
   claim every id: ChunkId {
     chunks.get(id) == if is_garbage(references, runs, id) { none } else { (old chunks).get(id) }
   }
+
+  claim chunks.count <= (old chunks).count
 
   var freed = List<Chunk>()
   for run in runs {
@@ -243,10 +257,16 @@ pub fn Catalog.content_size(self, recipe: Recipe) -> Int {
 
 // Returns one batch that turns an empty catalog into this one.
 pub fn Catalog.snapshot(self) -> Batch {
+  claim if result.encode() returns bytes { bytes.size == @encoded_size() }
+
   Batch { placed: @chunks.entries(), saved: @references.files }
 }
 
-pub fn Catalog.snapshot_size(self) -> Int { empty_size + @chunks.count * entry_size + @files_size }
+pub fn Catalog.snapshot_size(self) -> Int {
+  claim result == @encoded_size()
+
+  empty_size + @chunks.count * entry_size + @files_size
+}
 
 // Applies a batch from the journal. Returns false if it doesn't follow from the ones before it, and
 // the catalog is then of no use.

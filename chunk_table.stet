@@ -94,17 +94,40 @@ pub fn ChunkTable.each(self, visit: fn(ChunkId, Chunk)) {
 
 pub fn ChunkTable.entries_where(self, is_wanted: fn(Chunk) -> Bool) -> List<Entry> {
   claim every entry in result { @get(entry.id) == some(entry.chunk) }
+  claim result.size == @slots.count(chunk => chunk.size > 0 and is_wanted(chunk))
 
   var entries = List<Entry>()
   @each((id, chunk) => if is_wanted(chunk) { entries.push(Entry { id, chunk }) })
   entries
 }
 
-pub fn ChunkTable.entries(self) -> List<Entry> { @entries_where(_ => true) }
+pub fn ChunkTable.entries(self) -> List<Entry> {
+  claim result.size == @count
+
+  @entries_where(_ => true)
+}
 
 pub proof fn total_size_by_ids(chunks: ChunkTable) {
   claim chunks.total_size == range_list(0, id_count).sum(id => chunks.size_of(id))
 
   prove chunks.total_size == range_list(0, chunks.slots.size).sum(id => chunks.size_of(id))
   prove range_list(chunks.slots.size, id_count).sum(id => chunks.size_of(id)) == 0
+}
+
+pub proof fn same_ids_same_count(a: ChunkTable, b: ChunkTable) {
+  require every id: ChunkId { a.has(id) == b.has(id) }
+  claim a.count == b.count
+
+  count_by_ids(a)
+  count_by_ids(b)
+  prove every id in 0..id_count {
+    a.has(u32(id)) == b.has(u32(id)) and (a.size_of(id) > 0) == (b.size_of(id) > 0)
+  }
+}
+
+proof fn count_by_ids(chunks: ChunkTable) {
+  claim chunks.count == range_list(0, id_count).count(id => chunks.size_of(id) > 0)
+
+  prove chunks.count == range_list(0, chunks.slots.size).count(id => chunks.size_of(id) > 0)
+  prove range_list(chunks.slots.size, id_count).count(id => chunks.size_of(id) > 0) == 0
 }

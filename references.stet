@@ -1,5 +1,6 @@
 // The saved files, and how many references they hold to each chunk.
 
+import ./batch { file_size, listed_size }
 import ./recipe { ChunkId, Recipe, Run, appearances }
 
 pub type References { pub readonly files: Map<Text, Recipe> = Map(), counts: List<u32> = [] }
@@ -21,6 +22,8 @@ pub fn References.add(edit self, name: Str, take recipe: Recipe) {
     other == name or @files.get(other) == (old @files).get(other)
   }
 
+  claim listed_size(@files) == listed_size(old @files) + file_size(name, old recipe)
+
   @counts.grow_to(recipe.id_limit(), 0)
   increment(edit @counts, recipe.runs)
   @files[name] = recipe
@@ -31,6 +34,10 @@ pub fn References.remove(edit self, name: Str) -> Recipe? {
   claim result == (old @files).get(name) and not @files.has(name)
   claim every other: Text {
     other == name or @files.get(other) == (old @files).get(other)
+  }
+
+  claim if result is some(removed) {
+    listed_size(@files) == listed_size(old @files) - file_size(name, removed)
   }
 
   recipe = try @files.swap_remove(name)

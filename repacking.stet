@@ -41,6 +41,7 @@ fn Store.repack(edit self, wasteful: Set<u32>) {
   @containers.close(wasteful)
   live = @catalog.chunks.entries_where(chunk => wasteful.has(chunk.container))
   for _, entries in live.group_by(entry => entry.chunk.container) {
+    invariant @has_journal_room_for(Map())
     invariant @is_stale and @catalog.has_just_used_chunks()
     invariant @catalog.has_same_contents(old @catalog)
 

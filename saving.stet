@@ -49,10 +49,12 @@ pub fn Store.save_from<E>(edit self, name: Str, next_piece: fn() -> List<u8>? fa
 fn Store.save_batch<E>(edit self, fill: fn(edit Store, edit Draft) fails E) {
   claim if old @is_stale { fails and @is_stale }
   claim if Store.commit failed _ or Store.repack failed _ { @is_stale }
+  claim if fails and not @is_stale { identical(@catalog.references, old @catalog.references) }
 
   @check_can_change()
   @repack_mostly_dead()  // A crash may have interrupted the last one.
   head = @containers.head
+  spec before = @catalog.chunks
   var draft = Draft {}
   @is_stale = true
   {
@@ -60,6 +62,8 @@ fn Store.save_batch<E>(edit self, fill: fn(edit Store, edit Draft) fails E) {
     @check_journal_room(draft.batch)
   } catch e {
     @take_back(draft, head)
+    proof same_ids_same_count(before, @catalog.chunks)
+    @is_stale = false
     fail e
   }
 
@@ -76,7 +80,7 @@ fn Store.save_batch<E>(edit self, fill: fn(edit Store, edit Draft) fails E) {
 // if the device is what failed.
 fn Store.take_back(edit self, draft: Draft, head: Head?) {
   proved require @can_take_back(draft)
-  claim not @is_stale and identical(@catalog.references, old @catalog.references)
+  claim @is_stale and @catalog.has_just_used_chunks()
 
   spec before = @catalog.chunks
   for at, entry in draft.batch.placed {
@@ -89,11 +93,12 @@ fn Store.take_back(edit self, draft: Draft, head: Head?) {
   }
 
   @containers.rewind(head)
-  @is_stale = false
 }
 
 // As long as a snapshot fits in the journal, any later deletion can be recorded.
 fn Store.check_journal_room(self, batch: Batch) {
+  claim succeeds == @has_journal_room_for(batch.saved)
+
   var size = @catalog.snapshot_size()
   for name, recipe in batch.saved { size += file_size(name, recipe) }
   if size > @journal.max_snapshot_size() { fail Error.journal_full }

@@ -141,6 +141,30 @@ test "a save is refused when the journal couldn't hold a snapshot with it" {
   expect Store.open().read("x".repeat(6096)) == "art".bytes
 }
 
+test "files that are saved together have to fit in the journal together" {
+  var store = Store.create(small)
+  store.save("kept", "art")
+
+  // That leaves 6144 - 52 bytes, and each of these files takes 16 besides its name.
+  sizes = each([2000, 2000, 2044], [6042, 1, 1], [1, 1, 6042])
+  expect store.save_all(copies_named(sizes, "!")) fails Error.journal_full
+  expect store.names() == ["kept"]
+  store.save_all(copies_named(sizes, ""))
+  expect Store.open().stats().files == 4
+  for name in store.names() { _ = store.delete([name]) }
+  expect Store.open().stats().chunks == 0
+}
+
+// Returns files whose names have these sizes, apart from an ending on the first.
+fn copies_named(sizes: [Int], ending: Str) -> Map<Text, List<u8>> {
+  var files = Map<Text, List<u8>>()
+  for index, size in sizes {
+    files["{index}".repeat(size) + if index == 0 { ending } else { "" }] = "art".bytes
+  }
+
+  files
+}
+
 test "a store isn't made over another, or found where there's none" {
   expect Store.open() fails Error.not_a_store
   expect Store.create() fails Error.disk_too_small
