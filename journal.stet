@@ -55,7 +55,8 @@ pub fn Journal.max_snapshot_size(self) -> Int { room_at(@layout, 0, @layout.half
 // this writes a snapshot instead, which has to include the batch's changes.
 pub fn Journal.commit(edit self, take batch: List<u8>, snapshot: fn() -> List<u8>) {
   claim if succeeds { write_record returned _ }
-  claim never uses Device except [write_record, forget_unfinished_snapshot, snapshot]
+  claim never uses Device except [write_record, header.erase_second_copy, snapshot]
+  claim before header.erase_second_copy { write_record never called }
 
   if batch.size <= room_at(@layout, @newest.generation, @newest.end()) {
     @newest = write_record(@newest.end(), @newest.generation, @newest.checksum, batch)
@@ -65,21 +66,13 @@ pub fn Journal.commit(edit self, take batch: List<u8>, snapshot: fn() -> List<u8
   body = snapshot()
   if body.size > @max_snapshot_size() { panic("a save is refused unless its snapshot would fit") }
   generation = @newest.generation + 1
-  forget_unfinished_snapshot(@layout.half_start(generation))
-  @newest = write_record(@layout.half_start(generation), generation, 0, body)
-}
+  at = @layout.half_start(generation)
 
-// A crash may have left a snapshot's header in the second copy alone, behind the older header that
-// it was to replace. That has to go before its body is overwritten, or a crash that spoiled the
-// first copy would bring it back.
-fn forget_unfinished_snapshot(at: Size) {
-  claim never uses Device except [header.erase_second_copy, Device.sync]
-  claim if succeeds {
-    after Device.write(_, _) returned _ { Device.sync returned _ }
-  }
-
+  // A crash may have left another snapshot's header in the second copy alone, behind the older one
+  // that it was to replace. A crash that spoiled the first copy would bring it back, without its
+  // body, so it's erased along with what's synced before the new header is written.
   header.erase_second_copy(at)
-  Device.sync()
+  @newest = write_record(at, generation, 0, body)
 }
 
 fn Record.end(self) -> Size { @at + header.disk_size + @size.round_up(sector_size) }

@@ -68,7 +68,7 @@ test "two crashes in a row keep each batch whole or not at all" {
         for _ in 0..earlier { append(edit disk, [9]) }
         _ = append_through_crash(edit disk, batch_from(1), first, :scrambles(100 * seed + first))
         was_cut = append_through_crash(edit disk, batch_from(2), second, :scrambles(seed - second))
-        expect second < 15 or not was_cut
+        expect second < 14 or not was_cut
       }
     }
   }
