@@ -96,6 +96,15 @@ test "a decayed header loses nothing, and a decayed body is reported" {
   expect state_on(edit disk) fails Error.damaged
 }
 
+test "a header whose record would leave its half of the journal is damage" {
+  var disk = new_disk()
+  with Device = edit disk {
+    header.write(recover().0.newest.end(), [0, each(u64(1) << 20, u64.max_value()), 0])
+  }
+
+  expect state_on(edit disk) fails Error.damaged
+}
+
 // A disk that lists everything that a power cut could leave on it. It does so at each sync, since a
 // cut between two writes is like a later one that loses the second.
 type ForkingDisk { durable: List<u8>, cached: List<u8>, outcomes: Set<List<u8>> = Set() }

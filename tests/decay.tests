@@ -10,6 +10,12 @@ test "a flipped bit in any sector is harmless or reported, and never loses a fil
       files["{number % 4}"] = design(number % 2, "NO. {number}", 2000)
       store.save("{number % 4}", files["{number % 4}"])
     }
+
+    // These are a chunk of the largest size, and one that's smaller than any cut would make.
+    for name, size in Map.of_pairs([("solid", 1024), ("tiny", 10)]) {
+      files[name] = List.filled(size, u8(255))
+      store.save(name, files[name])
+    }
   }
 
   var reported = 0

@@ -49,18 +49,19 @@ test "saving under the same name replaces the file, and frees what only the old 
   expect store.read("shirt") == design(3, "V9", 3000) and store.stats().chunk_bytes == 3002
 }
 
-// Returns two texts of the same size whose hashes have the same low 32 bits.
-fn colliding_slogans() -> (Text, Text) {
+// Returns two texts whose hashes have the same low 32 bits.
+fn colliding_slogans(is_same_size: Bool) -> (Text, Text) {
   var seen = Map<u32, Text>(), number = 0
   loop {
-    slogan = "SLOGAN {number.zero_pad(9)}"
-    if seen.put(u32.wrap(xxh.xxh64(slogan)), slogan) is some(other) { return (other, slogan) }
+    slogan = "SLOGAN {number.zero_pad(if is_same_size { 9 } else { 9 + number % 20 })}"
     number += 1
+    other = seen.put(u32.wrap(xxh.xxh64(slogan)), slogan) else continue
+    if (other.size == slogan.size) == is_same_size { return (other, slogan) }
   }
 }
 
 test "chunks with the same fingerprint but different bytes aren't shared" {
-  (first, second) = colliding_slogans()
+  (first, second) = colliding_slogans(each(true, false))
   var store = Store.create(small)
   for name in ["1", "2", "3", "4"] {
     store.save(name, if name is "1" | "3" { first } else { second })
@@ -139,6 +140,25 @@ test "a save is refused when the journal couldn't hold a snapshot with it" {
   expect store.stats().chunks == 0
   store.save("x".repeat(6096), "art")
   expect Store.open().read("x".repeat(6096)) == "art".bytes
+}
+
+// A snapshot has 6144 bytes, and each chunk takes 20 of them.
+test "a store that has as many chunks as its journal can list opens again" {
+  chunks = Model {}.cut(noise(1, 100_000))
+  with Device = disk_with(30) {
+    var store = Store.create(small)
+    expect store.save("", chunks[..306].join([])) fails Error.journal_full
+    store.save("", chunks[..305].join([]))
+    expect Store.open().read("") == chunks[..305].join([])
+  }
+}
+
+test "a store that's made where one was wiped has none of its files" {
+  var store = Store.create(small)
+  for number in 0..each(1..12) { store.save("{number}", "art") }
+  Device.write(0, [u8(0); 1024])
+  _ = Store.create(small)
+  expect Store.open().names().is_empty()
 }
 
 test "files that are saved together have to fit in the journal together" {

@@ -1,4 +1,4 @@
-import artstore { Error, Store }
+import artstore { Error, Options, Store }
 import ../device { Device }
 import ./samples { disk_with, files_in, noise, small }
 
@@ -23,6 +23,22 @@ test "a Store that's out of date never returns another file's bytes" {
   _ = first.delete(["shirt"])
   first.save("mug", noise(2, 100))
   expect second.read("shirt") fails Error.stale
+}
+
+test "a Store that's out of date lists the files that it knew, and reads those that are intact" {
+  var first = Store.create(small)
+  first.save("shirt", noise(1, 100))
+  second = Store.open()
+  first.save("mug", noise(2, 100))
+  expect files_in(second) == Map.of_pairs([("shirt", noise(1, 100))])
+}
+
+test "a Store doesn't write to a disk that has the same journal but another layout" {
+  var store = Store.create(small)
+  with Device = disk_with(8) {
+    _ = Store.create(Options { ..small, container_size: 8192 })
+    expect store.save("mug", "art") fails Error.stale
+  }
 }
 
 test "a Store doesn't write to the wrong disk, even if their last batches are the same" {
