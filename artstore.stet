@@ -14,7 +14,7 @@ import ./catalog { Catalog, has_changed }
 import ./chunk_table { Chunk, Entry, same_ids_same_count }
 import ./chunker { Chunker }
 import ./containers { Containers, Head }
-import ./device { Device, DeviceFailed }
+import ./device { Device, DeviceFailed, has_never_failed }
 import ./errors
 import ./fingerprint_index { FingerprintIndex }
 import ./journal { Journal }
@@ -44,6 +44,10 @@ pub unique type Store {
   claim @is_stale or @catalog.has_just_used_chunks()
   // The journal always has room for a snapshot, and so for any deletion.
   claim @is_stale or @has_journal_room_for(Map())
+  // No method hides a failure of the device.
+  claim every pub method {
+    if succeeds { has_never_failed() }
+  }
   // A stale Store refuses every call, and stays stale.
   claim every pub method {
     if old @is_stale { fails and @is_stale }
@@ -70,6 +74,8 @@ pub data Stats {
 
 // Makes an empty store on a disk that doesn't have one.
 pub fn Store.create(options: Options = Options {}) -> Store fails DeviceFailed | Error uses Device {
+  claim if succeeds { has_never_failed() }
+
   if Layout.read() is not none { fail Error.already_a_store }
   plan = Layout.plan(Device.size(), options)
   journal = Journal.create(plan, Batch {}.encode())
@@ -155,6 +161,7 @@ pub fn Store.freed_by_deleting(self, names: [Text]) -> Int fails Error {
 // Deletes all of these files in one batch, and returns how many bytes of chunks that freed. It
 // works however full the disk is.
 pub fn Store.delete(edit self, names: [Text]) -> Int fails DeviceFailed | Error uses Device {
+  claim if succeeds { @containers.mostly_dead().is_empty() }
   claim not fails Error.disk_full and not fails Error.journal_full
   claim if succeeds { result == (old @catalog).bytes_only_used_by(Set.of(names)) }
   claim if succeeds {
@@ -232,7 +239,7 @@ fn Store.commit(edit self, batch: Batch) {
       )
   }
 
-  claim if succeeds { Device.write never failed and Device.sync never failed }
+  claim if succeeds { has_never_failed() }
   claim if batch.deleted.is_empty() and batch.saved.is_empty() { identical(@catalog, old @catalog) }
   claim if succeeds and batch.saved.is_empty() {
     old @catalog.chunks.total_size - @catalog.chunks.total_size

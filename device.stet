@@ -25,6 +25,10 @@ pub port Device {
   sync() keeps fails DeviceFailed
 }
 
+internal spec fn has_never_failed() -> Bool {
+  Device.read never failed and Device.write never failed and Device.sync never failed
+}
+
 // Adds zeros up to the end of a sector.
 internal fn pad_to_sector(edit bytes: List<u8>) {
   bytes.grow_to(bytes.size.round_up(sector_size), 0)

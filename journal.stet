@@ -9,7 +9,7 @@
 // generation left behind, and a body that doesn't match its header can only be damage.
 
 import xxh
-import ./device { Device, pad_to_sector, sector_size }
+import ./device { Device, has_never_failed, pad_to_sector, sector_size }
 import ./errors { Error }
 import ./header
 import ./layout { Layout }
@@ -26,6 +26,8 @@ pub fn Journal.create(layout: Layout, take snapshot: List<u8>) -> Journal {
 
 // Passes the newest snapshot to `replay`, and then each later batch.
 pub fn Journal.open<E>(layout: Layout, replay: fn([u8]) fails E) -> Journal {
+  claim if succeeds { has_never_failed() }
+
   // A program that crashed may have left its last header in the disk's cache. That has to be
   // durable before the room that its batch freed is used again.
   Device.sync()
@@ -34,6 +36,8 @@ pub fn Journal.open<E>(layout: Layout, replay: fn([u8]) fails E) -> Journal {
   replay(read_body(layout, snapshot, 0))
   var newest = snapshot
   while read_record(newest.end()) is some(batch) {
+    invariant has_never_failed()
+
     replay(read_body(layout, batch, newest.checksum))
     newest = batch
   }
@@ -43,6 +47,8 @@ pub fn Journal.open<E>(layout: Layout, replay: fn([u8]) fails E) -> Journal {
 
 // Returns false if someone else has written to the journal, or if this is another disk.
 pub fn Journal.is_current(self) -> Bool {
+  claim if succeeds { has_never_failed() }
+
   Layout.read() == @layout
     and newest_snapshot(@layout)?.generation == @newest.generation
     and read_record(@newest.at) == @newest
@@ -120,6 +126,8 @@ fn read_body(layout: Layout, record: Record, seed: u64) -> List<u8> {
 }
 
 fn newest_snapshot(layout: Layout) -> Record? {
+  claim if succeeds { has_never_failed() }
+
   snapshots = [u64(0), 1].filter_map(half => read_record(layout.half_start(half)))
   snapshots.max_by(record => record.generation)
 }

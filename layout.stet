@@ -3,7 +3,7 @@
 
 import ./chunk_table { Chunk }
 import ./chunker { AverageSize }
-import ./device { Device, sector_size }
+import ./device { Device, has_never_failed, sector_size }
 import ./errors { Error }
 import ./header
 
@@ -59,6 +59,8 @@ pub fn Layout.write(self) {
 
 // Returns none if the disk has no store.
 pub fn Layout.read() -> Layout? {
+  claim if succeeds { has_never_failed() }
+
   if Device.size() < header.disk_size { return none }
   [format, average, container_size, journal_size, count] = try header.read(0, 5) else return none
   if format != magic { return none }

@@ -6,6 +6,7 @@ part of artstore
 // containers are repacked without asking, so this is for when the disk is full.
 pub fn Store.compact(edit self) fails DeviceFailed | Error uses Device {
   claim if succeeds { @catalog.has_same_contents(old @catalog) }
+  claim if succeeds { @containers.mostly_dead().is_empty() }
 
   @check_can_change()
   @repack(@containers.wasting_more_than(@chunker.max_size))
@@ -18,6 +19,7 @@ fn Store.repack_mostly_dead(edit self) {
   claim @is_stale == fails
   claim if succeeds { Store.commit never failed and Store.repack never failed }
   claim if succeeds { @catalog.has_same_contents(old @catalog) }
+  claim if succeeds { has_never_failed() and @containers.mostly_dead().is_empty() }
 
   loop {
     wasteful = @containers.mostly_dead()
@@ -33,6 +35,7 @@ fn Store.repack(edit self, wasteful: Set<u32>) {
     Store.commit never failed and @catalog.has_same_contents(old @catalog)
   }
 
+  claim if succeeds { has_never_failed() }
   claim before Containers.release {
     after Containers.relocate returned _ { Journal.commit returned _ }
   }

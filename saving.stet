@@ -50,6 +50,7 @@ fn Store.save_batch<E>(edit self, fill: fn(edit Store, edit Draft) fails E) {
   claim if old @is_stale { fails and @is_stale }
   claim if Store.commit failed _ or Store.repack failed _ { @is_stale }
   claim if fails and not @is_stale { identical(@catalog.references, old @catalog.references) }
+  claim if succeeds { @containers.mostly_dead().is_empty() }
 
   @check_can_change()
   @repack_mostly_dead()  // A crash may have interrupted the last one.
@@ -112,6 +113,8 @@ fn Store.add_files(edit self, files: Map<Text, List<u8>>, edit draft: Draft) {
   claim if succeeds {
     every name: Text { draft.batch.saved.has(name) == files.has(name) }
   }
+
+  claim if succeeds { has_never_failed() }
 
   for name, contents in files {
     invariant @can_take_back(draft) and @catalog.is_ready_for(draft.batch.saved)
@@ -182,6 +185,7 @@ fn Store.add_chunks(
   proved require @is_stale
   claim if (old self).can_take_back(old draft) { @can_take_back(draft) }
   claim if (old self).accounts_for(old draft, old recipe) { @accounts_for(draft, recipe) }
+  claim if succeeds { has_never_failed() }
   claim before Recipe.push(_, id) { last Store.first_chunk returned chosen and chosen == id }
 
   var at = 0
@@ -260,6 +264,15 @@ fn Store.store_chunk(edit self, bytes: [u8], edit draft: Draft) -> ChunkId {
       } else {
         was_just_read(chunk, bytes)
       }
+  }
+
+  // Bytes are only stored once a search has found no copy, and the index is then told of them.
+  claim before Containers.add {
+    last Store.find_copy(_, sought, _, _) returned none and sought == bytes
+  }
+
+  claim if succeeds and (old self).catalog.chunks.get(result) is none {
+    FingerprintIndex.add(id: result) called
   }
 
   fingerprint = fingerprint_of(bytes)
