@@ -91,6 +91,7 @@ pub fn Store.open() -> Store fails DeviceFailed | Error uses Device {
   plan = Layout.read() else fail Error.not_a_store
   var catalog = Catalog()
   journal = Journal.open(plan, bytes => {
+    // Each batch keeps this true, so it holds wherever a crash has ended the journal.
     invariant catalog.has_just_used_chunks()
 
     batch = Batch.decode(bytes) else fail Error.damaged

@@ -171,17 +171,7 @@ fn Catalog.add_files(edit self, files: Map<Text, Recipe>) {
 
   claim @files_size == old @files_size + listed_size(files)
 
-  spec before = @references.files
   for name, recipe in files {
-    invariant every other: Text {
-      @references.files.get(other)
-        == if files.has(other) and not _rest.has(other) {
-          files.get(other)
-        } else {
-          before.get(other)
-        }
-    }
-
     @references.add(name, recipe)
     @files_size += file_size(name, recipe)
   }
@@ -225,11 +215,7 @@ pub fn Catalog.move(edit self, placed: [Entry]) {
   claim @has_same_contents(old self)
   claim if (old self).has_just_used_chunks() { @has_just_used_chunks() }
 
-  for entry in placed {
-    invariant @has_same_contents(old self)
-
-    @chunks.put(entry.id, entry.chunk)
-  }
+  for entry in placed { @chunks.put(entry.id, entry.chunk) }
 }
 
 // The bytes of the chunks that only these files use.

@@ -111,7 +111,6 @@ pub proof fn total_size_by_ids(chunks: ChunkTable) {
   claim chunks.total_size == range_list(0, id_count).sum(id => chunks.size_of(id))
 
   prove chunks.total_size == range_list(0, chunks.slots.size).sum(id => chunks.size_of(id))
-  prove range_list(chunks.slots.size, id_count).sum(id => chunks.size_of(id)) == 0
 }
 
 pub proof fn same_ids_same_count(a: ChunkTable, b: ChunkTable) {
@@ -120,14 +119,10 @@ pub proof fn same_ids_same_count(a: ChunkTable, b: ChunkTable) {
 
   count_by_ids(a)
   count_by_ids(b)
-  prove every id in 0..id_count {
-    a.has(u32(id)) == b.has(u32(id)) and (a.size_of(id) > 0) == (b.size_of(id) > 0)
-  }
 }
 
 proof fn count_by_ids(chunks: ChunkTable) {
   claim chunks.count == range_list(0, id_count).count(id => chunks.size_of(id) > 0)
 
   prove chunks.count == range_list(0, chunks.slots.size).count(id => chunks.size_of(id) > 0)
-  prove range_list(chunks.slots.size, id_count).count(id => chunks.size_of(id) > 0) == 0
 }

@@ -36,8 +36,6 @@ pub fn Journal.open<E>(layout: Layout, replay: fn([u8]) fails E) -> Journal {
   replay(read_body(layout, snapshot, 0))
   var newest = snapshot
   while read_record(newest.end()) is some(batch) {
-    invariant has_never_failed()
-
     replay(read_body(layout, batch, newest.checksum))
     newest = batch
   }

@@ -10,7 +10,6 @@ proof fn sum_of_sorted_ids(ids: [ChunkId], end: Int, amount: fn(Int) -> Int) {
   claim ids.sum(id => amount(id)) == range_list(0, end).sum(amount)
 
   if ids.last() is some(last) {
-    prove every id in ids[..ids.size - 1] { id < last }
     sum_of_sorted_ids(ids[..ids.size - 1], last, amount)
     prove range_list(last + 1, end).sum(amount) == 0
   }
