@@ -1,6 +1,13 @@
 # Notes
 
 ## Open questions about the spec
+- **Is a 32-bit fingerprint enough for rule 1?** It's all that a read checks. So a chunk that has
+  decayed, or that another Store has overwritten since this one was opened, gets past it about once
+  in four billion times, or if someone crafts the new bytes. A Store that's out of date could refuse
+  to read at all, but then none could read while another saves.
+- **Should `open` repair a header?** A power cut can leave a header with one good copy, or with an
+  older header as its other copy. One flipped bit there can then silently lose the batches from that
+  point on. Repairing it would make `open` write to the disk, which it doesn't today.
 - **What is a batch?** The spec doesn't say. Here it's everything that one call changes, so a call
   that has returned is durable, and there's no `flush` to forget. A batch names each saved file with
   its chunks, which gain a reference, and each deleted file, whose chunks lose one. It holds no
@@ -28,9 +35,11 @@
   journal, even if the containers have room. The sizes are fixed when the store is created.
 - Up to half of each container may be dead, so a save may fail with `:disk_full` and then succeed
   after `compact`.
-- Only one Store may change a disk at a time. Once another has, a Store's changes fail with `:stale`,
-  as they do on the wrong disk. It still lists the files that it knew, and reads those that it can.
-- After a commit or a repacking has failed with `DeviceFailed`, every call fails with `:stale`.
+- Only one Store may change a disk at a time. Once another has, a Store's changes fail with
+  `:stale`, as they do on the wrong disk, and so does a `save_from` that was waiting for a piece. It
+  still lists the files that it knew, and reads those that it can.
+- After a commit or a repacking has failed with `DeviceFailed`, every call fails with `:stale`. If
+  the device fails a save before its commit, nothing has changed and the Store can still be used.
 - Decay is reported, and isn't repaired. A damaged chunk fails the reads of its files with
   `:damaged`, and saving such a file again stores a good copy for that file. A damaged batch fails
   `open`. A batch's header is stored twice, and if both copies are destroyed, the store opens as it

@@ -254,6 +254,8 @@ fn Store.commit(edit self, batch: Batch) {
   freed = @catalog.change_files(batch.deleted, batch.saved)
   @journal.commit(batch.encode(), () => {
     snapshot = @catalog.snapshot().encode()
+
+    // So the journal never finds a snapshot too large.
     prove snapshot.size <= @journal.max_snapshot_size()
     snapshot
   })
