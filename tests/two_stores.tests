@@ -68,3 +68,19 @@ test "a Store that saves in pieces doesn't overwrite what another has saved mean
   expect files_in(Store.open()) == Map.of_pairs([("quick", noise(99, 5000))])
   expect first.save("slow", "art") fails Error.stale
 }
+
+test "a Store that saves in pieces doesn't commit what another's refused save has overwritten" {
+  var first = Store.create(small), count = 0
+  first.save("shirt", "art")
+  var second = Store.open()
+  expect first.save_from("shirt", () => {
+    count += 1
+    if count == 5 {
+      expect second.save("huge", noise(99, 50_000)) fails Error.disk_full
+    }
+
+    if count < 6 { noise(count, 2000) } else { none }
+  }) fails Error.stale
+
+  expect Store.open().read("shirt") == "art".bytes
+}
