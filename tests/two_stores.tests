@@ -1,5 +1,5 @@
 import artstore { Error, Options, Store }
-import ../device { Device }
+import ../device { Device, DeviceFailed }
 import ./samples { disk_with, files_in, noise, small }
 
 with Device = disk_with(8)
@@ -83,4 +83,91 @@ test "a Store that saves in pieces doesn't commit what another's refused save ha
   }) fails Error.stale
 
   expect Store.open().read("shirt") == "art".bytes
+}
+
+type Attempt = save | save_too_much | save_from_a_source_that_fails | delete | compact
+data SourceFailed {}
+
+// However it ends, this leaves the file "kept" alone.
+fn attempt(edit store: Store, kind: Attempt) {
+  var count = 0
+  match kind {
+    :save => store.save("other", noise(99, 9000))
+    :save_too_much => store.save("other", noise(99, 50_000))
+    :save_from_a_source_that_fails => store.save_from("other", () => {
+      count += 1
+      if count > 5 { fail SourceFailed {} }
+      noise(-count, 2000)
+    })
+    :delete => _ = store.delete(store.names().filter(name => name == "spare"))
+    :compact => store.compact()
+  }
+}
+
+fn attempt_in_another_store(kind: Attempt, calls: Size?) {
+  var store = Store.open() catch e { panic("{e}") }
+  with Device = FailingCable { calls_left: calls else 1000 } {
+    attempt(edit store, kind) catch _ {}
+  }
+}
+
+// Passes some calls on to the disk, and fails the rest.
+type FailingCable { calls_left: Size }
+
+FailingCable is Device {
+  fn size(self) -> Size { Device.size() }
+
+  fn read(edit self, at: Size, edit into: [u8]) {
+    @count_call()
+    Device.read(at, edit into)
+  }
+
+  fn write(edit self, at: Size, bytes: [u8]) {
+    @count_call()
+    Device.write(at, bytes)
+  }
+
+  fn sync(edit self) {
+    @count_call()
+    Device.sync()
+  }
+}
+
+fn FailingCable.count_call(edit self) {
+  @calls_left = Size.of(@calls_left - 1) else fail DeviceFailed {}
+}
+
+type Attempts = List<(Attempt, Calls?)> where it.size <= 3
+type Calls = Int where 0 <= it < 32
+type PieceNumber = Int where 1 <= it <= 6
+
+// The other Store's attempts may succeed, be refused, or lose the device at any call.
+test "whatever another Store tries meanwhile, a save in pieces is whole or changes nothing" (
+  attempts: Attempts,
+  interruption: PieceNumber,
+) {
+  var first = Store.create(small), count = 0, contents = List<u8>()
+
+  // This leaves a container that's worth compacting, and a full one as the head.
+  for name, size in Map.of_pairs([("kept", 2048), ("spare", 512), ("gone", 1536), ("slow", 3900)]) {
+    first.save(name, noise(size, size))
+  }
+
+  _ = first.delete(["gone"])
+  first.save_from("slow", () => {
+    count += 1
+    if count == interruption {
+      for (kind, calls) in attempts { attempt_in_another_store(kind, calls) }
+    }
+
+    if count == 6 { return none }
+    contents.extend(noise(count, 2000))
+    noise(count, 2000)
+  }) catch Error(e) {
+    expect e == :stale and not attempts.is_empty()
+    contents = noise(3900, 3900)
+  }
+
+  files = files_in(Store.open())
+  expect files["slow"] == contents and files["kept"] == noise(2048, 2048)
 }
