@@ -36,8 +36,10 @@
 - Up to half of each container may be dead, so a save may fail with `:disk_full` and then succeed
   after `compact`.
 - Only one Store may change a disk at a time. Once another has, a Store's changes fail with
-  `:stale`, as they do on the wrong disk, and so does a `save_from` that was waiting for a piece. It
-  still lists the files that it knew, and reads those that it can.
+  `:stale`, as they do on the wrong disk. It still lists the files that it knew, and reads those
+  that it can.
+- A `save_from` fails with `:stale` if another Store has so much as begun a change while it waited
+  for a piece, even one that was refused.
 - After a commit or a repacking has failed with `DeviceFailed`, every call fails with `:stale`. If
   the device fails a save before its commit, nothing has changed and the Store can still be used.
 - Decay is reported, and isn't repaired. A damaged chunk fails the reads of its files with

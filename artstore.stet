@@ -176,7 +176,7 @@ pub fn Store.delete(edit self, names: [Text]) -> Int fails DeviceFailed | Error 
     }
   }
 
-  @check_can_change()
+  @begin_change()
   batch = Batch { deleted: @selection(names) }
   before = @catalog.chunks.total_size
   @is_stale = true
@@ -214,9 +214,10 @@ fn Store.check_not_stale(self) {
   if @is_stale { fail Error.stale }
 }
 
-fn Store.check_can_change(self) {
+fn Store.begin_change(self) {
   @check_not_stale()
   @check_is_current()
+  @journal.count_attempt()
 }
 
 // Two Stores that both changed one disk would overwrite each other's chunks.

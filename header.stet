@@ -30,6 +30,19 @@ pub fn erase(at: Size) { Device.write(at, [u8(0); disk_size]) }
 // A read doesn't see the second copy for as long as the first is whole.
 pub fn erase_second_copy(at: Size) { Device.write(at + sector_size, [u8(0); sector_size]) }
 
+// A place that has no header can hold one number, which isn't a header since it has no checksum.
+pub fn write_mark(at: Size, mark: u64) {
+  var sector = [u8(0); sector_size]
+  sector.store_le64(0, mark)
+  Device.write(at, sector)
+}
+
+pub fn read_mark(at: Size) -> u64 {
+  var bytes = [u8(0); 8]
+  Device.read(at, edit bytes)
+  bytes.load_le64(0)
+}
+
 fn is_whole(sector: [u8]) -> Bool {
   sector.load_le64(checksum_at) == xxh.xxh64(sector[..checksum_at])
 }

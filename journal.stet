@@ -53,6 +53,13 @@ pub fn Journal.is_current(self) -> Bool {
     and read_record(@newest.end()) is none
 }
 
+// A change that's abandoned has written to the containers, and yet leaves no record. So each change
+// starts by changing this number, which is kept where the next header will go. It needn't be
+// durable, since it only matters to a call that's under way.
+pub fn Journal.attempt_number(self) -> u64 { header.read_mark(@newest.end()) }
+
+pub fn Journal.count_attempt(self) { header.write_mark(@newest.end(), @attempt_number() +% 1) }
+
 pub fn Journal.max_snapshot_size(self) -> Int { room_at(@layout, 0, @layout.half_start(0)) }
 
 // Makes a batch durable, along with all that was written to the disk before it. If it doesn't fit,

@@ -8,7 +8,7 @@ pub fn Store.compact(edit self) fails DeviceFailed | Error uses Device {
   claim if succeeds { @catalog.has_same_contents(old @catalog) }
   claim if succeeds { @containers.mostly_dead().is_empty() }
 
-  @check_can_change()
+  @begin_change()
   @repack(@containers.wasting_more_than(@chunker.max_size))
   @repack_mostly_dead()
 }

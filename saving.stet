@@ -52,7 +52,7 @@ fn Store.save_batch<E>(edit self, fill: fn(edit Store, edit Draft) fails E) {
   claim if fails and not @is_stale { identical(@catalog.references, old @catalog.references) }
   claim if succeeds { @containers.mostly_dead().is_empty() }
 
-  @check_can_change()
+  @begin_change()
   @repack_mostly_dead()  // A crash may have interrupted the last one.
   head = @containers.head
   spec before = @catalog.chunks
@@ -155,6 +155,7 @@ fn Store.add_pieces<E>(
     @catalog.is_ready_for(draft.batch.saved) and draft.batch.saved.has(name)
   }
 
+  attempt = @journal.attempt_number()
   var recipe = Recipe {}, uncut = List<u8>()
   while next_piece() is some(piece) {
     invariant @can_take_back(draft) and @accounts_for(draft, recipe)
@@ -162,16 +163,23 @@ fn Store.add_pieces<E>(
     uncut.extend(piece)
     if uncut.size < 2 * @chunker.max_size { continue }
 
-    // Another Store may have changed the disk while the caller's code ran. Waiting for enough bytes
-    // makes this one check for every few chunks, however small the pieces are.
-    @check_is_current()
+    // Waiting for enough bytes makes this one check for every few chunks, however small the pieces
+    // are.
+    @check_is_undisturbed(attempt)
     stored = @add_chunks(uncut, @chunker.max_size, edit recipe, edit draft)
     uncut.remove_range(0, stored)
   }
 
-  @check_is_current()
+  @check_is_undisturbed(attempt)
   _ = @add_chunks(uncut, 1, edit recipe, edit draft)
   draft.batch.saved[name] = recipe
+}
+
+// While the caller's code ran, another Store may have taken a draft's room for free, and written
+// over its chunks.
+fn Store.check_is_undisturbed(self, attempt: u64) {
+  @check_is_current()
+  if @journal.attempt_number() != attempt { fail Error.stale }
 }
 
 // Stores chunks for as long as `lookahead` bytes are left, and returns how many bytes they had.

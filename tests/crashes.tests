@@ -43,7 +43,7 @@ type Change =
   | compact
 
 type Crash = of_program | loses_all | scrambles(Int)
-type Calls = Int where 0 <= it < 48
+type Calls = Int where 0 <= it < 50
 
 // What the program does once a change has been cut short.
 type Recovery =
@@ -302,7 +302,7 @@ test "a Store that outlives a failure at any call can be trusted, unless it says
     is_interrupted = world.crash_during(story()[step], calls, :of_program, :carries_on)
 
     // What the failed change left unsynced may be where this one goes.
-    _ = world.crash_during(save(:c, 3, 9), calls % 24, :scrambles(calls), :carries_on)
+    _ = world.crash_during(save(:c, 3, 9), calls % 26, :scrambles(calls), :carries_on)
     world.make(story()[step])
     world.check()
     world.delete_one_by_one()
@@ -372,12 +372,12 @@ test "a crash while a store is being made leaves an empty store or none" {
   }
 }
 
-// A save of this size reads the journal's headers, and then writes a whole container.
+// A save of this size makes seven calls to begin, and then writes a whole container.
 test "a save that the device fails before its commit leaves the Store as it was" {
   var world = World()
   world.make(save(:a, 0, 0))
   before = world.store.stats()
-  world.disk.fail_after(5)
+  world.disk.fail_after(7)
   expect world.send(save(:a, 5, 0)) fails DeviceFailed {}
   world.disk.restart()
   expect world.store.stats() == before
@@ -389,16 +389,16 @@ test "a save that the device fails before its commit leaves the Store as it was"
 
 test "a store whose commit failed refuses every call" {
   var world = World()
-  world.disk.fail_after(7)
+  world.disk.fail_after(9)
   expect world.make(save(:a, 0, 0)) fails DeviceFailed {}
   world.expect_every_call_refused()
 }
 
-// The first five calls only read the journal's headers.
+// The first seven calls only read the journal's headers and count the attempt.
 test "a store whose deletion or repacking failed at any later call refuses every call" {
   (step, change) =
     each((6, Change.delete([:a])), (7, Change.delete([:b, :d])), (11, Change.compact))
-  var calls = 5
+  var calls = 7
   loop {
     var world = World.before_step(step)
     world.disk.fail_after(calls)
@@ -407,7 +407,7 @@ test "a store whose deletion or repacking failed at any later call refuses every
     calls += 1
   }
 
-  expect calls >= 10
+  expect calls >= 12
 }
 
 fn World.expect_every_call_refused(edit self) {
