@@ -3,6 +3,7 @@
 
 import artstore { Options, Store }
 import random
+import xxh
 import ../simulated_disk { SimulatedDisk }
 
 pub const small = Options { average_chunk_size: 256, container_size: 4096, journal_size: 16_384 }
@@ -20,6 +21,17 @@ pub fn noise(seed: Int, size: Size) -> List<u8> {
 pub fn design(artwork: Int, slogan: Str, size: Size = 6000) -> List<u8> {
   bytes = noise(artwork, size)
   concat([bytes[..size / 2], slogan, bytes[size / 2..]])
+}
+
+// Returns two texts whose hashes have the same low 32 bits.
+pub fn colliding_slogans(is_same_size: Bool) -> (Text, Text) {
+  var seen = Map<u32, Text>(), number = 0
+  loop {
+    slogan = "SLOGAN {number.zero_pad(if is_same_size { 9 } else { 9 + number % 20 })}"
+    number += 1
+    other = seen.put(u32.wrap(xxh.xxh64(slogan)), slogan) else continue
+    if (other.size == slogan.size) == is_same_size { return (other, slogan) }
+  }
 }
 
 pub fn files_in(store: Store) -> Map<Text, List<u8>> {

@@ -2,7 +2,7 @@ import artstore { Error, Options, Store }
 import xxh
 import ../device { Device }
 import ./model { Model }
-import ./samples { design, disk_with, files_in, noise, small }
+import ./samples { colliding_slogans, design, disk_with, files_in, noise, small }
 
 with Device = disk_with(8)
 
@@ -47,17 +47,6 @@ test "saving under the same name replaces the file, and frees what only the old 
   }
 
   expect store.read("shirt") == design(3, "V9", 3000) and store.stats().chunk_bytes == 3002
-}
-
-// Returns two texts whose hashes have the same low 32 bits.
-fn colliding_slogans(is_same_size: Bool) -> (Text, Text) {
-  var seen = Map<u32, Text>(), number = 0
-  loop {
-    slogan = "SLOGAN {number.zero_pad(if is_same_size { 9 } else { 9 + number % 20 })}"
-    number += 1
-    other = seen.put(u32.wrap(xxh.xxh64(slogan)), slogan) else continue
-    if (other.size == slogan.size) == is_same_size { return (other, slogan) }
-  }
 }
 
 test "chunks with the same fingerprint but different bytes aren't shared" {

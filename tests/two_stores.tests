@@ -1,6 +1,7 @@
 import artstore { Error, Options, Store }
 import ../device { Device, DeviceFailed }
-import ./samples { disk_with, files_in, noise, small }
+import ../simulated_disk { SimulatedDisk }
+import ./samples { colliding_slogans, disk_with, files_in, noise, small }
 
 with Device = disk_with(8)
 
@@ -23,6 +24,22 @@ test "a Store that's out of date never returns another file's bytes" {
   _ = first.delete(["shirt"])
   first.save("mug", noise(2, 100))
   expect second.read("shirt") fails Error.stale
+}
+
+test "a Store that's out of date doesn't return another file that has the same fingerprint" {
+  (mine, theirs) = colliding_slogans(true)
+  var first = Store.create(small)
+  first.save("shirt", mine)
+  second = Store.open()
+  _ = first.delete(["shirt"])
+  first.save("mug", theirs)
+  expect second.read("shirt") fails Error.stale
+}
+
+test "a Store doesn't read past the end of the wrong disk" {
+  var store = Store.create(small)
+  store.save("shirt", "art")
+  with Device = SimulatedDisk(2048) { expect store.read("shirt") fails Error.stale }
 }
 
 test "a Store that's out of date lists the files that it knew, and reads those that are intact" {
