@@ -138,6 +138,11 @@ pub fn Store.read(self, name: Str) -> List<u8> fails DeviceFailed | Error uses D
 // fails.
 pub fn Store.read_with<E>(self, name: Str, consume: fn([u8]) fails E) fails DeviceFailed | E | Error
     uses Device {
+  // Nobody else had changed the disk by the time that each chunk was read.
+  claim if succeeds {
+    after Containers.read returned _ { Journal.is_current returned true }
+  }
+
   var buffer = List<u8>()
   @recipe(name).each_chunk(id => {
     chunk = @catalog.chunks.at(id)

@@ -3,6 +3,7 @@
 
 import artstore { Options, Store }
 import splitmix
+import xxh
 import ./samples { files_in, small }
 
 pub data Model { options: Options = small, files: Map<Text, List<u8>> = Map() }
@@ -58,4 +59,18 @@ pub fn Model.expect_packed(self, store: Store) {
 pub fn Model.largest_list_size(self) -> Int {
   files = @files.map((name, contents) => name.size + 8 + 8 * @cut(contents).size)
   12 + 20 * @chunks(@files.keys()).size + files.sum()
+}
+
+// Returns two chunks that have the same fingerprint, and that are like this one but for its start.
+pub fn colliding_chunks(chunk: [u8]) -> (List<u8>, List<u8>) {
+  var seen = Map<u32, Text>(), number = 0
+  loop {
+    start = number.zero_pad(9)
+    number += 1
+    second = concat([start, chunk[9..]])
+    first = concat([seen.put(u32.wrap(xxh.xxh64(second)), start) else continue, chunk[9..]])
+    if Model {}.cut(concat([first, second, "."])) == [first, second, ".".bytes] {
+      return (first, second)
+    }
+  }
 }

@@ -1,7 +1,6 @@
 import artstore { Error, Options, Store }
-import xxh
 import ../device { Device }
-import ./model { Model }
+import ./model { Model, colliding_chunks }
 import ./samples { colliding_slogans, design, disk_with, files_in, noise, small }
 
 with Device = disk_with(8)
@@ -58,20 +57,6 @@ test "chunks with the same fingerprint but different bytes aren't shared" {
 
   expect store.read("3") == first.bytes and store.read("4") == second.bytes
   expect store.stats().chunks == 2
-}
-
-// Returns two chunks that have the same fingerprint, and that are like this one but for its start.
-fn colliding_chunks(chunk: [u8]) -> (List<u8>, List<u8>) {
-  var seen = Map<u32, Text>(), number = 0
-  loop {
-    start = number.zero_pad(9)
-    number += 1
-    second = concat([start, chunk[9..]])
-    first = concat([seen.put(u32.wrap(xxh.xxh64(second)), start) else continue, chunk[9..]])
-    if Model {}.cut(concat([first, second, "."])) == [first, second, ".".bytes] {
-      return (first, second)
-    }
-  }
 }
 
 // After a chunk that they share, a save expects the one that came next in the earlier file.

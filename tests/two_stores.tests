@@ -1,6 +1,7 @@
 import artstore { Error, Options, Store }
 import ../device { Device, DeviceFailed }
 import ../simulated_disk { SimulatedDisk }
+import ./model { colliding_chunks }
 import ./samples { colliding_slogans, disk_with, files_in, noise, small }
 
 with Device = disk_with(8)
@@ -34,6 +35,35 @@ test "a Store that's out of date doesn't return another file that has the same f
   _ = first.delete(["shirt"])
   first.save("mug", theirs)
   expect second.read("shirt") fails Error.stale
+}
+
+// The claim on `read_with` says nothing of the pieces that it passes on before it fails.
+test "whenever another Store reuses a file's room, a reader is only given that file's bytes" {
+  (mine, theirs) = colliding_chunks(List.filled(1024, u8(255)))
+  interruption = each(0..12)
+  var writer = Store.create(small), seen = List<u8>(), count = 0
+  writer.save("shirt", mine.repeat(12))
+  reader = Store.open()
+  if interruption == 0 { reuse_room(edit writer, theirs) }
+  reader.read_with("shirt", piece => {
+    seen.extend(piece)
+    count += 1
+    if count == interruption { reuse_room(edit writer, theirs) }
+  }) catch Error(e) {
+    expect e == :stale and count >= interruption and mine.repeat(12).starts_with(seen)
+    return
+  }
+
+  expect seen == mine.repeat(12)
+}
+
+fn reuse_room(edit store: Store, contents: [u8]) {
+  {
+    _ = store.delete(["shirt"])
+    store.save("mug", contents)
+  } catch e {
+    panic("{e}")
+  }
 }
 
 test "a Store doesn't read past the end of the wrong disk" {
