@@ -1,10 +1,12 @@
 # Notes
 
 ## Open questions about the spec
-- **Is a 32-bit fingerprint enough for rule 1?** It's all that a read checks. So a chunk that has
-  decayed, or that another Store has overwritten since this one was opened, gets past it about once
-  in four billion times, or if someone crafts the new bytes. A Store that's out of date could refuse
-  to read at all, but then none could read while another saves.
+- **Is a 32-bit fingerprint enough to notice decay?** It's all that a read checks of a chunk's bytes.
+  So a chunk that has decayed gets past it about once in four billion times, as would bytes that
+  someone crafted and wrote straight to the disk. A longer one needs a new format and a larger index.
+- **Should one Store be able to read while another saves?** Here it has to be opened again after each
+  of the other's changes, since that's what keeps rule 1. It could instead read the later batches,
+  and carry on if they freed nothing.
 - **Should `open` repair a header?** A power cut can leave a header with one good copy, or with an
   older header as its other copy. One flipped bit there can then silently lose the batches from that
   point on. Repairing it would make `open` write to the disk, which it doesn't today.
@@ -35,9 +37,8 @@
   journal, even if the containers have room. The sizes are fixed when the store is created.
 - Up to half of each container may be dead, so a save may fail with `:disk_full` and then succeed
   after `compact`.
-- Only one Store may change a disk at a time. Once another has, a Store's changes fail with
-  `:stale`, as they do on the wrong disk. It still lists the files that it knew, and reads those
-  that it can.
+- Only one Store may change a disk at a time. Once another has, a Store's changes and reads fail
+  with `:stale`, as they do on the wrong disk. It still lists and measures the files that it knew.
 - A `save_from` fails with `:stale` if another Store has so much as begun a change while it waited
   for a piece, even one that was refused.
 - After a commit or a repacking has failed with `DeviceFailed`, every call fails with `:stale`. If

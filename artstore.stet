@@ -135,7 +135,7 @@ pub fn Store.read(self, name: Str) -> List<u8> fails DeviceFailed | Error uses D
 }
 
 // Passes a file to `consume` in pieces, each of which has been checked. It stops if `consume`
-// fails.
+// fails, or if another Store has changed the disk.
 pub fn Store.read_with<E>(self, name: Str, consume: fn([u8]) fails E) fails DeviceFailed | E | Error
     uses Device {
   // Nobody else had changed the disk by the time that each chunk was read.
@@ -143,17 +143,32 @@ pub fn Store.read_with<E>(self, name: Str, consume: fn([u8]) fails E) fails Devi
     after Containers.read returned _ { Journal.is_current returned true }
   }
 
-  var buffer = List<u8>()
-  @recipe(name).each_chunk(id => {
-    chunk = @catalog.chunks.at(id)
-    buffer.grow_to(chunk.size, 0)
-    @containers.read(chunk, edit buffer[..chunk.size])
-    if fingerprint_of(buffer[..chunk.size]) != chunk.fingerprint {
-      fail if @journal.is_current() { Error.damaged } else { Error.stale }
+  recipe = @recipe(name)
+  @check_is_current()  // The wrong disk may not even have a chunk's place.
+  var piece = List<u8>()
+  recipe.each_chunk(id => {
+    // A piece has several chunks, so that the journal isn't read for each.
+    if piece.size >= 4 * @chunker.max_size {
+      @check_is_current()
+      consume(piece)
+      piece.clear()
     }
 
-    consume(buffer[..chunk.size])
+    @read_chunk(@catalog.chunks.at(id), edit piece)
   })
+
+  @check_is_current()
+  if not piece.is_empty() { consume(piece) }
+}
+
+// Appends a chunk's bytes, if they match its fingerprint.
+fn Store.read_chunk(self, chunk: Chunk, edit out: List<u8>) {
+  start = out.size
+  out.grow_by(chunk.size, 0)
+  @containers.read(chunk, edit out[start..])
+  if fingerprint_of(out[start..]) != chunk.fingerprint {
+    fail if @journal.is_current() { Error.damaged } else { Error.stale }
+  }
 }
 
 // Returns how many bytes deleting these files would free: those of the chunks that only they use.
@@ -225,7 +240,7 @@ fn Store.begin_change(self) {
   @journal.count_attempt()
 }
 
-// Two Stores that both changed one disk would overwrite each other's chunks.
+// Once another Store has changed the disk, any chunk's room may hold something else.
 fn Store.check_is_current(self) {
   if not @journal.is_current() { fail Error.stale }
 }

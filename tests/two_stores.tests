@@ -72,12 +72,14 @@ test "a Store doesn't read past the end of the wrong disk" {
   with Device = SimulatedDisk(2048) { expect store.read("shirt") fails Error.stale }
 }
 
-test "a Store that's out of date lists the files that it knew, and reads those that are intact" {
+test "a Store that's out of date lists the files that it knew, and has to be opened again to read" {
   var first = Store.create(small)
   first.save("shirt", noise(1, 100))
   second = Store.open()
   first.save("mug", noise(2, 100))
-  expect files_in(second) == Map.of_pairs([("shirt", noise(1, 100))])
+  expect second.names() == ["shirt"] and second.size_of("shirt") == 100
+  expect second.read("shirt") fails Error.stale
+  expect Store.open().read("shirt") == noise(1, 100)
 }
 
 test "a Store doesn't write to a disk that has the same journal but another layout" {
