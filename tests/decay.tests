@@ -35,3 +35,19 @@ test "a flipped bit in any sector is harmless or reported, and never loses a fil
 
   expect reported > 0
 }
+
+test "a flipped bit doesn't lose the saves since a power cut that left one copy of a header" {
+  var disk = disk_with(4)
+  header_at = 1024 + 1024 + 512
+  with Device = edit disk {
+    var store = Store.create(small)
+    store.save("interrupted", "art")
+    Device.write(header_at + 512, [u8(0); 512])
+
+    store = Store.open()
+    store.save("later", "more art")
+  }
+
+  disk.flip_bit(header_at + 9)
+  with Device = edit disk { expect Store.open().names() == ["interrupted", "later"] }
+}
