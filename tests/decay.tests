@@ -1,5 +1,6 @@
-import artstore { Error, Store }
-import ../device { Device }
+import artstore { Error, Options, Store }
+import ../device { Device, DeviceFailed }
+import ../simulated_disk { SimulatedDisk }
 import ./samples { design, disk_with, files_in, small }
 
 test "a flipped bit in any sector is harmless or reported, and never loses a file silently" {
@@ -50,4 +51,45 @@ test "a flipped bit doesn't lose the saves since a power cut that left one copy 
 
   disk.flip_bit(header_at + 9)
   with Device = edit disk { expect Store.open().names() == ["interrupted", "later"] }
+}
+
+// With the smallest journal, every second save is a snapshot. So these write every kind of header:
+// the layout, a batch, a snapshot over a blank, and a snapshot over an older one.
+fn create_and_save() {
+  var store = Store.create(Options { ..small, journal_size: 8192 })
+  for number in 0..5 { store.save("{number}", "art {number}") }
+}
+
+// Returns none if there's no store.
+fn files_on(edit disk: SimulatedDisk) -> Map<Text, List<u8>>? {
+  with Device = edit disk {
+    files_in(Store.open()) catch Error.not_a_store { return none }
+  }
+}
+
+test "whatever a store shows when it's opened after a crash, no flipped bit silently changes" {
+  set_time_limit(120s)
+  seed = each(0..24)
+  var calls = 0, is_interrupted = true
+  while is_interrupted {
+    var disk = SimulatedDisk(1024 + 8192 + 2 * 4096)
+    disk.fail_after(calls)
+    is_interrupted = with Device = edit disk {
+      create_and_save()
+      false
+    } catch DeviceFailed(_) {
+      true
+    }
+
+    disk.cut_power(:scrambles(1000 * seed + calls))
+    calls += 1
+    seen = files_on(edit disk) else continue
+    disk.cut_power(:loses_all)
+    for at in 9..1024 + 8192 by 512 {
+      var decayed = copy disk
+      decayed.flip_bit(at)
+      found = files_on(edit decayed) catch Error.damaged { continue }
+      expect found == seen
+    }
+  }
 }
