@@ -7,9 +7,6 @@
 - **Should one Store be able to read while another saves?** Here it has to be opened again after each
   of the other's changes, since that's what keeps rule 1. It could instead read the later batches,
   and carry on if they freed nothing.
-- **Should `open` repair a header?** A power cut can leave a header with one good copy, or with an
-  older header as its other copy. One flipped bit there can then silently lose the batches from that
-  point on. Repairing it would make `open` write to the disk, which it doesn't today.
 - **What is a batch?** The spec doesn't say. Here it's everything that one call changes, so a call
   that has returned is durable, and there's no `flush` to forget. A batch names each saved file with
   its chunks, which gain a reference, and each deleted file, whose chunks lose one. It holds no
@@ -43,7 +40,8 @@
   for a piece, even one that was refused.
 - After a commit or a repacking has failed with `DeviceFailed`, every call fails with `:stale`. If
   the device fails a save before its commit, nothing has changed and the Store can still be used.
-- Decay is reported, and isn't repaired. A damaged chunk fails the reads of its files with
-  `:damaged`, and saving such a file again stores a good copy for that file. A damaged batch fails
-  `open`. A batch's header is stored twice, and if both copies are destroyed, the store opens as it
-  was before that batch.
+- A damaged chunk fails the reads of its files with `:damaged`, and saving such a file again stores
+  a good copy for that file. A damaged batch fails `open`. Neither is repaired.
+- A header is stored twice. If one copy is lost, `open` writes it again, and that's all that `open`
+  ever writes. If both copies of a batch's header are destroyed, the store opens as it was before
+  that batch.

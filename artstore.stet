@@ -86,7 +86,8 @@ pub fn Store.create(options: Options = Options {}) -> Store fails DeviceFailed |
   Store.assemble(plan, Catalog(), journal)
 }
 
-// Opens a store, whether or not its last user crashed. A store never needs closing.
+// Opens a store, whether or not its last user crashed. It only writes to the disk if a header has
+// lost one of its two copies. A store never needs closing.
 pub fn Store.open() -> Store fails DeviceFailed | Error uses Device {
   plan = Layout.read() else fail Error.not_a_store
   var catalog = Catalog()
@@ -101,6 +102,7 @@ pub fn Store.open() -> Store fails DeviceFailed | Error uses Device {
 
   // Records that fit in half of the journal can't add up to more, but no proof covers the disk.
   if catalog.snapshot_size() > journal.max_snapshot_size() { fail Error.damaged }
+  Layout.mend()
   Store.assemble(plan, catalog, journal)
 }
 

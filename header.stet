@@ -4,7 +4,7 @@
 // sector is a copy, so that a header that has decayed isn't taken for one that was never written.
 
 import xxh
-import ./device { Device, sector_size }
+import ./device { Device, has_never_failed, sector_size }
 
 pub const disk_size = 2 * sector_size
 
@@ -23,6 +23,25 @@ pub fn read(at: Size, count: Size) -> List<u64>? {
   Device.read(at, edit copies)
   sector = try copies.chunks(sector_size).first_where(is_whole)
   sector[..8 * count].load_le64s(number => number)
+}
+
+// Makes both copies durably hold what `read` returns, which a power cut or decay may have left in
+// only one. That one isn't written, so a crash here can't lose it.
+pub fn mend(at: Size) {
+  claim if succeeds { has_never_failed() }
+
+  var copies = [u8(0); disk_size]
+  Device.read(at, edit copies)
+  first = copies[..sector_size]
+  second = copies[sector_size..]
+  if first == second { return }
+  if is_whole(first) {
+    Device.write(at + sector_size, first)
+  } else if is_whole(second) {
+    Device.write(at, second)
+  }
+
+  Device.sync()
 }
 
 pub fn erase(at: Size) { Device.write(at, [u8(0); disk_size]) }

@@ -24,7 +24,8 @@ pub fn Journal.create(layout: Layout, take snapshot: List<u8>) -> Journal {
   Journal { layout, newest: write_record(layout.half_start(0), 0, 0, snapshot) }
 }
 
-// Passes the newest snapshot to `replay`, and then each later batch.
+// Passes the newest snapshot to `replay`, and then each later batch. It mends their headers, so
+// that one flipped bit can't take back what it has shown.
 pub fn Journal.open<E>(layout: Layout, replay: fn([u8]) fails E) -> Journal {
   claim if succeeds { has_never_failed() }
 
@@ -37,9 +38,12 @@ pub fn Journal.open<E>(layout: Layout, replay: fn([u8]) fails E) -> Journal {
   var newest = snapshot
   while read_record(newest.end()) is some(batch) {
     replay(read_body(layout, batch, newest.checksum))
+    header.mend(batch.at)
     newest = batch
   }
 
+  // The other half matters too, since its second copy may hide a snapshot that was never committed.
+  for half in [u64(0), 1] { header.mend(layout.half_start(half)) }
   Journal { layout, newest }
 }
 

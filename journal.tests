@@ -62,13 +62,13 @@ fn append_through_crash(edit disk: SimulatedDisk, batch: [u8], calls: Size, cut:
 test "two crashes in a row keep each batch whole or not at all" {
   earlier = each(0..3)
   for seed in 0..4 {
-    for first in 4..16 {
-      for second in 4..16 {
+    for first in 4..19 {
+      for second in 4..19 {
         var disk = new_disk()
         for _ in 0..earlier { append(edit disk, [9]) }
         _ = append_through_crash(edit disk, batch_from(1), first, :scrambles(100 * seed + first))
         was_cut = append_through_crash(edit disk, batch_from(2), second, :scrambles(seed - second))
-        expect second < 14 or not was_cut
+        expect second < 17 or not was_cut
       }
     }
   }
@@ -78,7 +78,7 @@ fn batch_from(first: u8) -> List<u8> { concat([[first], List.filled(600, u8(7))]
 
 test "a batch that was seen after a restart survives a later power cut" {
   var disk = new_disk()
-  disk.fail_after(each(0..16))
+  disk.fail_after(each(0..19))
   append(edit disk, [1]) catch DeviceFailed(_) {}
   disk.restart()
   seen = state_on(edit disk)

@@ -57,6 +57,8 @@ pub fn Layout.write(self) {
   header.write(0, [magic] + sizes + [u64(@container_count)])
 }
 
+pub fn Layout.mend() { header.mend(0) }
+
 // Returns none if the disk has no store.
 pub fn Layout.read() -> Layout? {
   claim if succeeds { has_never_failed() }

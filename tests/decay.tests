@@ -21,8 +21,9 @@ test "a flipped bit in any sector is harmless or reported, and never loses a fil
 
   var reported = 0
   for at in 9..1024 + 16_384 + 4 * 4096 by 512 {
-    disk.flip_bit(at)
-    found = with Device = edit disk {
+    var decayed = copy disk
+    decayed.flip_bit(at)
+    found = with Device = edit decayed {
       files_in(Store.open()) catch Error(e) {
         expect e == :damaged
         reported += 1
@@ -31,7 +32,6 @@ test "a flipped bit in any sector is harmless or reported, and never loses a fil
     }
 
     expect found == files
-    disk.flip_bit(at)
   }
 
   expect reported > 0
@@ -90,6 +90,29 @@ test "whatever a store shows when it's opened after a crash, no flipped bit sile
       decayed.flip_bit(at)
       found = files_on(edit decayed) catch Error.damaged { continue }
       expect found == seen
+    }
+  }
+}
+
+test "opening a store only writes to mend a header, and a crash in that loses nothing" {
+  var disk = disk_with(4)
+  with Device = edit disk {
+    var store = Store.create(small)
+    store.save("shirt", "art")
+    writes = Device.write.calls.size
+    _ = Store.open()
+    expect Device.write.calls.size == writes
+  }
+
+  // These are the two copies of the layout, the snapshot's header and the batch's.
+  disk.flip_bit(each(0, 1024, 2560) + each(0, 512) + 9)
+  for calls in 0..16 {
+    for seed in 0..16 {
+      var crashed = copy disk
+      crashed.fail_after(calls)
+      _ = files_on(edit crashed) catch DeviceFailed(_) { none }
+      crashed.cut_power(:scrambles(seed))
+      expect files_on(edit crashed) == Map.of_pairs([("shirt", "art".bytes)])
     }
   }
 }
