@@ -85,7 +85,8 @@ pub fn Journal.commit(edit self, take batch: List<u8>, snapshot: fn() -> List<u8
 
   // A crash may have left another snapshot's header in the second copy alone, behind the older one
   // that it was to replace. A crash that spoiled the first copy would bring it back, without its
-  // body, so it's erased along with what's synced before the new header is written.
+  // body. Only `open` mends that, and this Journal may be older than the crash, so it's erased
+  // along with what's synced before the new header is written.
   header.erase_second_copy(at)
   @newest = write_record(at, generation, 0, body)
 }

@@ -137,21 +137,23 @@ fn with_sector(image: [u8], at: Size, sector: [u8]) -> List<u8> {
   concat([image[..at], sector, image[at + sector_size..]])
 }
 
-// Appends a batch, and goes on in the same way from each disk that a cut could have left.
-fn cut_in_every_way(image: [u8], batch_sizes: [Size]) {
+// Appends a batch, and goes on in the same way from each disk that a cut could have left. If the
+// batch is lost, a Journal that was open all along may go on too, and so nothing mends the headers.
+fn cut_in_every_way(image: [u8], batch_sizes: [Size], still_open: (Journal, List<u8>)? = none) {
   size = batch_sizes.first() else return
   batch = List.filled(size, u8(batch_sizes.size))
   var disk = ForkingDisk(image)
-  before = with Device = edit disk {
-    var (journal, state) = recover()
-    journal.commit(copy batch, () => concat([state, batch]))
-    state
-  }
+  (opened, before) = with Device = edit disk { still_open else recover() }
+  var journal = copy opened
+  with Device = edit disk { journal.commit(copy batch, () => concat([before, batch])) }
 
   for outcome in disk.outcomes {
     after = with Device = ForkingDisk(outcome) { recover().1 }
     expect after == concat([before, batch]) or (after == before and outcome != disk.durable)
     cut_in_every_way(outcome, batch_sizes[1..])
+    if after == before {
+      cut_in_every_way(outcome, batch_sizes[1..], (opened, before))
+    }
   }
 }
 

@@ -107,7 +107,7 @@ test "opening a store only writes to mend a header, and a crash in that loses no
   // These are the two copies of the layout, the snapshot's header and the batch's.
   disk.flip_bit(each(0, 1024, 2560) + each(0, 512) + 9)
   for calls in 0..16 {
-    for seed in 0..16 {
+    for seed in 0..100 {
       var crashed = copy disk
       crashed.fail_after(calls)
       _ = files_on(edit crashed) catch DeviceFailed(_) { none }

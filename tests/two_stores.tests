@@ -198,7 +198,7 @@ test "whatever another Store tries meanwhile, a save in pieces is whole or chang
   var first = Store.create(small), count = 0, contents = List<u8>()
 
   // This leaves a container that's worth compacting, and a full one as the head.
-  for name, size in Map.of_pairs([("kept", 2048), ("spare", 512), ("gone", 1536), ("slow", 3900)]) {
+  for name, size in Map.of_pairs([("kept", 2048), ("gone", 1536), ("spare", 512), ("slow", 3900)]) {
     first.save(name, noise(size, size))
   }
 
