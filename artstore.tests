@@ -28,4 +28,19 @@ test "a batch that has the right checksum but that no store would write is damag
   }
 }
 
+test "a store that has no empty container to repack into is damage" {
+  with Device = SimulatedDisk(20_000) {
+    var store = Store.create(Options { average_chunk_size: 256, container_size: 4096 })
+    var batch = Batch { placed: [entry_at(0, 0, 3900), entry_at(1, 1, 3900)] }
+    for id in u32(0)..2 { batch.saved.get_or_insert("shirt", Recipe {}).push(id) }
+    store.journal.commit(batch.encode(), () => panic("the batch fits"))
+    expect open_and_compact() fails Error.damaged
+  }
+}
+
+fn open_and_compact() {
+  var store = Store.open()
+  store.compact()
+}
+
 expect "{Error.no_such_file("fox")}" == "there's no file named fox"

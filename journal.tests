@@ -105,6 +105,15 @@ test "a header whose record would leave its half of the journal is damage" {
   expect state_on(edit disk) fails Error.damaged
 }
 
+test "a generation that no store could reach is damage" {
+  var disk = new_disk()
+  with Device = edit disk {
+    _ = write_record(small_layout().half_start(1), u64.max_value(), 0, [])
+  }
+
+  expect append(edit disk, List.filled(2000, u8(1))) fails Error.damaged
+}
+
 // A disk that lists everything that a power cut could leave on it. It does so at each sync, since a
 // cut between two writes is like a later one that loses the second.
 type ForkingDisk { durable: List<u8>, cached: List<u8>, outcomes: Set<List<u8>> = Set() }

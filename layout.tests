@@ -33,3 +33,10 @@ test "a layout that's larger than its disk, or impossible, is damage" {
     expect Layout.read() fails Error.damaged
   }
 }
+
+test "a layout that's too large to add up is damage" {
+  with Device = SimulatedDisk(30_000) {
+    header.write(0, [magic, 256, 1 << 31, 1 << 31, 0xffff_ffff])
+    expect Layout.read() fails Error.damaged
+  }
+}
