@@ -1,3 +1,4 @@
+import ./header
 import ./simulated_disk { SimulatedDisk }
 
 fn entry_at(id: u32, container: u32, offset: u32) -> Entry {
@@ -41,6 +42,42 @@ test "a store that has no empty container to repack into is damage" {
 fn open_and_compact() {
   var store = Store.open()
   store.compact()
+}
+
+data Place { container: u32, offset: u32, size: u32 }
+  where container < 3 and offset < 4096 and 1 <= size <= 4096
+
+type Places = List<Place> where it.size <= 8
+
+// The chunks may overlap, be of any size and fill every container.
+test "whatever a snapshot says, the store is reported as damaged or can be emptied" (
+  places: Places,
+  generation: u64,
+) {
+  var snapshot = Batch {}
+  for id, place in places {
+    offset = min(place.offset, 4096 - place.size)
+    chunk = Chunk { container: place.container, offset, size: place.size, fingerprint: 0 }
+    snapshot.placed.push(Entry { id: u32(id), chunk })
+    snapshot.saved.get_or_insert("{id}", Recipe {}).push(u32(id))
+  }
+
+  with Device = SimulatedDisk(1024 + 8192 + 3 * 4096) {
+    _ = Store.create(Options { average_chunk_size: 256, container_size: 4096 })
+    forge_snapshot(generation, snapshot.encode())
+    var store = Store.open() catch Error.damaged { return }
+    store.compact()
+    for name in store.names() { _ = store.delete([name]) }
+    store.save("shirt", "art")
+    expect store.stats().containers == 1 and store.read("shirt") == "art".bytes
+  }
+}
+
+fn forge_snapshot(generation: u64, take body: List<u8>) {
+  at = 1024 + 4096 * Int(generation % 2)
+  header.write(at, [generation, u64(body.size), xxh.xxh64(body, 0)])
+  body.grow_to(512, 0)
+  Device.write(at + 1024, body)
 }
 
 expect "{Error.no_such_file("fox")}" == "there's no file named fox"

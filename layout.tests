@@ -40,3 +40,18 @@ test "a layout that's too large to add up is damage" {
     expect Layout.read() fails Error.damaged
   }
 }
+
+const edges: List<u64> = [0, 2, 256, 8192, 1 << 27, 1 << 31, 0xffff_ffff, 1 << 32, u64.max_value()]
+
+test "whatever numbers a layout has, it's damage or it fits on the disk" {
+  (average, container_size) = (each(edges), each(edges))
+  with Device = SimulatedDisk(30_000) {
+    for journal_size in edges {
+      for count in edges {
+        header.write(0, [magic, average, container_size, journal_size, count])
+        layout = Layout.read() catch Error.damaged { continue }
+        expect layout is not none and 1024 + journal_size + count * container_size <= 30_000
+      }
+    }
+  }
+}
