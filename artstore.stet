@@ -102,8 +102,12 @@ pub fn Store.open() -> Store fails DeviceFailed | Error uses Device {
 
   // Records that fit in half of the journal can't add up to more, but no proof covers the disk.
   if catalog.snapshot_size() > journal.max_snapshot_size() { fail Error.damaged }
+  store = Store.assemble(plan, catalog, journal)
+
+  // Every batch leaves an empty container, without which nothing could be repacked.
+  if store.containers.in_use() == plan.container_count { fail Error.damaged }
   Layout.mend()
-  Store.assemble(plan, catalog, journal)
+  store
 }
 
 // The lowest free id is always used, so no id reaches the number of chunks that a snapshot can

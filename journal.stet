@@ -80,7 +80,7 @@ pub fn Journal.commit(edit self, take batch: List<u8>, snapshot: fn() -> List<u8
 
   body = snapshot()
   if body.size > @max_snapshot_size() { panic("a save is refused unless its snapshot would fit") }
-  generation = @newest.generation + 1
+  generation = @newest.generation +% 1
   at = @layout.half_start(generation)
 
   // A crash may have left another snapshot's header in the second copy alone, behind the older one
@@ -138,6 +138,12 @@ fn read_body(layout: Layout, record: Record, seed: u64) -> List<u8> {
 fn newest_snapshot(layout: Layout) -> Record? {
   claim if succeeds { has_never_failed() }
 
-  snapshots = [u64(0), 1].filter_map(half => read_record(layout.half_start(half)))
-  snapshots.max_by(record => record.generation)
+  even = read_record(layout.half_start(0))
+  odd = read_record(layout.half_start(1))
+  if even is some(a) and odd is some(b) {
+    // Generations wrap around, so the newer is the one that's a little way ahead.
+    return if Int.wrap(b.generation -% a.generation) > 0 { b } else { a }
+  }
+
+  even else odd
 }

@@ -105,13 +105,17 @@ test "a header whose record would leave its half of the journal is damage" {
   expect state_on(edit disk) fails Error.damaged
 }
 
-test "a generation that no store could reach is damage" {
+test "the generation after the largest is the first again" {
   var disk = new_disk()
   with Device = edit disk {
-    _ = write_record(small_layout().half_start(1), u64.max_value(), 0, [])
+    for generation in [u64.max_value() - 1, u64.max_value()] {
+      _ = write_record(small_layout().half_start(generation), generation, 0, [])
+    }
   }
 
-  expect append(edit disk, List.filled(2000, u8(1))) fails Error.damaged
+  for n in u8(1)..=5 { append(edit disk, [n]) }
+  expect state_on(edit disk) == [1, 2, 3, 4, 5]
+  with Device = edit disk { expect recover().0.newest.generation == 1 }
 }
 
 // A disk that lists everything that a power cut could leave on it. It does so at each sync, since a

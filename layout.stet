@@ -67,7 +67,8 @@ pub fn Layout.read() -> Layout? {
   [format, average, container_size, journal_size, count] = try header.read(0, 5) else return none
   if format != magic { return none }
   layout = Layout.checked(average, container_size, journal_size, count) else fail Error.damaged
-  if layout.container_start(layout.container_count) > Device.size() { fail Error.damaged }
+  room = Device.size() - containers_start(layout.journal_size)
+  if layout.container_count > room / layout.container_size { fail Error.damaged }
   layout
 }
 
