@@ -44,6 +44,7 @@ pub unique type Store {
   claim @is_stale or @catalog.has_just_used_chunks()
   // The journal always has room for a snapshot, and so for any deletion.
   claim @is_stale or @has_journal_room_for(Map())
+  // These only cover the methods that edit a Store, so the others have claims of their own.
   // No method hides a failure of the device.
   claim every pub method {
     if succeeds { has_never_failed() }
@@ -55,6 +56,10 @@ pub unique type Store {
   // A commit or a repacking that fails leaves the Store stale.
   claim every pub method {
     if Store.commit failed _ or Store.repack failed _ { @is_stale }
+  }
+  // No chunk is placed before the attempt has been counted, where another Store can see it.
+  claim every pub method {
+    before Containers.append { Journal.count_attempt returned _ }
   }
 
 spec fn Store.has_journal_room_for(self, saved: Map<Text, Recipe>) -> Bool {
@@ -127,13 +132,23 @@ fn Store.assemble(plan: Layout, take catalog: Catalog, take journal: Journal) ->
 
 // Returns the names of the saved files, sorted by their bytes.
 pub fn Store.names(self) -> List<Text> fails Error {
+  claim fails == @is_stale
+
   @check_not_stale()
   @catalog.references.files.keys().sorted()
 }
 
-pub fn Store.size_of(self, name: Str) -> Int fails Error { @catalog.content_size(@recipe(name)) }
+pub fn Store.size_of(self, name: Str) -> Int fails Error {
+  claim fails == (@is_stale or not @catalog.references.files.has(name))
+
+  @catalog.content_size(@recipe(name))
+}
 
 pub fn Store.read(self, name: Str) -> List<u8> fails DeviceFailed | Error uses Device {
+  claim if succeeds {
+    not @is_stale and has_never_failed() and was_current_after_reading()
+  }
+
   var contents = List<u8>()
   contents.reserve_exact(@size_of(name))
   @read_with(name, piece => contents.extend(piece))
@@ -144,9 +159,8 @@ pub fn Store.read(self, name: Str) -> List<u8> fails DeviceFailed | Error uses D
 // fails, or if another Store has changed the disk.
 pub fn Store.read_with<E>(self, name: Str, consume: fn([u8]) fails E) fails DeviceFailed | E | Error
     uses Device {
-  // Nobody else had changed the disk by the time that each chunk was read.
   claim if succeeds {
-    after Containers.read returned _ { Journal.is_current returned true }
+    not @is_stale and has_never_failed() and was_current_after_reading()
   }
 
   recipe = @recipe(name)
@@ -165,6 +179,11 @@ pub fn Store.read_with<E>(self, name: Str, consume: fn([u8]) fails E) fails Devi
 
   @check_is_current()
   if not piece.is_empty() { consume(piece) }
+}
+
+// Nobody else had changed the disk by the time that each chunk was read.
+spec fn was_current_after_reading() -> Bool {
+  after Containers.read returned _ { Journal.is_current returned true }
 }
 
 // Appends a chunk's bytes, if they match its fingerprint.
@@ -213,6 +232,8 @@ pub fn Store.delete(edit self, names: [Text]) -> Int fails DeviceFailed | Error 
 }
 
 pub fn Store.stats(self) -> Stats fails Error {
+  claim fails == @is_stale
+
   @check_not_stale()
   Stats {
     files: @catalog.references.files.size,

@@ -36,6 +36,17 @@ pub fn save_from_any_source(edit store: Store, name: Str) {
   store.save_from(name, () => Source.next_piece())
 }
 
+// The same goes for `read_with`, and a consumer that may fail at any piece.
+pub fn read_to_any_sink(store: Store, name: Str) {
+  store.read_with(name, piece => Sink.consume(piece))
+}
+
+pub port Sink {
+  consume(piece: [u8]) fails SinkFailed
+}
+
+pub data SinkFailed {}
+
 pub port Source {
   next_piece() -> List<u8>? fails SourceFailed
 }

@@ -217,6 +217,8 @@ fn Store.first_chunk(edit self, rest: [u8], recipe: Recipe, edit draft: Draft) -
     (succeeds and id == result) or @catalog.chunks.get(id) == (old @catalog.chunks).get(id)
   }
 
+  claim if succeeds { has_never_failed() }
+
   // A chunk is either new, or shared after its bytes have compared equal.
   claim if succeeds {
     @catalog.chunks.get(result) is some(chunk)
