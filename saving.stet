@@ -52,6 +52,13 @@ fn Store.save_batch<E>(edit self, fill: fn(edit Store, edit Draft) fails E) {
   claim if fails and not @is_stale { identical(@catalog.references, old @catalog.references) }
   claim if succeeds { @containers.mostly_dead().is_empty() }
 
+  // A save never loses a file.
+  claim if succeeds {
+    every name: Text {
+      not (old @catalog).references.files.has(name) or @catalog.references.files.has(name)
+    }
+  }
+
   @begin_change()
   @repack_mostly_dead()  // A crash may have interrupted the last one.
   head = @containers.head
@@ -69,6 +76,8 @@ fn Store.save_batch<E>(edit self, fill: fn(edit Store, edit Draft) fails E) {
   }
 
   for name, _ in draft.batch.saved {
+    invariant every other in draft.batch.deleted { draft.batch.saved.has(other) }
+
     if @catalog.references.files.has(name) { draft.batch.deleted.add(name) }
   }
 
