@@ -1,6 +1,16 @@
 # Notes
 
 ## Open questions about the spec
+- **Is the default journal large enough for "hundreds of large files"?** It can fill long before the
+  disk. On 128 MiB, designs of 32 MiB that are mostly plain background are refused after 270, with
+  11 MB stored. Saving 500 designs of 8 MiB and deleting half, over and over, is refused at 1,219
+  files and 49 MB. `journal_size` helps, but only at `create`. Runs that can repeat and ids that
+  stay together would help more, and the first needs a new format.
+- **Should losing both copies of a header be reported?** They're in neighboring sectors, so one bad
+  4 KiB block can take both. The store then opens, with no error, without that batch or any later
+  one, since it looks just like a write that a crash tore. If they're the layout's, or if that has
+  another version's number, the disk is `:not_a_store`, and `create` writes over it. Keeping the
+  copies apart needs a new format.
 - **Is a 32-bit fingerprint enough to notice decay?** It's all that a read checks of a chunk's bytes.
   So a chunk that has decayed gets past it about once in four billion times, as would bytes that
   someone crafted and wrote straight to the disk. A longer one needs a new format and a larger index.
@@ -31,7 +41,8 @@
 - A selection with an unknown name is refused as a whole. A name that's repeated counts once.
 - Replacing a file needs room for both versions, on the disk and in the journal, until it's done.
 - A save fails with `:journal_full` if the list of all chunks and files wouldn't fit in half of the
-  journal, even if the containers have room. The sizes are fixed when the store is created.
+  journal, even if the containers have room. The sizes are fixed when the store is created. Close to
+  that limit, every change writes the whole list, and so is much slower.
 - Up to half of each container may be dead, so a save may fail with `:disk_full` and then succeed
   after `compact`.
 - Only one Store may change a disk at a time. Once another has, a Store's changes and reads fail

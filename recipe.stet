@@ -1,7 +1,8 @@
 // A file, as the list of its chunks.
 //
 // New chunks get ascending ids, so a file that's like an earlier one is a few long runs of ids. Its
-// recipe takes room for each edit, and not for each chunk.
+// recipe takes room for each edit, and not for each chunk. But a chunk that repeats, as in a solid
+// color, is a run each time, and so is each scattered id that's used again after a deletion.
 
 pub type ChunkId = u32
 

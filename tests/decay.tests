@@ -1,7 +1,7 @@
 import artstore { Error, Options, Store }
 import ../device { Device, DeviceFailed }
 import ../simulated_disk { SimulatedDisk }
-import ./samples { design, disk_with, files_in, small }
+import ./samples { design, disk_with, files_in, noise, small }
 
 test "a flipped bit in any sector is harmless or reported, and never loses a file silently" {
   var disk = disk_with(4), files = Map<Text, List<u8>>()
@@ -114,5 +114,15 @@ test "opening a store only writes to mend a header, and a crash in that loses no
       crashed.cut_power(:scrambles(seed))
       expect files_on(edit crashed) == Map.of_pairs([("shirt", "art".bytes)])
     }
+  }
+}
+
+// NOTES.md asks the owner whether this is good enough.
+test "if both copies of a batch's header are destroyed, the store opens as it was before it" {
+  with Device = disk_with(4) {
+    var store = Store.create(small)
+    for name in ["first", "second", "third"] { store.save(name, name) }
+    Device.write(1024 + 2 * 1536, noise(1, 1024))
+    expect files_in(Store.open()) == Map.of_pairs([("first", "first".bytes)])
   }
 }
