@@ -11,12 +11,13 @@
   one, since it looks just like a write that a crash tore. If they're the layout's, or if that has
   another version's number, the disk is `:not_a_store`, and `create` writes over it. Keeping the
   copies apart needs a new format.
-- **Is a 32-bit fingerprint enough to notice decay?** It's all that a read checks of a chunk's bytes.
-  So a chunk that has decayed gets past it about once in four billion times, as would bytes that
-  someone crafted and wrote straight to the disk. A longer one needs a new format and a larger index.
-- **Should one Store be able to read while another saves?** Here it has to be opened again after each
-  of the other's changes, since that's what keeps rule 1. It could instead read the later batches,
-  and carry on if they freed nothing.
+- **Is a 32-bit fingerprint enough to notice decay?** It's all that a read checks of a chunk's
+  bytes. So a chunk that has decayed gets past it about once in four billion times, as would bytes
+  that someone crafted and wrote straight to the disk. A longer one needs a new format and a larger
+  index.
+- **Should one Store be able to read while another saves?** Here it has to be opened again after
+  each of the other's changes, since that's what keeps rule 1. It could instead read the later
+  batches, and carry on if they freed nothing.
 - **What is a batch?** The spec doesn't say. Here it's everything that one call changes, so a call
   that has returned is durable, and there's no `flush` to forget. A batch names each saved file with
   its chunks, which gain a reference, and each deleted file, whose chunks lose one. It holds no

@@ -36,6 +36,12 @@ pub fn save_from_any_source(edit store: Store, name: Str) {
   store.save_from(name, () => Source.next_piece())
 }
 
+pub port Source {
+  next_piece() -> List<u8>? fails SourceFailed
+}
+
+pub data SourceFailed {}
+
 // The same goes for `read_with`, and a consumer that may fail at any piece.
 pub fn read_to_any_sink(store: Store, name: Str) {
   store.read_with(name, piece => Sink.consume(piece))
@@ -46,9 +52,3 @@ pub port Sink {
 }
 
 pub data SinkFailed {}
-
-pub port Source {
-  next_piece() -> List<u8>? fails SourceFailed
-}
-
-pub data SourceFailed {}
