@@ -63,6 +63,9 @@ pub fn Model.largest_list_size(self) -> Int {
 
 // Returns two chunks that have the same fingerprint, and that are like this one but for its start.
 pub fn colliding_chunks(chunk: [u8]) -> (List<u8>, List<u8>) {
+  // Otherwise the search may never end. The start mustn't be in the window that decides the cut.
+  require chunk.size >= 9 + 64 and Model {}.cut(concat([chunk, "."]))[0] == chunk
+
   var seen = Map<u32, Text>(), number = 0
   loop {
     start = number.zero_pad(9)
