@@ -1,0 +1,58 @@
+import artstore { Store }
+import ../device { Device, DeviceFailed }
+import ../simulated_disk { SimulatedDisk }
+import ./samples { files_in }
+import ./spoiling { Harm, each_spoiled_copy, expect_files_or_damage }
+
+fn shirts(count: Size) -> Map<Text, List<u8>> {
+  Map.of_pairs(List.filled_by(count, n => ("shirt {n}", "SLOGAN {n}".into_bytes())))
+}
+
+fn save_the_ten() -> Store {
+  var store = Store.create()
+  for name, slogan in shirts(10) { store.save(name, slogan) }
+  store
+}
+
+with Device = SimulatedDisk(4 << 20)
+
+test "a bad block doesn't silently hide a saved file, or bring back a deleted one" {
+  var store = save_the_ten(), files = shirts(10)
+  if each(false, true) {
+    _ = store.delete(["shirt 3"])
+    files.swap_remove("shirt 3")
+  }
+
+  each_spoiled_copy(each(Harm.all), spoiled => {
+    with Device = take spoiled { expect_files_or_damage(files) }
+  })
+}
+
+test "a bad block doesn't silently change what a store showed after an interrupted save" {
+  set_time_limit(120s)
+  var ten = SimulatedDisk(4 << 20), calls = 0, is_interrupted = true
+  with Device = edit ten { _ = save_the_ten() }
+  seed = each(0..4)
+  while is_interrupted {
+    var disk = copy ten
+    var store = with Device = edit disk { Store.open() }
+    disk.fail_after(calls)
+    is_interrupted = with Device = edit disk {
+      store.save("shirt 10", "SLOGAN 10")
+      false
+    } catch DeviceFailed(_) {
+      true
+    }
+
+    disk.cut_power(if seed == 0 { :loses_all } else { :scrambles(100 * seed + calls) })
+    with Device = edit disk {
+      shown = files_in(Store.open())
+      expect shown == shirts(11) or (is_interrupted and shown == shirts(10))
+      each_spoiled_copy(Harm.all[(seed + calls) % 3], spoiled => {
+        with Device = take spoiled { expect_files_or_damage(shown) }
+      })
+    }
+
+    calls += 1
+  }
+}
