@@ -178,3 +178,33 @@ test "whichever sectors two cuts keep, lose or spoil, each batch is whole or not
   with Device = edit disk { Device.read(0, edit image) }
   cut_in_every_way(image, [each(1, 600), each(1, 600)])
 }
+
+// The first batch needs a snapshot, and the second fits after the last record. The Journal was open
+// all along, so nothing has mended what the cut left of the snapshot's header.
+test "no decayed sector brings back a batch that a cut lost, in place of a later one" {
+  var disk = new_disk(), image = List.filled(small_layout().container_start(0), u8(0))
+  for _ in 0..each(0..5) { append(edit disk, [9]) }
+  with Device = edit disk { Device.read(0, edit image) }
+  var forking = ForkingDisk(image)
+  (opened, before) = with Device = edit forking { recover() }
+  var journal = copy opened
+  with Device = edit forking { journal.commit(batch_from(1), () => before + batch_from(1)) }
+
+  for outcome in forking.outcomes {
+    after = with Device = ForkingDisk(outcome) { recover().1 }
+    if after != before { continue }
+    var later = SimulatedDisk(disk_size)
+    journal = copy opened
+    with Device = edit later {
+      Device.write(0, outcome)
+      journal.commit([2], () => concat([before, [2]]))
+    }
+
+    for at in 9..image.size by sector_size {
+      var decayed = copy later
+      decayed.flip_bit(at)
+      found = state_on(edit decayed) catch Error.damaged { continue }
+      expect found == concat([before, [2]])
+    }
+  }
+}

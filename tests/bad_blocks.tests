@@ -2,7 +2,7 @@ import artstore { Store }
 import ../device { Device, DeviceFailed }
 import ../simulated_disk { SimulatedDisk }
 import ./samples { files_in }
-import ./spoiling { Harm, each_spoiled_copy, expect_files_or_damage }
+import ./spoiling { Harm, ScratchCopy, each_spoiled_copy, expect_files_or_damage, spoil }
 
 fn shirts(count: Size) -> Map<Text, List<u8>> {
   Map.of_pairs(List.filled_by(count, n => ("shirt {n}", "SLOGAN {n}".into_bytes())))
@@ -54,5 +54,21 @@ test "a bad block doesn't silently change what a store showed after an interrupt
     }
 
     calls += 1
+  }
+}
+
+test "a Store that's open when a block goes bad can still delete and save, and that stays done" {
+  _ = save_the_ten()
+  harm = each(Harm.all)
+  var files = shirts(11)
+  files.swap_remove("shirt 3")
+  for block in 1..1024 {
+    with Device = ScratchCopy {} {
+      var store = Store.open()
+      spoil(block, harm)
+      expect store.delete(["shirt 3"]) == 8
+      store.save("shirt 10", "SLOGAN 10")
+      expect_files_or_damage(files)
+    }
   }
 }

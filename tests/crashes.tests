@@ -3,6 +3,7 @@ import ../device { Device, DeviceFailed }
 import ../simulated_disk { SimulatedDisk }
 import ./model { Model }
 import ./samples { design, disk_with, files_in, small }
+import ./spoiling { Harm, each_spoiled_copy, expect_files_or_damage }
 
 // Each of these disks is small enough to fill.
 table Shape | average_chunk_size: Size | container_size: Size | journal_size: Size
@@ -333,6 +334,15 @@ test "a crash at any call while a store is being opened loses no chunk and leaks
 type Step = make(Change) | crash_during(Change, Calls, Crash, Recovery)
 type Steps = List<Step> where it.size <= 30
 
+fn World.take_step(edit self, step: Step) {
+  match step {
+    :make(change) => @make(change)
+    :crash_during(change, calls, crash, recovery) => {
+      _ = @crash_during(change, calls, crash, recovery)
+    }
+  }
+}
+
 test "the store agrees with the model, however many crashes there are" (
   shape: Shape,
   steps: Steps,
@@ -340,17 +350,28 @@ test "the store agrees with the model, however many crashes there are" (
   set_time_limit(120s)
   var world = World(shape)
   for step in steps {
-    match step {
-      :make(change) => world.make(change)
-      :crash_during(change, calls, crash, recovery) => {
-        _ = world.crash_during(change, calls, crash, recovery)
-      }
-    }
-
+    world.take_step(step)
     world.check()
   }
 
   world.delete_one_by_one()
+}
+
+test "after any history, one bad block is harmless or reported" (
+  shape: Shape,
+  steps: Steps,
+  harm: Harm,
+) {
+  set_time_limit(120s)
+  var world = World(shape)
+  for step in steps {
+    world.take_step(step)
+    with Device = edit world.disk {
+      each_spoiled_copy(harm, spoiled => {
+        with Device = take spoiled { expect_files_or_damage(world.model.files) }
+      })
+    }
+  }
 }
 
 test "a crash while a store is being made leaves an empty store or none" {
