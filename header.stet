@@ -46,9 +46,6 @@ pub fn mend(at: Size) {
 
 pub fn erase(at: Size) { Device.write(at, [u8(0); disk_size]) }
 
-// A read doesn't see the second copy for as long as the first is whole.
-pub fn erase_second_copy(at: Size) { Device.write(at + sector_size, [u8(0); sector_size]) }
-
 // A place that has no header can hold one number, which isn't a header since it has no checksum.
 pub fn write_mark(at: Size, mark: u64) {
   var sector = [u8(0); sector_size]

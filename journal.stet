@@ -20,7 +20,7 @@ pub type Journal { layout: Layout, newest: Record }
 data Record { at: Size, generation: u64, size: Size, checksum: u64 }
 
 pub fn Journal.create(layout: Layout, take snapshot: List<u8>) -> Journal {
-  header.erase(layout.half_start(1))
+  erase_snapshot(layout, 1)
   Journal { layout, newest: write_record(layout.half_start(0), 0, 0, snapshot) }
 }
 
@@ -42,8 +42,7 @@ pub fn Journal.open<E>(layout: Layout, replay: fn([u8]) fails E) -> Journal {
     newest = batch
   }
 
-  // The other half matters too, since its second copy may hide a snapshot that was never committed.
-  for half in [u64(0), 1] { header.mend(layout.half_start(half)) }
+  header.mend(snapshot.at)
   Journal { layout, newest }
 }
 
@@ -70,8 +69,8 @@ pub fn Journal.max_snapshot_size(self) -> Int { room_at(@layout, 0, @layout.half
 // this writes a snapshot instead, which has to include the batch's changes.
 pub fn Journal.commit(edit self, take batch: List<u8>, snapshot: fn() -> List<u8>) {
   claim if succeeds { write_record returned _ }
-  claim never uses Device except [write_record, header.erase_second_copy, snapshot]
-  claim before header.erase_second_copy { write_record never called }
+  claim never uses Device except [write_record, erase_snapshot, snapshot]
+  claim before erase_snapshot { write_record never called }
 
   if batch.size <= room_at(@layout, @newest.generation, @newest.end()) {
     @newest = write_record(@newest.end(), @newest.generation, @newest.checksum, batch)
@@ -81,15 +80,13 @@ pub fn Journal.commit(edit self, take batch: List<u8>, snapshot: fn() -> List<u8
   body = snapshot()
   if body.size > @max_snapshot_size() { panic("a save is refused unless its snapshot would fit") }
   generation = @newest.generation +% 1
-  at = @layout.half_start(generation)
-
-  // A crash may have left another snapshot's header in the second copy alone, behind the older one
-  // that it was to replace. A crash that spoiled the first copy would bring it back, without its
-  // body. Only `open` mends that, and this Journal may be older than the crash, so it's erased
-  // along with what's synced before the new header is written.
-  header.erase_second_copy(at)
-  @newest = write_record(at, generation, 0, body)
+  erase_snapshot(@layout, generation)
+  @newest = write_record(@layout.half_start(generation), generation, 0, body)
 }
+
+// Blanks the place for a generation's header. A crash could otherwise leave an old header in one
+// copy and the new one in the other, and decay would then decide which counts.
+fn erase_snapshot(layout: Layout, generation: u64) { header.erase(layout.half_start(generation)) }
 
 fn Record.end(self) -> Size { @at + header.disk_size + @size.round_up(sector_size) }
 
