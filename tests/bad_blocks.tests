@@ -2,7 +2,9 @@ import artstore { Store }
 import ../device { Device, DeviceFailed }
 import ../simulated_disk { SimulatedDisk }
 import ./samples { files_in }
-import ./spoiling { Harm, ScratchCopy, each_spoiled_copy, expect_files_or_damage, spoil }
+import ./spoiling {
+  Harm, ScratchCopy, each_spoiled_copy, expect_create_to_refuse, expect_files_or_damage, spoil,
+}
 
 fn shirts(count: Size) -> Map<Text, List<u8>> {
   Map.of_pairs(List.filled_by(count, n => ("shirt {n}", "SLOGAN {n}".into_bytes())))
@@ -25,6 +27,13 @@ test "a bad block doesn't silently hide a saved file, or bring back a deleted on
 
   each_spoiled_copy(each(Harm.all), spoiled => {
     with Device = take spoiled { expect_files_or_damage(files) }
+  })
+}
+
+test "a bad block doesn't let a store be made over another" {
+  _ = save_the_ten()
+  each_spoiled_copy(each(Harm.all), spoiled => {
+    with Device = take spoiled { expect_create_to_refuse() }
   })
 }
 
@@ -62,7 +71,7 @@ test "a Store that's open when a block goes bad can still delete and save, and t
   harm = each(Harm.all)
   var files = shirts(11)
   files.swap_remove("shirt 3")
-  for block in 1..1024 {
+  for block in 0..1024 {
     with Device = ScratchCopy {} {
       var store = Store.open()
       spoil(block, harm)

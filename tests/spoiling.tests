@@ -8,7 +8,7 @@ pub type Harm = flipped_bits | zeros | noise
 
 // Calls `check` once for each block, with a fresh copy of the disk on which that block is spoiled.
 pub fn each_spoiled_copy<E>(harm: Harm, check: fn(take ScratchCopy) fails E) {
-  for block in 1..Device.size().ceil_div(4096) {
+  for block in 0..Device.size().ceil_div(4096) {
     var spoiled = ScratchCopy {}
     with Device = edit spoiled { spoil(block, harm) }
     check(spoiled)
@@ -39,6 +39,12 @@ pub fn expect_files_or_damage(files: Map<Text, List<u8>>) {
     found = store.read(name) catch Error.damaged { continue }
     expect found == contents
   }
+}
+
+pub fn expect_create_to_refuse() {
+  var scratch = ScratchCopy {}
+  with Device = edit scratch { expect Store.create() fails Error.already_a_store }
+  expect scratch.sectors.is_empty()
 }
 
 // Acts as a copy of the disk around it, but only holds the sectors that have been written since.
