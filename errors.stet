@@ -4,6 +4,8 @@ pub type Error =
   | disk_too_small
   | already_a_store
   | not_a_store
+  // The disk holds a store in an earlier or a later format.
+  | other_version
   | no_such_file(Text)
   | disk_full
   | journal_full
@@ -19,6 +21,7 @@ pub Error is Shown {
       :disk_too_small => "the disk has no room for the journal and two containers"
       :already_a_store => "the disk already holds a store"
       :not_a_store => "the disk doesn't hold a store"
+      :other_version => "the disk holds a store of another version"
       :no_such_file(name) => "there's no file named {name}"
       :disk_full => "the disk is full"
       :journal_full => "the journal is full, and journal_size sets how much it holds"

@@ -2,8 +2,8 @@ import artstore { Error, Options, Store }
 import ../device { Device, DeviceFailed }
 import ../simulated_disk { SimulatedDisk }
 import ./model { Model }
-import ./samples { design, disk_with, files_in, small }
-import ./spoiling { Harm, each_spoiled_copy, expect_files_or_damage }
+import ./samples { design, disk_with, files_in, noise, small }
+import ./spoiling { Harm, each_spoiled_copy, expect_create_to_refuse, expect_files_or_damage }
 
 // Each of these disks is small enough to fill.
 table Shape | average_chunk_size: Size | container_size: Size | journal_size: Size
@@ -357,7 +357,7 @@ test "the store agrees with the model, however many crashes there are" (
   world.delete_one_by_one()
 }
 
-test "after any history, one bad block is harmless or reported" (
+test "after any history, one bad block is harmless or reported, and leaves a store" (
   shape: Shape,
   steps: Steps,
   harm: Harm,
@@ -368,7 +368,10 @@ test "after any history, one bad block is harmless or reported" (
     world.take_step(step)
     with Device = edit world.disk {
       each_spoiled_copy(harm, spoiled => {
-        with Device = take spoiled { expect_files_or_damage(world.model.files) }
+        with Device = take spoiled {
+          expect_create_to_refuse(world.model.options)
+          expect_files_or_damage(world.model.files)
+        }
       })
     }
   }
@@ -376,6 +379,13 @@ test "after any history, one bad block is harmless or reported" (
 
 test "a crash while a store is being made leaves an empty store or none" {
   var disk = disk_with(2)
+  if each(false, true) {
+    with Device = edit disk {
+      Device.write(0, noise(1, Device.size()))
+      Device.sync()
+    }
+  }
+
   disk.fail_after(each(0..12))
   is_made = with Device = edit disk {
     not device_fails(() => { _ = Store.create(small) })

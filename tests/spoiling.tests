@@ -1,6 +1,6 @@
 // Spoils each 4 KiB block of a disk in turn, as a real disk fails.
 
-import artstore { Error, Store }
+import artstore { Error, Options, Store }
 import ../device { Device }
 import ./samples { noise }
 
@@ -41,9 +41,9 @@ pub fn expect_files_or_damage(files: Map<Text, List<u8>>) {
   }
 }
 
-pub fn expect_create_to_refuse() {
+pub fn expect_create_to_refuse(options: Options = Options {}) {
   var scratch = ScratchCopy {}
-  with Device = edit scratch { expect Store.create() fails Error.already_a_store }
+  with Device = edit scratch { expect Store.create(options) fails Error.already_a_store }
   expect scratch.sectors.is_empty()
 }
 

@@ -1,8 +1,9 @@
-import artstore { Store }
+import artstore { Error, Store }
 import xxh
 import ../device { Device }
 import ../simulated_disk { SimulatedDisk }
-import ./spoiling { expect_create_to_refuse }
+import ./samples { disk_with, small }
+import ./spoiling { Harm, ScratchCopy, each_spoiled_copy, expect_create_to_refuse }
 
 // Changes the format's version in each copy of the layout, and keeps its checksum right.
 fn set_version(version: u8) {
@@ -16,11 +17,34 @@ fn set_version(version: u8) {
   }
 }
 
-test "a store isn't made over one of an earlier or a later version" {
+fn expect_other_version() {
+  var scratch = ScratchCopy {}
+  with Device = edit scratch { expect Store.open() fails Error.other_version }
+  expect scratch.sectors.is_empty()
+  expect_create_to_refuse()
+}
+
+test "a store of an earlier or a later version is neither opened nor written over" {
   with Device = SimulatedDisk(4 << 20) {
     var store = Store.create()
     store.save("shirt", "art")
     set_version(each('0', '3'))
-    expect_create_to_refuse()
+    expect_other_version()
+    expect store.save("mug", "art") fails Error.stale
+    expect store.read("shirt") fails Error.stale
+  }
+}
+
+test "a store of any other version is left alone, whichever block is bad" {
+  harm = each(Harm.all)
+  with Device = disk_with(2) {
+    _ = Store.create(small)
+    for version in u8(0)..=255 {
+      if version == '1' { continue }
+      set_version(version)
+      each_spoiled_copy(harm, spoiled => {
+        with Device = take spoiled { expect_other_version() }
+      })
+    }
   }
 }
