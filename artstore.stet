@@ -81,7 +81,11 @@ pub data Stats {
 pub fn Store.create(options: Options = Options {}) -> Store fails DeviceFailed | Error uses Device {
   claim if succeeds { has_never_failed() }
 
-  if Layout.read() is not none { fail Error.already_a_store }
+  // It writes nothing unless it has looked for a store, and found none.
+  claim before Device.write { Layout.read returned none }
+
+  existing = Layout.read() catch Error.other_version { fail Error.already_a_store }
+  if existing is not none { fail Error.already_a_store }
   plan = Layout.plan(Device.size(), options)
   journal = Journal.create(plan, Batch {}.encode())
 

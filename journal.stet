@@ -50,7 +50,8 @@ pub fn Journal.open<E>(layout: Layout, replay: fn([u8]) fails E) -> Journal {
 pub fn Journal.is_current(self) -> Bool {
   claim if succeeds { has_never_failed() }
 
-  Layout.read() == @layout
+  layout = Layout.read() catch Error.other_version { return false }
+  layout == @layout
     and newest_snapshot(@layout)?.generation == @newest.generation
     and read_record(@newest.at) == @newest
     and read_record(@newest.end()) is none

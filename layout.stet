@@ -65,7 +65,8 @@ pub fn Layout.read() -> Layout? {
 
   if Device.size() < header.disk_size { return none }
   [format, average, container_size, journal_size, count] = try header.read(0, 5) else return none
-  if format != magic { return none }
+  if format.le_bytes()[..7] != magic.le_bytes()[..7] { return none }
+  if format != magic { fail Error.other_version }
   layout = Layout.checked(average, container_size, journal_size, count) else fail Error.damaged
   room = Device.size() - containers_start(layout.journal_size)
   if layout.container_count > room / layout.container_size { fail Error.damaged }
