@@ -6,11 +6,6 @@
   11 MB stored. Saving 500 designs of 8 MiB and deleting half, over and over, is refused at 1,219
   files and 49 MB. `journal_size` helps, but only at `create`. Runs that can repeat and ids that
   stay together would help more, and the first needs a new format.
-- **Should losing both copies of a header be reported?** They're in neighboring sectors, so one bad
-  4 KiB block can take both. The store then opens, with no error, without that batch or any later
-  one, since it looks just like a write that a crash tore. If they're the layout's, or if that has
-  another version's number, the disk is `:not_a_store`, and `create` writes over it. Keeping the
-  copies apart needs a new format.
 - **Is a 32-bit fingerprint enough to notice decay?** It's all that a read checks of a chunk's
   bytes. So a chunk that has decayed gets past it about once in four billion times, as would bytes
   that someone crafted and wrote straight to the disk. A longer one needs a new format and a larger
@@ -36,6 +31,9 @@
 5. The saving that's predicted for a deletion is the bytes of the chunks that only those files use,
    and it's what the deletion then frees.
 6. I can always delete a file, however full the disk is.
+7. One bad block, an aligned 4 KiB, never silently takes back a change whose call returned or that
+   `open` has shown. `open` shows them all or fails with `:damaged`, which a crash alone never causes.
+8. `create` never writes over a store, even one that has a bad block or is of another version.
 
 ## Other rules
 - A name is any text, even an empty one, and names are compared by their bytes. A file may be empty.
@@ -54,6 +52,6 @@
   the device fails a save before its commit, nothing has changed and the Store can still be used.
 - A damaged chunk fails the reads of its files with `:damaged`, and saving such a file again stores
   a good copy for that file. A damaged batch fails `open`. Neither is repaired.
-- A header is stored twice. If one copy is lost, `open` writes it again, and that's all that `open`
-  ever writes. If both copies of a batch's header are destroyed, the store opens as it was before
-  that batch.
+- A header is stored twice, in different blocks. If one copy is lost, `open` writes it again, and
+  that's all that `open` ever writes.
+- Besides its journal and its containers, a store takes 16 KiB of the disk.

@@ -13,7 +13,7 @@ fn placing(id: u32, container: u32, offset: u32) -> List<u8> {
 }
 
 test "a batch that has the right checksum but that no store would write is damage" {
-  with Device = SimulatedDisk(20_000) {
+  with Device = SimulatedDisk(35_000) {
     var store = Store.create(Options { average_chunk_size: 256, container_size: 4096 })
     forged = each(
       copy "not a batch".bytes,
@@ -30,7 +30,7 @@ test "a batch that has the right checksum but that no store would write is damag
 }
 
 test "a store that has no empty container to repack into is damage" {
-  with Device = SimulatedDisk(20_000) {
+  with Device = SimulatedDisk(35_000) {
     var store = Store.create(Options { average_chunk_size: 256, container_size: 4096 })
     var batch = Batch { placed: [entry_at(0, 0, 3900), entry_at(1, 1, 3900)] }
     for id in u32(0)..2 { batch.saved.get_or_insert("shirt", Recipe {}).push(id) }
@@ -62,7 +62,7 @@ test "whatever a snapshot says, the store is reported as damaged or can be empti
     snapshot.saved.get_or_insert("{id}", Recipe {}).push(u32(id))
   }
 
-  with Device = SimulatedDisk(1024 + 8192 + 3 * 4096) {
+  with Device = SimulatedDisk(16_384 + 8192 + 3 * 4096) {
     _ = Store.create(Options { average_chunk_size: 256, container_size: 4096 })
     forge_snapshot(generation, snapshot.encode())
     var store = Store.open() catch Error.damaged { return }
@@ -74,10 +74,11 @@ test "whatever a snapshot says, the store is reported as damaged or can be empti
 }
 
 fn forge_snapshot(generation: u64, take body: List<u8>) {
-  at = 1024 + 4096 * Int(generation % 2)
-  header.write(at, [generation, u64(body.size), xxh.xxh64(body, 0)])
+  at = 8192 + 8192 * Int(generation % 2)
+  place = header.Place { first: at, second: at + 8192 - 512 }
+  header.write(place, [generation, u64(body.size), xxh.xxh64(body, 0)])
   body.grow_to(512, 0)
-  Device.write(at + 1024, body)
+  Device.write(at + 512, body)
 }
 
 expect "{Error.no_such_file("fox")}" == "there's no file named fox"

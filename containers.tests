@@ -1,7 +1,7 @@
 import ./layout { Options }
 import ./simulated_disk { SimulatedDisk }
 
-const disk_size = 1024 + 8192 + 3 * 4096
+const disk_size = 16_384 + 8192 + 3 * 4096
 
 with Device = SimulatedDisk(disk_size)
 

@@ -6,6 +6,9 @@ pub module
 // other.
 pub const sector_size = 512
 
+// The unit of decay. All the sectors of an aligned block may be spoiled together.
+internal const block_size = 4096
+
 pub data DeviceFailed {}
 
 DeviceFailed is Shown {

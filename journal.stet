@@ -7,25 +7,28 @@
 // has been synced: the body, the chunks that it speaks of, and a blank where the next header will
 // go. So the log always ends at a blank or torn header, never at what an earlier crash or
 // generation left behind, and a body that doesn't match its header can only be damage.
+//
+// A header's first copy comes just before its body. The second copies go backward from the end of
+// the half, and the half is full when only a block is left between the two.
 
 import xxh
-import ./device { Device, has_never_failed, pad_to_sector, sector_size }
+import ./device { Device, block_size, has_never_failed, pad_to_sector, sector_size }
 import ./errors { Error }
-import ./header
+import ./header { Place }
 import ./layout { Layout }
 
 pub type Journal { layout: Layout, newest: Record }
 
 // A record's checksum is seeded by the one before it, so it stands for its generation so far.
-data Record { at: Size, generation: u64, size: Size, checksum: u64 }
+data Record { at: Place, generation: u64, size: Size, checksum: u64 }
 
 pub fn Journal.create(layout: Layout, take snapshot: List<u8>) -> Journal {
   erase_snapshot(layout, 1)
-  Journal { layout, newest: write_record(layout.half_start(0), 0, 0, snapshot) }
+  Journal { layout, newest: write_record(snapshot_place(layout, 0), 0, 0, snapshot) }
 }
 
 // Passes the newest snapshot to `replay`, and then each later batch. It mends their headers, so
-// that one flipped bit can't take back what it has shown.
+// that one bad block can't take back what it has shown.
 pub fn Journal.open<E>(layout: Layout, replay: fn([u8]) fails E) -> Journal {
   claim if succeeds { has_never_failed() }
 
@@ -36,7 +39,7 @@ pub fn Journal.open<E>(layout: Layout, replay: fn([u8]) fails E) -> Journal {
   snapshot = newest_snapshot(layout) else fail Error.damaged
   replay(read_body(layout, snapshot, 0))
   var newest = snapshot
-  while read_record(newest.end()) is some(batch) {
+  while read_record(newest.next_place()) is some(batch) {
     replay(read_body(layout, batch, newest.checksum))
     header.mend(batch.at)
     newest = batch
@@ -54,17 +57,19 @@ pub fn Journal.is_current(self) -> Bool {
   layout == @layout
     and newest_snapshot(@layout)?.generation == @newest.generation
     and read_record(@newest.at) == @newest
-    and read_record(@newest.end()) is none
+    and read_record(@newest.next_place()) is none
 }
 
 // A change that's abandoned has written to the containers, and yet leaves no record. So each change
 // starts by changing this number, which is kept where the next header will go. It needn't be
 // durable, since it only matters to a call that's under way.
-pub fn Journal.attempt_number(self) -> u64 { header.read_mark(@newest.end()) }
+pub fn Journal.attempt_number(self) -> u64 { header.read_mark(@newest.next_place()) }
 
-pub fn Journal.count_attempt(self) { header.write_mark(@newest.end(), @attempt_number() +% 1) }
+pub fn Journal.count_attempt(self) {
+  header.write_mark(@newest.next_place(), @attempt_number() +% 1)
+}
 
-pub fn Journal.max_snapshot_size(self) -> Int { room_at(@layout, 0, @layout.half_start(0)) }
+pub fn Journal.max_snapshot_size(self) -> Int { room_at(snapshot_place(@layout, 0)) }
 
 // Makes a batch durable, along with all that was written to the disk before it. If it doesn't fit,
 // this writes a snapshot instead, which has to include the batch's changes.
@@ -73,8 +78,8 @@ pub fn Journal.commit(edit self, take batch: List<u8>, snapshot: fn() -> List<u8
   claim never uses Device except [write_record, erase_snapshot, snapshot]
   claim before erase_snapshot { write_record never called }
 
-  if batch.size <= room_at(@layout, @newest.generation, @newest.end()) {
-    @newest = write_record(@newest.end(), @newest.generation, @newest.checksum, batch)
+  if batch.size <= room_at(@newest.next_place()) {
+    @newest = write_record(@newest.next_place(), @newest.generation, @newest.checksum, batch)
     return
   }
 
@@ -82,21 +87,31 @@ pub fn Journal.commit(edit self, take batch: List<u8>, snapshot: fn() -> List<u8
   if body.size > @max_snapshot_size() { panic("a save is refused unless its snapshot would fit") }
   generation = @newest.generation +% 1
   erase_snapshot(@layout, generation)
-  @newest = write_record(@layout.half_start(generation), generation, 0, body)
+  @newest = write_record(snapshot_place(@layout, generation), generation, 0, body)
 }
 
 // Blanks the place for a generation's header. A crash could otherwise leave an old header in one
 // copy and the new one in the other, and decay would then decide which counts.
-fn erase_snapshot(layout: Layout, generation: u64) { header.erase(layout.half_start(generation)) }
-
-fn Record.end(self) -> Size { @at + header.disk_size + @size.round_up(sector_size) }
-
-// Returns the size of the largest body that fits between a header and a blank. It may be negative.
-fn room_at(layout: Layout, generation: u64, at: Size) -> Int {
-  layout.half_start(generation) + layout.half_size() - at - 2 * header.disk_size
+fn erase_snapshot(layout: Layout, generation: u64) {
+  header.erase(snapshot_place(layout, generation))
 }
 
-fn write_record(at: Size, generation: u64, seed: u64, take body: List<u8>) -> Record {
+fn snapshot_place(layout: Layout, generation: u64) -> Place {
+  start = layout.half_start(generation)
+  Place { first: start, second: start + layout.half_size() - sector_size }
+}
+
+fn Record.body_start(self) -> Size { @at.first + sector_size }
+
+fn Record.next_place(self) -> Place {
+  Place { first: @body_start() + @size.round_up(sector_size), second: @at.second - sector_size }
+}
+
+// Returns the size of the largest body that fits after a header's first copy, and leaves room for
+// the two copies of a blank with a block between them. It may be negative.
+fn room_at(at: Place) -> Int { at.second - at.first - 3 * sector_size - block_size }
+
+fn write_record(at: Place, generation: u64, seed: u64, take body: List<u8>) -> Record {
   // The header is only written once all else is durable, and is itself durable before this returns.
   claim before header.write(_, _) {
     Device.sync returned _ and after Device.write(_, _) returned _ { Device.sync returned _ }
@@ -108,8 +123,8 @@ fn write_record(at: Size, generation: u64, seed: u64, take body: List<u8>) -> Re
 
   record = Record { at, generation, size: body.size, checksum: xxh.xxh64(body, seed) }
   pad_to_sector(edit body)
-  Device.write(at + header.disk_size, body)
-  header.erase(record.end())
+  Device.write(record.body_start(), body)
+  header.erase(record.next_place())
   Device.sync()
 
   header.write(at, [generation, u64(record.size), record.checksum])
@@ -117,18 +132,18 @@ fn write_record(at: Size, generation: u64, seed: u64, take body: List<u8>) -> Re
   record
 }
 
-fn read_record(at: Size) -> Record? {
+fn read_record(at: Place) -> Record? {
   numbers = try header.read(at, 3)
   size = Size.of(numbers[1]) else fail Error.damaged
   Record { at, generation: numbers[0], size, checksum: numbers[2] }
 }
 
 fn read_body(layout: Layout, record: Record, seed: u64) -> List<u8> {
-  is_in_its_half = layout.half_start(record.generation) <= record.at
-    and record.size <= room_at(layout, record.generation, record.at)
+  half = snapshot_place(layout, record.generation)
+  is_in_its_half = half.first <= record.at.first < half.second and record.size <= room_at(record.at)
   if not is_in_its_half { fail Error.damaged }
   var body = List.filled(record.size, u8(0))
-  Device.read(record.at + header.disk_size, edit body)
+  Device.read(record.body_start(), edit body)
   if xxh.xxh64(body, seed) != record.checksum { fail Error.damaged }
   body
 }
@@ -136,8 +151,8 @@ fn read_body(layout: Layout, record: Record, seed: u64) -> List<u8> {
 fn newest_snapshot(layout: Layout) -> Record? {
   claim if succeeds { has_never_failed() }
 
-  even = read_record(layout.half_start(0))
-  odd = read_record(layout.half_start(1))
+  even = read_record(snapshot_place(layout, 0))
+  odd = read_record(snapshot_place(layout, 1))
   if even is some(a) and odd is some(b) {
     // Generations wrap around, so the newer is the one that's a little way ahead.
     return if Int.wrap(b.generation -% a.generation) > 0 { b } else { a }

@@ -4,7 +4,7 @@ import ./simulated_disk { PowerCut, SimulatedDisk }
 
 // The state in these tests is a list of bytes, and a batch is more bytes for it. Each half of the
 // journal has room for a snapshot and one batch.
-const disk_size = 20_000
+const disk_size = 35_000
 
 fn small_layout() -> Layout {
   Layout.plan(disk_size, Options { average_chunk_size: 256, container_size: 4096 })
@@ -62,13 +62,13 @@ fn append_through_crash(edit disk: SimulatedDisk, batch: [u8], calls: Size, cut:
 test "two crashes in a row keep each batch whole or not at all" {
   earlier = each(0..3)
   for seed in 0..4 {
-    for first in 4..19 {
-      for second in 4..19 {
+    for first in 4..28 {
+      for second in 4..28 {
         var disk = new_disk()
         for _ in 0..earlier { append(edit disk, [9]) }
         _ = append_through_crash(edit disk, batch_from(1), first, :scrambles(100 * seed + first))
         was_cut = append_through_crash(edit disk, batch_from(2), second, :scrambles(seed - second))
-        expect second < 17 or not was_cut
+        expect second < 23 or not was_cut
       }
     }
   }
@@ -78,7 +78,7 @@ fn batch_from(first: u8) -> List<u8> { concat([[first], List.filled(600, u8(7))]
 
 test "a batch that was seen after a restart survives a later power cut" {
   var disk = new_disk()
-  disk.fail_after(each(0..19))
+  disk.fail_after(each(0..28))
   append(edit disk, [1]) catch DeviceFailed(_) {}
   disk.restart()
   seen = state_on(edit disk)
@@ -89,17 +89,17 @@ test "a batch that was seen after a restart survives a later power cut" {
 test "a decayed header loses nothing, and a decayed body is reported" {
   var disk = new_disk()
   append(edit disk, [1])
-  batch_at = small_layout().half_start(0) + header.disk_size
-  disk.flip_bit(batch_at + each(0, sector_size))
+  batch = with Device = edit disk { recover().0.newest }
+  disk.flip_bit(each(batch.at.first, batch.at.second))
   expect state_on(edit disk) == [1]
-  disk.flip_bit(batch_at + header.disk_size)
+  disk.flip_bit(batch.body_start())
   expect state_on(edit disk) fails Error.damaged
 }
 
 test "a header whose record would leave its half of the journal is damage" {
   var disk = new_disk()
   with Device = edit disk {
-    header.write(recover().0.newest.end(), [0, each(u64(1) << 20, u64.max_value()), 0])
+    header.write(recover().0.newest.next_place(), [0, each(u64(1) << 20, u64.max_value()), 0])
   }
 
   expect state_on(edit disk) fails Error.damaged
@@ -109,7 +109,7 @@ test "the generation after the largest is the first again" {
   var disk = new_disk()
   with Device = edit disk {
     for generation in [u64.max_value() - 1, u64.max_value()] {
-      _ = write_record(small_layout().half_start(generation), generation, 0, [])
+      _ = write_record(snapshot_place(small_layout(), generation), generation, 0, [])
     }
   }
 

@@ -1,15 +1,21 @@
-// How a disk is divided. It has a header that records the layout, then the two halves of the
-// journal, and then as many containers as fit.
+// How a disk is divided. It has two blocks for a header that records the layout, then the two
+// halves of the journal, and then as many containers as fit.
 
 import ./chunk_table { Chunk }
 import ./chunker { AverageSize }
-import ./device { Device, has_never_failed, sector_size }
+import ./device { Device, block_size, has_never_failed, sector_size }
 import ./errors { Error }
-import ./header
+import ./header { Place }
 
-// "artstor1", where the last byte is the format's version.
-const magic: u64 = 0x3172_6f74_7374_7261
+// "artstor2", where the last byte is the format's version. A later version has to begin a header in
+// the same place with its own, or this one would take its disk for an unused one.
+const magic: u64 = 0x3272_6f74_7374_7261
+const place = Place { first: 0, second: block_size }
 
+// This is only read to tell that a disk is in use.
+const version_1_second_copy = sector_size
+
+const journal_start = 2 * block_size
 const min_journal_size = 16 * sector_size
 
 // An offset in a container is a u32. So is a reference count, and a journal of this size can't hold
@@ -54,17 +60,18 @@ pub fn Layout.plan(disk_size: Size, options: Options) -> Layout fails Error {
 
 pub fn Layout.write(self) {
   sizes = [u64(@average_chunk_size), u64(@container_size), u64(@journal_size)]
-  header.write(0, [magic] + sizes + [u64(@container_count)])
+  header.write(place, [magic] + sizes + [u64(@container_count)])
 }
 
-pub fn Layout.mend() { header.mend(0) }
+pub fn Layout.mend() { header.mend(place) }
 
 // Returns none if the disk has no store.
 pub fn Layout.read() -> Layout? {
   claim if succeeds { has_never_failed() }
 
-  if Device.size() < header.disk_size { return none }
-  [format, average, container_size, journal_size, count] = try header.read(0, 5) else return none
+  if Device.size() < journal_start { return none }
+  numbers = header.read(place, 5) else header.read_copy(version_1_second_copy, 5)
+  [format, average, container_size, journal_size, count] = try numbers else return none
   if format.le_bytes()[..7] != magic.le_bytes()[..7] { return none }
   if format != magic { fail Error.other_version }
   layout = Layout.checked(average, container_size, journal_size, count) else fail Error.damaged
@@ -87,7 +94,7 @@ pub fn Layout.half_size(self) -> Size { half_size_of(@journal_size) }
 
 // Generations of the journal take turns in its two halves.
 pub fn Layout.half_start(self, generation: u64) -> Size {
-  header.disk_size + Int(generation % 2) * @half_size()
+  journal_start + Int(generation % 2) * @half_size()
 }
 
 pub fn Layout.container_start(self, container: u32) -> Int {
@@ -98,8 +105,11 @@ pub fn Layout.has_place_for(self, chunk: Chunk) -> Bool {
   chunk.container < @container_count and Int(chunk.offset) + chunk.size <= @container_size
 }
 
-fn half_size_of(journal_size: JournalSize) -> Size { journal_size / 2 / sector_size * sector_size }
+// Each half has a block more than its share, which stays between the copies of its headers.
+fn half_size_of(journal_size: JournalSize) -> Size {
+  journal_size / 2 / sector_size * sector_size + block_size
+}
 
 fn containers_start(journal_size: JournalSize) -> Size {
-  header.disk_size + 2 * half_size_of(journal_size)
+  journal_start + 2 * half_size_of(journal_size)
 }

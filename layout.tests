@@ -4,11 +4,11 @@ const small = Options { average_chunk_size: 256, container_size: 4096 }
 
 test "the regions fit on the disk, start at sectors and don't overlap" (disk_size: u32) {
   layout = Layout.plan(disk_size, small) catch e {
-    expect e == :disk_too_small and disk_size < 1024 + 8192 + 2 * 4096
+    expect e == :disk_too_small and disk_size < 16_384 + 8192 + 2 * 4096
     return
   }
 
-  expect layout.half_start(0) == header.disk_size
+  expect layout.half_start(0) == 8192
   expect layout.half_start(1) == layout.half_start(0) + layout.half_size()
   expect layout.container_start(0) == layout.half_start(1) + layout.half_size()
   expect layout.half_size() % sector_size == 0
@@ -16,27 +16,27 @@ test "the regions fit on the disk, start at sectors and don't overlap" (disk_siz
 }
 
 test "a layout reads back, even if one copy of it has decayed" {
-  var disk = SimulatedDisk(30_000)
-  layout = Layout.plan(30_000, small)
+  var disk = SimulatedDisk(45_000)
+  layout = Layout.plan(45_000, small)
   with Device = edit disk { layout.write() }
-  disk.flip_bit(each(9, 512 + 9))
+  disk.flip_bit(each(9, 4096 + 9))
   with Device = edit disk { expect Layout.read() == layout }
 }
 
 test "a blank disk has no layout" {
-  with Device = SimulatedDisk(each(0, 1024)) { expect Layout.read() is none }
+  with Device = SimulatedDisk(each(0, 1024, 8192)) { expect Layout.read() is none }
 }
 
 test "a layout that's larger than its disk, or impossible, is damage" {
-  with Device = SimulatedDisk(30_000) {
-    header.write(0, each([magic, 256, 4096, 8192, 99], [magic, 256, 4097, 8192, 2]))
+  with Device = SimulatedDisk(45_000) {
+    header.write(place, each([magic, 256, 4096, 8192, 99], [magic, 256, 4097, 8192, 2]))
     expect Layout.read() fails Error.damaged
   }
 }
 
 test "a layout that's too large to add up is damage" {
-  with Device = SimulatedDisk(30_000) {
-    header.write(0, [magic, 256, 1 << 31, 1 << 31, 0xffff_ffff])
+  with Device = SimulatedDisk(45_000) {
+    header.write(place, [magic, 256, 1 << 31, 1 << 31, 0xffff_ffff])
     expect Layout.read() fails Error.damaged
   }
 }
@@ -45,12 +45,12 @@ const edges: List<u64> = [0, 2, 256, 8192, 1 << 27, 1 << 31, 0xffff_ffff, 1 << 3
 
 test "whatever numbers a layout has, it's damage or it fits on the disk" {
   (average, container_size) = (each(edges), each(edges))
-  with Device = SimulatedDisk(30_000) {
+  with Device = SimulatedDisk(45_000) {
     for journal_size in edges {
       for count in edges {
-        header.write(0, [magic, average, container_size, journal_size, count])
+        header.write(place, [magic, average, container_size, journal_size, count])
         layout = Layout.read() catch Error.damaged { continue }
-        expect layout is not none and 1024 + journal_size + count * container_size <= 30_000
+        expect layout is not none and 16_384 + journal_size + count * container_size <= 45_000
       }
     }
   }

@@ -2,7 +2,7 @@ import artstore { Error, Options, Store }
 import ../device { Device, DeviceFailed }
 import ../simulated_disk { SimulatedDisk }
 import ./model { Model }
-import ./samples { design, disk_with, files_in, noise, small }
+import ./samples { design, disk_with, files_in, noise, overhead, small }
 import ./spoiling { Harm, each_spoiled_copy, expect_create_to_refuse, expect_files_or_damage }
 
 // Each of these disks is small enough to fill.
@@ -44,7 +44,7 @@ type Change =
   | compact
 
 type Crash = of_program | loses_all | scrambles(Int)
-type Calls = Int where 0 <= it < 50
+type Calls = Int where 0 <= it < 70
 
 // What the program does once a change has been cut short.
 type Recovery =
@@ -76,7 +76,7 @@ fn World.new(shape: Shape = :usual) -> World {
     journal_size: shape.journal_size,
   }
 
-  var disk = SimulatedDisk(1024 + shape.journal_size + shape.containers * shape.container_size)
+  var disk = SimulatedDisk(overhead + shape.journal_size + shape.containers * shape.container_size)
   store = with Device = edit disk { Store.create(options) }
   World { shape, disk, store, model: Model { options } }
 }
@@ -303,7 +303,7 @@ test "a Store that outlives a failure at any call can be trusted, unless it says
     is_interrupted = world.crash_during(story()[step], calls, :of_program, :carries_on)
 
     // What the failed change left unsynced may be where this one goes.
-    _ = world.crash_during(save(:c, 3, 9), calls % 26, :scrambles(calls), :carries_on)
+    _ = world.crash_during(save(:c, 3, 9), calls % 36, :scrambles(calls), :carries_on)
     world.make(story()[step])
     world.check()
     world.delete_one_by_one()
@@ -386,7 +386,7 @@ test "a crash while a store is being made leaves an empty store or none" {
     }
   }
 
-  disk.fail_after(each(0..12))
+  disk.fail_after(each(0..17))
   is_made = with Device = edit disk {
     not device_fails(() => { _ = Store.create(small) })
   }
@@ -403,12 +403,12 @@ test "a crash while a store is being made leaves an empty store or none" {
   }
 }
 
-// A save of this size makes seven calls to begin, and then writes a whole container.
+// A save of this size makes nine calls to begin, and then writes a whole container.
 test "a save that the device fails before its commit leaves the Store as it was" {
   var world = World()
   world.make(save(:a, 0, 0))
   before = world.store.stats()
-  world.disk.fail_after(7)
+  world.disk.fail_after(9)
   expect world.send(save(:a, 5, 0)) fails DeviceFailed {}
   world.disk.restart()
   expect world.store.stats() == before
@@ -420,16 +420,16 @@ test "a save that the device fails before its commit leaves the Store as it was"
 
 test "a store whose commit failed refuses every call" {
   var world = World()
-  world.disk.fail_after(9)
+  world.disk.fail_after(11)
   expect world.make(save(:a, 0, 0)) fails DeviceFailed {}
   world.expect_every_call_refused()
 }
 
-// The first seven calls only read the journal's headers and count the attempt.
+// The first eight calls only read the journal's headers and count the attempt.
 test "a store whose deletion or repacking failed at any later call refuses every call" {
   (step, change) =
     each((6, Change.delete([:a])), (7, Change.delete([:b, :d])), (11, Change.compact))
-  var calls = 7
+  var calls = 8
   loop {
     var world = World.before_step(step)
     world.disk.fail_after(calls)
@@ -438,7 +438,7 @@ test "a store whose deletion or repacking failed at any later call refuses every
     calls += 1
   }
 
-  expect calls >= 12
+  expect calls >= 15
 }
 
 fn World.expect_every_call_refused(edit self) {

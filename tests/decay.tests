@@ -1,7 +1,12 @@
 import artstore { Error, Options, Store }
 import ../device { Device, DeviceFailed }
 import ../simulated_disk { SimulatedDisk }
-import ./samples { design, disk_with, files_in, noise, small }
+import ./samples { design, disk_with, files_in, noise, overhead, small, small_containers_start }
+
+// Where the two copies of each header are, in a small store that has one batch.
+const layout_copies = [0, 4096]
+const snapshot_copies = [8192, 19_968]
+const batch_copies = [9216, 19_456]
 
 test "a flipped bit in any sector is harmless or reported, and never loses a file silently" {
   var disk = disk_with(4), files = Map<Text, List<u8>>()
@@ -20,7 +25,7 @@ test "a flipped bit in any sector is harmless or reported, and never loses a fil
   }
 
   var reported = 0
-  for at in 9..1024 + 16_384 + 4 * 4096 by 512 {
+  for at in 9..small_containers_start + 4 * 4096 by 512 {
     var decayed = copy disk
     decayed.flip_bit(at)
     found = with Device = edit decayed {
@@ -39,17 +44,16 @@ test "a flipped bit in any sector is harmless or reported, and never loses a fil
 
 test "a flipped bit doesn't lose the saves since a power cut that left one copy of a header" {
   var disk = disk_with(4)
-  header_at = 1024 + 1024 + 512
   with Device = edit disk {
     var store = Store.create(small)
     store.save("interrupted", "art")
-    Device.write(header_at + 512, [u8(0); 512])
+    Device.write(batch_copies[1], [u8(0); 512])
 
     store = Store.open()
     store.save("later", "more art")
   }
 
-  disk.flip_bit(header_at + 9)
+  disk.flip_bit(batch_copies[0] + 9)
   with Device = edit disk { expect Store.open().names() == ["interrupted", "later"] }
 }
 
@@ -72,7 +76,7 @@ test "whatever a store shows when it's opened after a crash, no flipped bit sile
   seed = each(0..24)
   var calls = 0, is_interrupted = true
   while is_interrupted {
-    var disk = SimulatedDisk(1024 + 8192 + 2 * 4096)
+    var disk = SimulatedDisk(overhead + 8192 + 2 * 4096)
     disk.fail_after(calls)
     is_interrupted = with Device = edit disk {
       create_and_save()
@@ -85,7 +89,7 @@ test "whatever a store shows when it's opened after a crash, no flipped bit sile
     calls += 1
     seen = files_on(edit disk) else continue
     disk.cut_power(:loses_all)
-    for at in 9..1024 + 8192 by 512 {
+    for at in 9..overhead + 8192 by 512 {
       var decayed = copy disk
       decayed.flip_bit(at)
       found = files_on(edit decayed) catch Error.damaged { continue }
@@ -104,9 +108,8 @@ test "opening a store only writes to mend a header, and a crash in that loses no
     expect Device.write.calls.size == writes
   }
 
-  // These are the two copies of the layout, the snapshot's header and the batch's.
-  disk.flip_bit(each(0, 1024, 2560) + each(0, 512) + 9)
-  for calls in 0..16 {
+  disk.flip_bit(each(layout_copies, snapshot_copies, batch_copies)[each(0, 1)] + 9)
+  for calls in 0..22 {
     for seed in 0..100 {
       var crashed = copy disk
       crashed.fail_after(calls)
@@ -117,12 +120,12 @@ test "opening a store only writes to mend a header, and a crash in that loses no
   }
 }
 
-// NOTES.md asks the owner whether this is good enough.
+// That takes two bad blocks, and README.md gives this limit.
 test "if both copies of a batch's header are destroyed, the store opens as it was before it" {
   with Device = disk_with(4) {
     var store = Store.create(small)
     for name in ["first", "second", "third"] { store.save(name, name) }
-    Device.write(1024 + 2 * 1536, noise(1, 1024))
+    for at in [batch_copies[0] + 1024, batch_copies[1] - 512] { Device.write(at, noise(1, 512)) }
     expect files_in(Store.open()) == Map.of_pairs([("first", "first".bytes)])
   }
 }

@@ -1,6 +1,6 @@
 import artstore { Error, Store }
 import ../device { Device, DeviceFailed }
-import ./samples { disk_with, files_in, noise, small }
+import ./samples { disk_with, files_in, noise, small, small_containers_start }
 
 with Device = disk_with(8)
 
@@ -54,7 +54,7 @@ test "tiny files don't each keep a sector" {
 test "repacking doesn't hide damage, or stop at it" {
   var disk = disk_with(8)
   with Device = edit disk { _ = full_store() }
-  disk.flip_bit(1024 + 16_384 + 7 * 512)
+  disk.flip_bit(small_containers_start + 7 * 512)
   with Device = edit disk {
     var store = Store.open()
     delete_from_each_container(edit store, 7)

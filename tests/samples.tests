@@ -8,8 +8,12 @@ import ../simulated_disk { SimulatedDisk }
 
 pub const small = Options { average_chunk_size: 256, container_size: 4096, journal_size: 16_384 }
 
+// The layout takes two blocks, and each half of the journal has one more than its share.
+pub const overhead = 4 * 4096
+pub const small_containers_start = overhead + 16_384
+
 pub fn disk_with(containers: Size) -> SimulatedDisk {
-  SimulatedDisk(1024 + 16_384 + containers * 4096)
+  SimulatedDisk(small_containers_start + containers * 4096)
 }
 
 pub fn noise(seed: Int, size: Size) -> List<u8> {

@@ -1,7 +1,9 @@
 import artstore { Error, Options, Store }
 import ../device { Device }
 import ./model { Model, colliding_chunks }
-import ./samples { colliding_slogans, design, disk_with, files_in, noise, small }
+import ./samples {
+  colliding_slogans, design, disk_with, files_in, noise, small, small_containers_start,
+}
 
 with Device = disk_with(8)
 
@@ -86,7 +88,7 @@ test "a decayed chunk is reported, and isn't shared with a new file" {
     store.save("old", noise(1, 3000))
   }
 
-  disk.flip_bit(1024 + 16_384 + 1500)
+  disk.flip_bit(small_containers_start + 1500)
   with Device = edit disk {
     var store = Store.open()
     store.save("new", noise(1, 3000))
@@ -130,7 +132,7 @@ test "a store that has as many chunks as its journal can list opens again" {
 test "a store that's made where one was wiped has none of its files" {
   var store = Store.create(small)
   for number in 0..each(1..12) { store.save("{number}", "art") }
-  Device.write(0, [u8(0); 1024])
+  Device.write(0, [u8(0); 8192])
   _ = Store.create(small)
   expect Store.open().names().is_empty()
 }

@@ -40,11 +40,22 @@ test "a store of any other version is left alone, whichever block is bad" {
   with Device = disk_with(2) {
     _ = Store.create(small)
     for version in u8(0)..=255 {
-      if version == '1' { continue }
+      if version == '2' { continue }
       set_version(version)
       each_spoiled_copy(harm, spoiled => {
         with Device = take spoiled { expect_other_version() }
       })
     }
   }
+}
+
+// Version 1 kept the two copies of its layout side by side.
+test "a store of version 1 is left alone, even if a copy of its layout has decayed" {
+  var disk = SimulatedDisk(4 << 20), sector = copy "artstor1".bytes
+  for number in [u64(8192), 1 << 20, 128 << 10, 3] { sector.put_le64(number) }
+  sector.grow_to(504, 0)
+  sector.put_le64(xxh.xxh64(sector))
+  with Device = edit disk { Device.write(0, sector.repeat(2)) }
+  if each(false, true) { disk.flip_bit(each(9, 512 + 9)) }
+  with Device = edit disk { expect_other_version() }
 }
