@@ -1,5 +1,6 @@
 import artstore { Error, Store }
 import ../device { Device }
+import ../simulated_disk { SimulatedDisk }
 import ./samples { design, disk_with, noise, small }
 
 with Device = disk_with(8)
@@ -26,6 +27,22 @@ test "a chunk or a name that's repeated counts once" {
   expect store.freed_by_deleting(["blank", "blank"]) == 1024
   expect store.delete(["blank", "blank"]) == 1024
   expect store.freed_by_deleting([]) == 0 and store.delete([]) == 0
+}
+
+test "a chunk that two files repeat is only freed with the second of them" {
+  with Device = SimulatedDisk(4 << 20) {
+    var store = Store.create()
+    store.save("a", List.filled(1 << 20, u8(0)))
+    store.save("b", List.filled(2 << 20, u8(0)))
+    expect store.stats().chunks == 1 and store.stats().chunk_bytes == 32_768
+    expect store.freed_by_deleting(["a"]) == 0 and store.freed_by_deleting(["b"]) == 0
+    expect store.freed_by_deleting(["a", "b"]) == 32_768
+    expect store.delete(["b"]) == 0
+
+    store = Store.open()
+    expect store.read("a") == List.filled(1 << 20, u8(0))
+    expect store.delete(["a"]) == 32_768 and store.stats().chunks == 0
+  }
 }
 
 test "a selection with an unknown name is refused as a whole" {
