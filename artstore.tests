@@ -1,3 +1,4 @@
+import random
 import ./header
 import ./simulated_disk { SimulatedDisk }
 
@@ -79,6 +80,48 @@ fn forge_snapshot(generation: u64, take body: List<u8>) {
   header.write(place, [generation, u64(body.size), xxh.xxh64(body, 0)])
   body.grow_to(512, 0)
   Device.write(at + 512, body)
+}
+
+type Color = List<u8> where 1 <= it.size <= 8
+type Length = Int where 0 <= it <= 3000
+
+// Some artwork, and then a stretch of the color that may start in the middle of a pixel.
+data Patch { artwork: Length, skipped: u8, stretch: Length }
+type Patches = List<Patch> where it.size <= 4
+
+fn paint(patches: Patches, color: Color) -> List<u8> {
+  var rng = random.new(patches.size)
+  patches.flat_map(patch => {
+    concat([rng.bytes(patch.artwork), color.repeat(4000)[patch.skipped..][..patch.stretch]])
+  })
+}
+
+// A color of several bytes may be cut into several chunks that take turns, and the earlier patches
+// scatter their ids. Each file ends at a cut, so that they differ only in the length of the
+// stretch.
+test "a long stretch of any color takes no more of the journal than a short one" (
+  color: Color,
+  in_earlier_file: Patches,
+  in_same_file: Patches,
+  more_chunks: u8,
+) {
+  with Device = SimulatedDisk(200_000) {
+    var store =
+      Store.create(Options { average_chunk_size: 256, container_size: 4096, journal_size: 50_000 })
+    store.save("earlier", paint(in_earlier_file, color))
+    start = paint(in_same_file, color)
+    contents = start + color.repeat(300_000 / color.size)
+    var end = 0, sizes = List<Int>()
+    while end < start.size { end += store.chunker.first_chunk_size(contents[end..]) }
+    for chunks in [3 * color.size, Int(more_chunks)] {
+      for _ in 0..chunks { end += store.chunker.first_chunk_size(contents[end..]) }
+      store.save("shirt", contents[..end])
+      expect Store.open().read("shirt") == contents[..end]
+      sizes.push(store.catalog.snapshot().encode().size)
+    }
+
+    expect sizes[1] == sizes[0]
+  }
 }
 
 expect "{Error.no_such_file("fox")}" == "there's no file named fox"
