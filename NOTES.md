@@ -2,10 +2,9 @@
 
 ## Open questions about the spec
 - **Is the default journal large enough for "hundreds of large files"?** It can fill long before the
-  disk. On 128 MiB, designs of 32 MiB that are mostly plain background are refused after 270, with
-  11 MB stored. Saving 500 designs of 8 MiB and deleting half, over and over, is refused at 1,219
-  files and 49 MB. `journal_size` helps, but only at `create`. Runs that can repeat and ids that
-  stay together would help more, and the first needs a new format.
+  disk. Saving 500 designs of 8 MiB and deleting half, over and over, is refused at 1,219
+  files and 49 MB. `journal_size` helps, but only at `create`. Ids that stay together would help
+  more.
 - **Is a 32-bit fingerprint enough to notice decay?** It's all that a read checks of a chunk's
   bytes. So a chunk that has decayed gets past it about once in four billion times, as would bytes
   that someone crafted and wrote straight to the disk. A longer one needs a new format and a larger
@@ -25,8 +24,8 @@
 1. A saved file comes back byte for byte, or the read fails. It never comes back wrong.
 2. Two pieces of artwork are only stored as one if their bytes have compared equal, and a chunk
    that's already stored isn't stored again.
-3. No crash frees a chunk that a saved file uses. A call that has returned stays done, and one that
-   was interrupted happened completely or not at all.
+3. No crash frees a chunk that a saved file uses, however often the file repeats it. A call that has
+   returned stays done, and one that was interrupted happened completely or not at all.
 4. No crash leaks a chunk. Once the store is open again, it holds just the chunks that files use.
 5. The saving that's predicted for a deletion is the bytes of the chunks that only those files use,
    and it's what the deletion then frees.

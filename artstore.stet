@@ -20,7 +20,7 @@ import ./fingerprint_index { FingerprintIndex }
 import ./journal { Journal }
 import ./layout
 import ./layout { Layout }
-import ./recipe { ChunkId, Recipe }
+import ./recipe { ChunkId, Recipe, RecipeBuilder }
 import ./references { is_used }
 
 pub type Error = errors.Error

@@ -2,16 +2,16 @@
 
 import cursor { Cursor }
 import ./chunk_table { Chunk, Entry }
-import ./recipe { ChunkId, Recipe, Run }
+import ./recipe { ChunkId, Recipe, Repeat, Run }
 
 pub data Batch {
   // The chunks that are new or have moved.
   placed: List<Entry> = [],
 
-  // The files that are deleted or replaced. Each use of a chunk in one takes away a reference.
+  // The files that are deleted or replaced. Each of their runs takes a reference from its chunks.
   deleted: Set<Text> = Set(),
 
-  // Each use of a chunk in one of these adds a reference.
+  // Each run in one of these adds a reference to its chunks.
   saved: Map<Text, Recipe> = Map(),
 }
 
@@ -24,11 +24,22 @@ pub spec fn places(placed: [Entry], id: ChunkId) -> Bool {
 pub const empty_size = 3 * 4
 pub const entry_size = 5 * 4
 
-pub fn file_size(name: Str, recipe: Recipe) -> Int { 4 + name.size + 4 + 2 * 4 * recipe.runs.size }
+pub fn file_size(name: Str, recipe: Recipe) -> Int {
+  4 + name.size + 4 + 2 * 4 * pair_count(recipe)
+}
+
+// A run is a pair of numbers that rises, and its repeat is a pair that falls.
+fn pair_count(recipe: Recipe) -> Int {
+  recipe.runs.size + recipe.runs.count(run => run.repeat is not none)
+}
 
 // The bytes that these files take in a batch.
 pub spec fn listed_size(files: Map<Text, Recipe>) -> Int {
-  files.entry_list().sum(file => 8 + file.key.size + 8 * file.value.runs.size)
+  files.entry_list().sum(file => 8 + file.key.size + size_of_runs(file.value.runs))
+}
+
+spec fn size_of_runs(runs: [Run]) -> Int {
+  8 * runs.size + 8 * runs.count(run => run.repeat is not none)
 }
 
 pub fn Batch.encode(self) -> List<u8> {
@@ -49,14 +60,24 @@ pub fn Batch.encode(self) -> List<u8> {
   out.put_le32(u32(@saved.size))
   for name, recipe in @saved {
     put_name(edit out, name)
-    out.put_le32(u32(recipe.runs.size))
-    for run in recipe.runs {
-      out.put_le32(run.first)
-      out.put_le32(run.end)
-    }
+    put_recipe(edit out, recipe)
   }
 
   out
+}
+
+fn put_recipe(edit out: List<u8>, recipe: Recipe) {
+  claim out.size == old out.size + 4 + size_of_runs(recipe.runs)
+
+  out.put_le32(u32(pair_count(recipe)))
+  for run in recipe.runs {
+    out.put_le32(run.first)
+    out.put_le32(run.end)
+    if run.repeat is some(repeat) {
+      out.put_le32(repeat.length)
+      out.put_le32(repeat.period)
+    }
+  }
 }
 
 fn put_name(edit out: List<u8>, name: Str) {
@@ -103,9 +124,14 @@ fn read_recipe(edit input: Cursor) -> Recipe {
   var recipe = Recipe {}
   for _ in 0..input.le32() {
     first = input.le32()
-    end = input.le32()
-    if end <= first { fail Malformed {} }
-    recipe.runs.push(Run { first, end })
+    second = input.le32()
+    if first < second {
+      recipe.runs.push(Run { first, end: second })
+    } else {
+      edit run = recipe.runs.last() else fail Malformed {}
+      if run.repeat is not none or not 0 < second < first { fail Malformed {} }
+      run.repeat = Repeat { length: first, period: second }
+    }
   }
 
   recipe

@@ -31,3 +31,20 @@ test "the format is the one that saved stores have" {
     saved: Map.of_pairs([("b", Recipe { runs: [Run { first: 7, end: 8 }] })]),
   }
 }
+
+// Decodes a batch of one file, whose recipe is these pairs.
+fn runs_from(pairs: [u32]) -> List<Run>? {
+  var bytes = List<u8>()
+  for n in [0, 0, 1, 0, u32(pairs.size / 2)] { bytes.put_le32(n) }
+  for n in pairs { bytes.put_le32(n) }
+  batch = try Batch.decode(bytes)
+  batch.saved[""].runs
+}
+
+test runs_from {
+  [7, 9, 5, 2]       => [Run { first: 7, end: 9, repeat: Repeat { period: 2, length: 5 } }]
+  [5, 2]             => none
+  [7, 9, 2, 2]       => none
+  [7, 9, 5, 0]       => none
+  [7, 9, 5, 2, 5, 2] => none
+}

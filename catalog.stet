@@ -280,7 +280,7 @@ pub fn Catalog.replay(edit self, batch: Batch) -> Bool {
     invariant every other, done in batch.saved { _rest.has(other) or @has_chunks_of(done) }
 
     if @references.files.has(name) and not batch.deleted.has(name) { return false }
-    if not @has_chunks_of(recipe) { return false }
+    if not recipe.is_well_formed() or not @has_chunks_of(recipe) { return false }
   }
 
   _ = @change_files(batch.deleted, batch.saved)

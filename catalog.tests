@@ -1,5 +1,5 @@
 import ./chunk_table { Entry }
-import ./recipe { Run }
+import ./recipe { Repeat, Run }
 
 // Chunk 0 has 1 byte, chunk 1 has 10, and so on, so a total shows which were counted.
 fn entry(id: ChunkId) -> Entry {
@@ -52,4 +52,12 @@ test "a batch that makes no sense is refused" {
   )
 
   expect not catalog.replay(batch)
+}
+
+test "a repeat may reach back to the start of its file or the repeat before it, and no further" {
+  var catalog = sample()
+  periods = [each(u32(2), 3), each(u32(2), 3)]
+  runs = periods.map(period => Run { first: 0, end: 2, repeat: Repeat { period, length: 9 } })
+  batch = Batch { saved: Map.of_pairs([("c", Recipe { runs })]) }
+  expect catalog.replay(batch) == (periods == [2, 2])
 }

@@ -34,7 +34,8 @@ pub data Options {
   container_size: ContainerSize = 1 << 20,
 
   // The default is 1/32 of the disk. Half of it has to hold 20 bytes for each chunk, and for each
-  // file its name, 8 bytes, and 8 more for each run of chunks that were stored together.
+  // file its name, 8 bytes, and 8 more for each run of chunks that were stored together and
+  // for each stretch that repeats.
   journal_size: JournalSize? = none,
 } where container_size >= 16 * average_chunk_size
 

@@ -1,22 +1,27 @@
 // A file, as the list of its chunks.
 //
 // New chunks get ascending ids, so a file that's like an earlier one is a few long runs of ids. Its
-// recipe takes room for each edit, and not for each chunk. But a chunk that repeats, as in a solid
-// color, is a run each time, and so is each scattered id that's used again after a deletion.
+// recipe takes room for each edit, and not for each chunk. A solid color is a few chunks that take
+// turns, so they're listed once, with a count.
 
 pub type ChunkId = u32
 
 pub const id_count = 1 << 32
 
-// The chunks from `first` up to `end`, which isn't included.
-pub data Run { first: ChunkId, end: ChunkId } where first < end
+// The chunks from `first` up to `end`, which isn't included, and then any that its repeat adds.
+pub data Run { first: ChunkId, end: ChunkId, repeat: Repeat? = none } where first < end
+
+// The last `period` chunks go on in a cycle, until there are `length` in all. The cycle may span
+// several runs, but not an earlier repeat. So it only has chunks that a run lists, and a repeat
+// needs no references of its own.
+pub data Repeat { period: u32, length: u32 } where 0 < period < length
 
 pub data Recipe { runs: List<Run> = [] }
 
 pub fn Recipe.push(edit self, id: ChunkId) {
   claim every other: ChunkId { @uses(other) == (other == id or (old self).uses(other)) }
 
-  if edit @runs.last() is some(run) and run.end == id {
+  if edit @runs.last() is some(run) and run.end == id and run.repeat is none {
     run.end += 1
   } else {
     @runs.push(Run { first: id, end: id + 1 })
@@ -25,9 +30,34 @@ pub fn Recipe.push(edit self, id: ChunkId) {
 
 // Visits the file's chunks in order, and stops if `visit` fails.
 pub fn Recipe.each_chunk<E>(self, visit: fn(ChunkId) fails E) fails E {
-  for run in @runs {
+  var after_repeat = 0
+  for at, run in @runs {
     for id in run.first..run.end { visit(id) }
+    repeat = run.repeat else continue
+    listed = ids_in(@runs[after_repeat..at + 1])
+    for n in repeat.period..repeat.length { visit(listed[repeat.position(n, listed.size)]) }
+    after_repeat = at + 1
   }
+}
+
+fn ids_in(runs: [Run]) -> List<ChunkId> {
+  runs.flat_map(run => List.filled_by(run.end - run.first, n => run.first + u32(n)))
+}
+
+// Returns where a repeat's nth chunk is, among those that were listed since the one before it.
+fn Repeat.position(self, n: u32, listed: Size) -> Int { listed - @period + n % @period }
+
+// Returns false if a repeat reaches back further than it may.
+pub fn Recipe.is_well_formed(self) -> Bool {
+  var listed = 0
+  for run in @runs {
+    listed += run.end - run.first
+    repeat = run.repeat else continue
+    if repeat.period > listed { return false }
+    listed = 0
+  }
+
+  true
 }
 
 // Returns a number that's above every id in the recipe.
@@ -39,9 +69,63 @@ pub fn Recipe.id_limit(self) -> Size {
 
 pub spec fn Run.covers(self, id: Int) -> Bool { @first <= id < @end }
 
-// How many times a chunk appears in these runs.
+// How many of these runs list a chunk.
 pub spec fn appearances(runs: [Run], id: Int) -> Int { runs.count(run => run.covers(id)) }
 
 pub spec fn Recipe.uses(self, id: Int) -> Bool {
   any run in @runs { run.covers(id) }
+}
+
+// Makes a recipe from a file's chunks, and finds its repeats.
+pub type RecipeBuilder {
+  pub readonly recipe: Recipe = Recipe {},
+
+  // The chunks that the last run's repeat can reach, in order. A repeat starts as soon as one of
+  // them comes again.
+  listed: Set<ChunkId> = Set(),
+}
+  claim every id in @listed { @recipe.uses(id) }
+
+pub fn RecipeBuilder.new() -> RecipeBuilder {
+  claim result.recipe.runs.is_empty()
+
+  RecipeBuilder {}
+}
+
+pub fn RecipeBuilder.push(edit self, id: ChunkId) {
+  // However often a chunk comes, the recipe refers to it.
+  claim every other: ChunkId {
+    @recipe.uses(other) == (other == id or (old @recipe).uses(other))
+  }
+
+  if @recipe.runs.last()?.repeat is some(repeat) {
+    if @next_in(repeat) == id and repeat.length.checked_add(1) is some(length) {
+      return @recipe.end_with(Repeat { ..repeat, length })
+    }
+
+    @listed = Set()
+  } else if @listed.position(id) is some(at) {
+    period = u32(@listed.size - at)
+    return @recipe.end_with(Repeat { period, length: period + 1 })
+  }
+
+  @recipe.push(id)
+  @listed.add(id)
+}
+
+// Returns the chunk that would continue the last run, or its repeat.
+pub fn RecipeBuilder.likely_next(self) -> ChunkId? {
+  run = try @recipe.runs.last()
+  if run.repeat is some(repeat) { @next_in(repeat) } else { run.end }
+}
+
+fn RecipeBuilder.next_in(self, repeat: Repeat) -> ChunkId {
+  @listed.key_at(repeat.position(repeat.length, @listed.size))
+}
+
+fn Recipe.end_with(edit self, repeat: Repeat) {
+  claim every id: ChunkId { @uses(id) == (old self).uses(id) }
+
+  edit run = @runs.last() else panic("a repeat follows the chunks of its cycle")
+  run.repeat = repeat
 }

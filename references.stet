@@ -5,7 +5,7 @@ import ./recipe { ChunkId, Recipe, Run, appearances }
 
 pub type References { pub readonly files: Map<Text, Recipe> = Map(), counts: List<u32> = [] }
   claim every _, recipe in @files { is_within(recipe.runs, @counts.size) }
-  // Each count is exactly the number of times that the saved files use that chunk.
+  // Each count is exactly the number of runs in the saved files that list that chunk.
   claim every id in 0..@counts.size { @counts[id] == total_appearances(@files, id) }
 
 pub fn References.new() -> References {

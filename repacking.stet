@@ -43,6 +43,7 @@ fn Store.repack(edit self, wasteful: Set<u32>) {
   @is_stale = true
   @containers.close(wasteful)
   live = @catalog.chunks.entries_where(chunk => wasteful.has(chunk.container))
+  prove every entry in live { @catalog.chunks.size_of(entry.id) == entry.chunk.size }
   for _, entries in live.group_by(entry => entry.chunk.container) {
     invariant @has_journal_room_for(Map())
     invariant @is_stale and @catalog.has_just_used_chunks()

@@ -146,9 +146,9 @@ fn Store.add_file(edit self, name: Str, contents: [u8], edit draft: Draft) {
     }
   }
 
-  var recipe = Recipe {}
-  _ = @add_chunks(contents, 1, edit recipe, edit draft)
-  draft.batch.saved[name] = recipe
+  var builder = RecipeBuilder()
+  _ = @add_chunks(contents, 1, edit builder, edit draft)
+  draft.batch.saved[name] = builder.recipe
 }
 
 fn Store.add_pieces<E>(
@@ -165,9 +165,9 @@ fn Store.add_pieces<E>(
   }
 
   attempt = @journal.attempt_number()
-  var recipe = Recipe {}, uncut = List<u8>()
+  var builder = RecipeBuilder(), uncut = List<u8>()
   while next_piece() is some(piece) {
-    invariant @can_take_back(draft) and @accounts_for(draft, recipe)
+    invariant @can_take_back(draft) and @accounts_for(draft, builder.recipe)
 
     uncut.extend(piece)
     if uncut.size < 2 * @chunker.max_size { continue }
@@ -175,13 +175,13 @@ fn Store.add_pieces<E>(
     // Waiting for enough bytes makes this one check for every few chunks, however small the pieces
     // are.
     @check_is_undisturbed(attempt)
-    stored = @add_chunks(uncut, @chunker.max_size, edit recipe, edit draft)
+    stored = @add_chunks(uncut, @chunker.max_size, edit builder, edit draft)
     uncut.remove_range(0, stored)
   }
 
   @check_is_undisturbed(attempt)
-  _ = @add_chunks(uncut, 1, edit recipe, edit draft)
-  draft.batch.saved[name] = recipe
+  _ = @add_chunks(uncut, 1, edit builder, edit draft)
+  draft.batch.saved[name] = builder.recipe
 }
 
 // While the caller's code ran, another Store may have taken a draft's room for free, and written
@@ -196,22 +196,27 @@ fn Store.add_chunks(
   edit self,
   bytes: [u8],
   lookahead: Size,
-  edit recipe: Recipe,
+  edit builder: RecipeBuilder,
   edit draft: Draft,
 ) -> Size {
   proved require @is_stale
   claim if (old self).can_take_back(old draft) { @can_take_back(draft) }
-  claim if (old self).accounts_for(old draft, old recipe) { @accounts_for(draft, recipe) }
+  claim if (old self).accounts_for(old draft, old builder.recipe) {
+    @accounts_for(draft, builder.recipe)
+  }
+
   claim if succeeds { has_never_failed() }
-  claim before Recipe.push(_, id) { last Store.first_chunk returned chosen and chosen == id }
+  claim before RecipeBuilder.push(_, id) { last Store.first_chunk returned chosen and chosen == id }
 
   var at = 0
   while bytes.size - at >= lookahead {
     invariant if (old self).can_take_back(old draft) { @can_take_back(draft) }
-    invariant if (old self).accounts_for(old draft, old recipe) { @accounts_for(draft, recipe) }
+    invariant if (old self).accounts_for(old draft, old builder.recipe) {
+      @accounts_for(draft, builder.recipe)
+    }
 
-    id = @first_chunk(bytes[at..], recipe, edit draft)
-    recipe.push(id)
+    id = @first_chunk(bytes[at..], builder.likely_next(), edit draft)
+    builder.push(id)
     at += @catalog.chunks.at(id).size
   }
 
@@ -219,7 +224,7 @@ fn Store.add_chunks(
 }
 
 // Returns a chunk that has the first of these bytes.
-fn Store.first_chunk(edit self, rest: [u8], recipe: Recipe, edit draft: Draft) -> ChunkId {
+fn Store.first_chunk(edit self, rest: [u8], likely: ChunkId?, edit draft: Draft) -> ChunkId {
   proved require @is_stale
   claim if (old self).can_take_back(old draft) { @can_take_back(draft) }
   claim every id: ChunkId {
@@ -239,7 +244,7 @@ fn Store.first_chunk(edit self, rest: [u8], recipe: Recipe, edit draft: Draft) -
       }
   }
 
-  @guess_chunk(rest, recipe, edit draft.buffer) else {
+  @guess_chunk(rest, likely, edit draft.buffer) else {
     @store_chunk(rest[..@chunker.first_chunk_size(rest)], edit draft)
   }
 }
@@ -254,15 +259,14 @@ spec fn was_just_added(chunk: Chunk, bytes: [u8]) -> Bool {
 
 // In a file that's like an earlier one, a chunk is usually followed by the one with the next id.
 // Trying that size first saves rolling the checksum over it, and gives the same cuts.
-fn Store.guess_chunk(self, rest: [u8], recipe: Recipe, edit buffer: List<u8>) -> ChunkId? {
+fn Store.guess_chunk(self, rest: [u8], likely: ChunkId?, edit buffer: List<u8>) -> ChunkId? {
   claim if succeeds and result is some(id) {
     @catalog.chunks.get(id) is some(chunk)
       and chunk.size <= rest.size
       and was_just_read(chunk, rest[..chunk.size])
   }
 
-  next = try recipe.runs.last()?.end
-  size = try @catalog.chunks.get(next)?.size
+  size = try @catalog.chunks.get(try likely)?.size
   if not @chunker.can_cut_at(rest, size) { return none }
   @find_copy(rest[..size], fingerprint_of(rest[..size]), edit buffer)
 }
