@@ -1,0 +1,51 @@
+// Saves 1,000 designs of a new artwork each season, and weeds out half, on a disk of 128 MiB.
+
+import artstore { Store }
+import random
+import ../device { Device }
+import ../simulated_disk { SimulatedDisk }
+
+const mib = 1 << 20
+
+fn main() {
+  with Device = SimulatedDisk(128 * mib) { four_seasons() }
+  with Device = SimulatedDisk(128 * mib) { one_mural() }
+}
+
+fn four_seasons() {
+  var store = Store.create(), rng = random.new(1)
+  artworks = List.filled_by(4, _ => rng.bytes(8 * mib))
+  for season, artwork in artworks {
+    for number in 0..1000 {
+      name = name_of(season, number)
+      store.save(name, design(artwork, number)) catch e { panic("{name} was refused: {e}") }
+    }
+
+    odd = List.filled_by(500, n => name_of(season, 2 * n + 1))
+    predicted = store.freed_by_deleting(odd)
+    if store.delete(odd) != predicted { panic("the prediction was wrong") }
+  }
+
+  store = Store.open()
+  if store.stats().files != 2000 { panic("the wrong files are left") }
+  for season, artwork in artworks {
+    for number in 0..1000 by 2 {
+      name = name_of(season, number)
+      if store.read(name) != design(artwork, number) { panic("{name} came back wrong") }
+    }
+  }
+}
+
+fn name_of(season: Int, number: Int) -> Text { "season {season}, shirt {number}" }
+
+fn design(artwork: [u8], number: Int) -> List<u8> {
+  concat([artwork[..artwork.size / 2], "SLOGAN {number}", artwork[artwork.size / 2..]])
+}
+
+// The seasons mustn't fit at the cost of the room for artwork.
+fn one_mural() {
+  var store = Store.create(), rng = random.new(2)
+  mural = rng.bytes(118 * mib)
+  store.save("mural", mural)
+  if Store.open().read("mural") != mural { panic("the mural came back wrong") }
+}
