@@ -82,6 +82,8 @@ fn forge_snapshot(generation: u64, take body: List<u8>) {
   Device.write(at + 512, body)
 }
 
+const roomy = Options { average_chunk_size: 256, container_size: 4096, journal_size: 50_000 }
+
 type Color = List<u8> where 1 <= it.size <= 8
 type Length = Int where 0 <= it <= 3000
 
@@ -96,6 +98,12 @@ fn paint(patches: Patches, color: Color) -> List<u8> {
   })
 }
 
+fn Store.cut_at_or_after(self, contents: [u8], at: Size) -> Size {
+  var cut = 0
+  while cut < at { cut += @chunker.first_chunk_size(contents[cut..]) }
+  cut
+}
+
 // A color of several bytes may be cut into several chunks that take turns, and the earlier patches
 // scatter their ids. Each file ends at a cut, so that they differ only in the length of the
 // stretch.
@@ -106,13 +114,11 @@ test "a long stretch of any color takes no more of the journal than a short one"
   more_chunks: u8,
 ) {
   with Device = SimulatedDisk(200_000) {
-    var store =
-      Store.create(Options { average_chunk_size: 256, container_size: 4096, journal_size: 50_000 })
+    var store = Store.create(roomy)
     store.save("earlier", paint(in_earlier_file, color))
     start = paint(in_same_file, color)
     contents = start + color.repeat(300_000 / color.size)
-    var end = 0, sizes = List<Int>()
-    while end < start.size { end += store.chunker.first_chunk_size(contents[end..]) }
+    var end = store.cut_at_or_after(contents, start.size), sizes = List<Int>()
     for chunks in [3 * color.size, Int(more_chunks)] {
       for _ in 0..chunks { end += store.chunker.first_chunk_size(contents[end..]) }
       store.save("shirt", contents[..end])
@@ -121,6 +127,49 @@ test "a long stretch of any color takes no more of the journal than a short one"
     }
 
     expect sizes[1] == sizes[0]
+  }
+}
+
+type Name = a | b | c | d | e
+type Step = save(Name, Length) | delete(Name) | reopen
+
+test "whatever was saved and deleted before, new artwork is one run" (steps: List<Step>) {
+  with Device = SimulatedDisk(200_000) {
+    var store = Store.create(roomy), rng = random.new(1)
+    for step in steps {
+      match step {
+        :save(name, size) => {
+          // It ends at a cut, since a last chunk of a byte or two might not be new.
+          artwork = rng.bytes(5000)
+          store.save(name.name, artwork[..store.cut_at_or_after(artwork, size)])
+          expect store.recipe(name.name).runs.size <= 1
+        }
+        :delete(name) => _ = store.delete(store.names().filter(saved => saved == name.name))
+        :reopen => store = Store.open()
+      }
+    }
+  }
+}
+
+// A Store's tables have a slot for each id up to the highest, and there are only so many ids.
+test "a store that's filled and emptied over and over doesn't use ever higher ids" {
+  (keeps_newest, reopens) = (each(false, true), each(false, true))
+  with Device = SimulatedDisk(100_000) {
+    var store = Store.create(roomy), rng = random.new(1), number = 1000, most_chunks = 0
+    for _ in 0..100 {
+      loop {
+        store.save("{number}", rng.bytes(3000)) catch Error.disk_full { break }
+        most_chunks = max(most_chunks, store.stats().chunks)
+        expect store.recipe("{number}").id_limit() <= 3 * most_chunks
+        number += 1
+      }
+
+      names = store.names()
+      expect names.size >= 5
+      _ = store.delete(if keeps_newest { names[..names.size - 1] } else { names })
+      if reopens { store = Store.open() }
+      expect store.save("huge", rng.bytes(40_000)) fails Error.disk_full
+    }
   }
 }
 
