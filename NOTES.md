@@ -1,10 +1,6 @@
 # Notes
 
 ## Open questions about the spec
-- **Is the default journal large enough for "hundreds of large files"?** It can fill long before the
-  disk. Saving 500 designs of 8 MiB and deleting half, over and over, is refused at 1,219
-  files and 49 MB. `journal_size` helps, but only at `create`. Ids that stay together would help
-  more.
 - **Is a 32-bit fingerprint enough to notice decay?** It's all that a read checks of a chunk's
   bytes. So a chunk that has decayed gets past it about once in four billion times, as would bytes
   that someone crafted and wrote straight to the disk. A longer one needs a new format and a larger
@@ -41,6 +37,10 @@
 - A save fails with `:journal_full` if the list of all chunks and files wouldn't fit in half of the
   journal, even if the containers have room. The sizes are fixed when the store is created. Close to
   that limit, every change writes the whole list, and so is much slower.
+- A long stretch of one color takes no more of the journal than one of a few chunks, however many
+  bytes a pixel has. Deleting files never makes new artwork take more of it.
+- A store can be filled and emptied without end, and doesn't grow in memory. After many chunks have
+  been freed, one save writes the whole list, and so is slower.
 - Up to half of each container may be dead, so a save may fail with `:disk_full` and then succeed
   after `compact`.
 - Only one Store may change a disk at a time. Once another has, a Store's changes and reads fail

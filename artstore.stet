@@ -10,7 +10,7 @@ part repacking, saving
 
 import xxh
 import ./batch { Batch, entry_size, file_size, listed_size, places }
-import ./catalog { Catalog, has_changed }
+import ./catalog { Catalog, changed_file, has_changed }
 import ./chunk_table { Chunk, Entry, same_ids_same_count }
 import ./chunker { Chunker }
 import ./containers { Containers, Head }
@@ -119,10 +119,9 @@ pub fn Store.open() -> Store fails DeviceFailed | Error uses Device {
   store
 }
 
-// The lowest free id is always used, so no id reaches the number of chunks that a snapshot can
-// list.
+// No save leaves more chunks than a snapshot can list, or more gaps in the ids than that.
 fn is_possible(entry: Entry, plan: Layout) -> Bool {
-  entry.id < plan.half_size() / entry_size and plan.has_place_for(entry.chunk)
+  entry.id < 2 * plan.half_size() / entry_size and plan.has_place_for(entry.chunk)
 }
 
 fn Store.assemble(plan: Layout, take catalog: Catalog, take journal: Journal) -> Store {
@@ -266,6 +265,10 @@ fn Store.check_not_stale(self) {
 }
 
 fn Store.begin_change(self) {
+  claim if succeeds {
+    not @is_stale and has_never_failed() and Journal.count_attempt returned _
+  }
+
   @check_not_stale()
   @check_is_current()
   @journal.count_attempt()
@@ -282,16 +285,29 @@ fn Store.commit(edit self, batch: Batch) {
   proved require @has_journal_room_for(batch.saved)
   claim if succeeds { @has_journal_room_for(Map()) }
   claim @is_stale
-  claim if succeeds {
-    @catalog.has_just_used_chunks()
-      and has_changed(
-        old @catalog.references.files,
-        @catalog.references.files,
-        batch.deleted,
-        batch.saved,
-      )
+  claim if succeeds { @catalog.has_just_used_chunks() }
+
+  // Each file is the chunks that it should be, and they keep their ids unless they're renumbered.
+  claim if succeeds and Catalog.renumber never called {
+    has_changed(
+      old @catalog.references.files,
+      @catalog.references.files,
+      batch.deleted,
+      batch.saved,
+    )
   }
 
+  claim if succeeds and Catalog.renumber called {
+    every name: Text {
+      @catalog.has_file(
+        name,
+        changed_file(old @catalog.references.files, name, batch.deleted, batch.saved),
+        old @catalog.chunks,
+      )
+    }
+  }
+
+  claim if batch.saved.is_empty() { Catalog.renumber never called }
   claim if succeeds { has_never_failed() }
   claim if batch.deleted.is_empty() and batch.saved.is_empty() { identical(@catalog, old @catalog) }
   claim if succeeds and batch.saved.is_empty() {
@@ -304,15 +320,31 @@ fn Store.commit(edit self, batch: Batch) {
 
   @containers.flush()
   freed = @catalog.change_files(batch.deleted, batch.saved)
-  @journal.commit(batch.encode(), () => {
-    snapshot = @catalog.snapshot().encode()
 
-    // So the journal never finds a snapshot too large.
-    prove snapshot.size <= @journal.max_snapshot_size()
-    snapshot
-  })
+  // Only a save takes new ids. Renumbering changes every file, so it needs a snapshot.
+  if not batch.saved.is_empty() and @catalog.has_many_gaps() {
+    @catalog.renumber()
+    @index = FingerprintIndex.of(@catalog.chunks)
+    record(edit @journal, none, @catalog)
+  } else {
+    record(edit @journal, batch.encode(), @catalog)
+  }
 
   for chunk in freed { @containers.release(chunk) }
+}
+
+// Commits the batch that has led to this catalog, or else a snapshot of it.
+fn record(edit journal: Journal, take batch: List<u8>?, catalog: Catalog) {
+  proved require catalog.encoded_size() <= journal.max_snapshot_size()
+  claim if succeeds { has_never_failed() and Journal.commit returned _ }
+
+  journal.commit(batch, () => {
+    snapshot = catalog.snapshot().encode()
+
+    // So the journal never finds a snapshot too large.
+    prove snapshot.size <= journal.max_snapshot_size()
+    snapshot
+  })
 }
 
 fn fingerprint_of(bytes: [u8]) -> u32 { u32.wrap(xxh.xxh64(bytes)) }

@@ -173,4 +173,59 @@ test "a store that's filled and emptied over and over doesn't use ever higher id
   }
 }
 
+test "a crash in a save that renumbers the chunks loses none and leaks none" {
+  seed = each(0..20)
+  var rng = random.new(seed), calls = 0, is_interrupted = true
+  kept = concat([rng.bytes(1000), [u8(1), 2, 3].repeat(3000), rng.bytes(1000)])
+  (gone, new) = (rng.bytes(15_000), kept + rng.bytes(500))
+  while is_interrupted {
+    var disk = SimulatedDisk(120_000)
+    var store = with Device = edit disk { Store.create(roomy) }
+    with Device = edit disk {
+      store.save_all(Map.of_pairs([("gone", gone), ("kept", kept)]))
+      _ = store.delete(["gone"])
+    }
+
+    kept_bytes = store.stats().chunk_bytes
+    disk.fail_after(calls)
+    is_interrupted = with Device = edit disk {
+      store.save("new", new)
+      false
+    } catch DeviceFailed(_) {
+      true
+    }
+
+    disk.cut_power(if seed == 0 { :loses_all } else { :scrambles(100 * seed + calls) })
+    with Device = edit disk {
+      if is_interrupted or seed % 2 == 0 { store = Store.open() }
+      if store.names() != ["kept"] or not is_interrupted {
+        expect store.read("new") == new and store.catalog.chunks.gaps() == 0
+        _ = store.delete(["new"])
+      }
+
+      store.save("copy", kept)
+      expect store.read("kept") == kept and store.delete(["kept"]) == 0
+      expect store.delete(["copy"]) == kept_bytes and store.stats().containers == 0
+    }
+
+    calls += 1
+  }
+}
+
+// A snapshot can list 1,125 chunks.
+test "a store that has as many chunks and gaps as it can opens again" {
+  with Device = SimulatedDisk(500_000) {
+    var store = Store.create(roomy), rng = random.new(1)
+    for number in 0..4 {
+      if number >= 2 { _ = store.delete(["{number - 2}"]) }
+      artwork = rng.bytes(200_000)
+      var end = 0
+      for _ in 0..562 { end += store.chunker.first_chunk_size(artwork[end..]) }
+      store.save("{number}", artwork[..end])
+    }
+
+    expect Store.open().recipe("3").id_limit() == 4 * 562
+  }
+}
+
 expect "{Error.no_such_file("fox")}" == "there's no file named fox"

@@ -5,7 +5,7 @@ part proofs/catalog
 import ./batch { Batch, empty_size, entry_size, file_size, listed_size, places }
 import ./chunk_table { Chunk, ChunkTable, Entry, total_size_by_ids }
 import ./recipe { ChunkId, Recipe, Run, id_count }
-import ./references { References, is_only_used_by, is_used }
+import ./references { References, are_renumbered, is_only_used_by, is_used }
 
 pub type Catalog {
   // While a save is under way, this also has its new chunks, which nothing refers to yet.
@@ -107,14 +107,22 @@ pub spec fn has_changed(
   saved: Map<Text, Recipe>,
 ) -> Bool {
   every name: Text {
-    after.get(name)
-      == if saved.has(name) {
-        saved.get(name)
-      } else if deleted.has(name) {
-        none
-      } else {
-        before.get(name)
-      }
+    after.get(name) == changed_file(before, name, deleted, saved)
+  }
+}
+
+pub spec fn changed_file(
+  before: Map<Text, Recipe>,
+  name: Text,
+  deleted: Set<Text>,
+  saved: Map<Text, Recipe>,
+) -> Recipe? {
+  if saved.has(name) {
+    saved.get(name)
+  } else if deleted.has(name) {
+    none
+  } else {
+    before.get(name)
   }
 }
 
@@ -216,6 +224,47 @@ pub fn Catalog.move(edit self, placed: [Entry]) {
   claim if (old self).has_just_used_chunks() { @has_just_used_chunks() }
 
   for entry in placed { @chunks.put(entry.id, entry.chunk) }
+}
+
+// A gap in the ids takes as much memory as a chunk's entry. Renumbering takes time for the whole
+// snapshot, so it waits until the gaps outweigh that.
+pub fn Catalog.has_many_gaps(self) -> Bool { @chunks.gaps() * entry_size > @snapshot_size() }
+
+// Closes the gaps that freed chunks have left in the ids.
+pub fn Catalog.renumber(edit self) {
+  proved require @has_just_used_chunks()
+  claim @has_just_used_chunks() and @chunks.gaps() == 0
+  claim @encoded_size() == (old self).encoded_size()
+    and @chunks.total_size == old @chunks.total_size
+  claim every name: Text {
+    @has_file(name, (old @references.files).get(name), old @chunks)
+  }
+
+  spec before = self
+  new_ids = @chunks.close_gaps()
+  @references = @references.renumbered(new_ids)
+  proof renumbering_keeps_files(before, self, new_ids)
+}
+
+// The file is the same chunks that this recipe is in another table, whatever their ids are now. If
+// there's no recipe, there's no such file.
+pub spec fn Catalog.has_file(self, name: Text, recipe: Recipe?, chunks: ChunkTable) -> Bool {
+  opaque
+
+  expected = recipe else return not @references.files.has(name)
+  @references.files.get(name) is some(found)
+    and found.runs.size == expected.runs.size
+    and every at, run in expected.runs { is_same_run(run, chunks, found.runs[at], @chunks) }
+}
+
+spec fn is_same_run(a: Run, a_chunks: ChunkTable, b: Run, b_chunks: ChunkTable) -> Bool {
+  a.has_shape_of(b) and every in_a: ChunkId {
+    every in_b: ChunkId {
+      if a.covers(in_a) and in_b - b.first == in_a - a.first {
+        a_chunks.get(in_a) == b_chunks.get(in_b)
+      }
+    }
+  }
 }
 
 // The bytes of the chunks that only these files use.

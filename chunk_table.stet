@@ -12,10 +12,6 @@ const vacant = Chunk { container: 0, offset: 0, size: 0, fingerprint: 0 }
 
 pub type ChunkTable {
   slots: List<Chunk> = [],
-
-  // No slot below this one is vacant.
-  search_from: Size = 0,
-
   pub readonly count: Int = 0,
   pub readonly total_size: Int = 0,
 }
@@ -48,14 +44,16 @@ pub fn ChunkTable.at(self, id: ChunkId) -> Chunk {
   @get(id) else panic("only the ids of stored chunks are kept")
 }
 
-// Stores a new chunk under the lowest free id, which keeps the table short and recipes in runs.
+// Returns how many ids below the highest aren't in use.
+pub fn ChunkTable.gaps(self) -> Int { @slots.size - @count }
+
+// Stores a new chunk after all the others. Filling the gaps would break a recipe into many runs.
 pub fn ChunkTable.add(edit self, chunk: Chunk) -> ChunkId {
   require chunk.size > 0
   claim (old self).get(result) is none and @get(result) == some(chunk)
   claim every other: ChunkId { other == result or @get(other) == (old self).get(other) }
 
-  while @search_from < @slots.size and @slots[@search_from].size > 0 { @search_from += 1 }
-  id = u32(@search_from)
+  id = u32(@slots.size)
   @put(id, chunk)
   id
 }
@@ -79,10 +77,57 @@ pub fn ChunkTable.remove(edit self, id: ChunkId) -> Chunk? {
 
   chunk = try @get(id)
   @slots[id] = vacant
-  @search_from = min(@search_from, Int(id))
   @count -= 1
   @total_size -= chunk.size
+  while @slots.last()?.size == 0 { _ = @slots.pop() }
   chunk
+}
+
+// Gives the chunks the lowest ids, in the same order. Returns each one's new id, by its old one.
+pub fn ChunkTable.close_gaps(edit self) -> List<ChunkId> {
+  claim (old self).becomes(self, result) and @gaps() == 0
+
+  var new_ids = List<ChunkId>(), kept = List<Chunk>()
+  spec var old_ids: [Int] = []
+  for at, chunk in @slots {
+    invariant new_ids.size == at and old_ids.size == kept.size
+    invariant every id in 0..at {
+      if @slots[id].size > 0 {
+        kept.get(new_ids[id]) == @slots[id]
+          and new_ids[id] + 1 == if id + 1 < at { Int(new_ids[id + 1]) } else { kept.size }
+      }
+    }
+
+    invariant every new, id in old_ids {
+      0 <= id < at and @slots[id].size > 0 and new_ids[id] == new
+    }
+
+    invariant kept == @slots[..at].filter(slot => slot.size > 0)
+
+    new_ids.push(u32(kept.size))
+    if chunk.size > 0 {
+      kept.push(chunk)
+      spec old_ids = old_ids + [at]
+    }
+  }
+
+  @slots = kept
+  new_ids
+}
+
+// The other table has just these chunks under their new ids, and neighbors are still neighbors.
+pub spec fn ChunkTable.becomes(self, other: ChunkTable, new_ids: [ChunkId]) -> Bool {
+  (every id: ChunkId {
+    if @has(id) { id < new_ids.size and other.get(new_ids[id]) == @get(id) }
+  })
+    and (every id in 1..new_ids.size {
+      if @size_of(id - 1) > 0 { new_ids[id] == new_ids[id - 1] + 1 }
+    })
+    and every new: ChunkId {
+      if other.has(new) {
+        any id in 0..new_ids.size { @size_of(id) > 0 and new_ids[id] == new }
+      }
+    }
 }
 
 // Visits the stored chunks in the order of their ids.

@@ -5,7 +5,7 @@
 // table.
 
 import ./chunk_table { Chunk, ChunkTable }
-import ./device { Device, pad_to_sector, sector_size }
+import ./device { Device, has_never_failed, pad_to_sector, sector_size }
 import ./errors { Error }
 import ./layout { Layout }
 
@@ -105,6 +105,8 @@ pub fn Containers.read(self, chunk: Chunk, edit into: [u8]) {
 // Writes what's pending. The rest of its last sector is given up, since writing that sector again
 // would let a crash spoil the chunks that are in it.
 pub fn Containers.flush(edit self) {
+  claim if succeeds { has_never_failed() }
+
   if @pending.is_empty() { return }
   edit head = @head else panic("pending bytes belong to the head")
   pad_to_sector(edit @pending)

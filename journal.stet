@@ -71,15 +71,15 @@ pub fn Journal.count_attempt(self) {
 
 pub fn Journal.max_snapshot_size(self) -> Int { room_at(snapshot_place(@layout, 0)) }
 
-// Makes a batch durable, along with all that was written to the disk before it. If it doesn't fit,
-// this writes a snapshot instead, which has to include the batch's changes.
-pub fn Journal.commit(edit self, take batch: List<u8>, snapshot: fn() -> List<u8>) {
-  claim if succeeds { write_record returned _ }
+// Makes a batch durable, along with all that was written to the disk before it. If there's none or
+// it doesn't fit, this writes a snapshot instead, which has to include the batch's changes.
+pub fn Journal.commit(edit self, take batch: List<u8>?, snapshot: fn() -> List<u8>) {
+  claim if succeeds { write_record returned _ and has_never_failed() }
   claim never uses Device except [write_record, erase_snapshot, snapshot]
   claim before erase_snapshot { write_record never called }
 
-  if batch.size <= room_at(@newest.next_place()) {
-    @newest = write_record(@newest.next_place(), @newest.generation, @newest.checksum, batch)
+  if take batch is some(bytes) and bytes.size <= room_at(@newest.next_place()) {
+    @newest = write_record(@newest.next_place(), @newest.generation, @newest.checksum, bytes)
     return
   }
 

@@ -60,6 +60,26 @@ pub fn Recipe.is_well_formed(self) -> Bool {
   true
 }
 
+// The new ids have to keep each run's chunks together.
+pub fn Recipe.renumbered(self, new_ids: [ChunkId]) -> Recipe {
+  claim @becomes(result, new_ids)
+
+  Recipe { runs: @runs.map(run => run.moved_to(new_ids[run.first])) }
+}
+
+// Each run starts at its new id, and is otherwise the same.
+pub spec fn Recipe.becomes(self, other: Recipe, new_ids: [ChunkId]) -> Bool {
+  other.runs.size == @runs.size and every at, run in @runs {
+    new_ids.get(run.first) == other.runs[at].first and run.has_shape_of(other.runs[at])
+  }
+}
+
+pub spec fn Run.has_shape_of(self, other: Run) -> Bool {
+  @end - @first == other.end - other.first and @repeat == other.repeat
+}
+
+fn Run.moved_to(self, first: ChunkId) -> Run { Run { ..self, first, end: first + (@end - @first) } }
+
 // Returns a number that's above every id in the recipe.
 pub fn Recipe.id_limit(self) -> Size {
   claim every run in @runs { run.end <= result }

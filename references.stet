@@ -45,6 +45,25 @@ pub fn References.remove(edit self, name: Str) -> Recipe? {
   recipe
 }
 
+pub fn References.renumbered(self, new_ids: [ChunkId]) -> References {
+  claim are_renumbered(@files, result.files, new_ids)
+  claim listed_size(result.files) == listed_size(@files)
+
+  var renumbered = References()
+  for name, recipe in @files { renumbered.add(name, recipe.renumbered(new_ids)) }
+  renumbered
+}
+
+pub spec fn are_renumbered(
+  before: Map<Text, Recipe>,
+  after: Map<Text, Recipe>,
+  new_ids: [ChunkId],
+) -> Bool {
+  (every name: Text { after.has(name) == before.has(name) }) and every name, recipe in after {
+    before.get(name) is some(was) and was.becomes(recipe, new_ids)
+  }
+}
+
 pub fn References.is_referenced(self, id: ChunkId) -> Bool {
   claim result == is_used(@files, id)
 

@@ -43,14 +43,14 @@ fn Store.repack(edit self, wasteful: Set<u32>) {
   @is_stale = true
   @containers.close(wasteful)
   live = @catalog.chunks.entries_where(chunk => wasteful.has(chunk.container))
-  prove every entry in live { @catalog.chunks.size_of(entry.id) == entry.chunk.size }
   for _, entries in live.group_by(entry => entry.chunk.container) {
     invariant @has_journal_room_for(Map())
     invariant @is_stale and @catalog.has_just_used_chunks()
     invariant @catalog.has_same_contents(old @catalog)
 
-    placed = entries.map(entry => Entry { id: entry.id, chunk: @containers.relocate(entry.chunk) })
+    prove every entry in entries { live.has(entry) }
     prove every entry in entries { (old @catalog).chunks.size_of(entry.id) == entry.chunk.size }
+    placed = entries.map(entry => Entry { id: entry.id, chunk: @containers.relocate(entry.chunk) })
     prove placed.size == entries.size and every i in 0..placed.size {
       placed[i].id == entries[i].id and placed[i].chunk.size == entries[i].chunk.size
     }

@@ -1,4 +1,4 @@
-// Lemmas about the sizes of a catalog's chunks.
+// Lemmas about the sizes and the ids of a catalog's chunks.
 
 part of catalog
 
@@ -25,4 +25,120 @@ proof fn deletion_frees(before: Catalog, after: Catalog, names: Set<Text>) {
 
   total_size_by_ids(before.chunks)
   total_size_by_ids(after.chunks)
+}
+
+proof fn renumbering_keeps_files(before: Catalog, after: Catalog, new_ids: [ChunkId]) {
+  require before.has_just_used_chunks() and before.chunks.becomes(after.chunks, new_ids)
+  require are_renumbered(before.references.files, after.references.files, new_ids)
+  claim after.has_just_used_chunks()
+  claim every name: Text {
+    after.has_file(name, before.references.files.get(name), before.chunks)
+  }
+
+  prove every name: Text {
+    if before.references.files.get(name) is some(was)
+        and after.references.files.get(name) is some(now) {
+      follows_ids(was, before.chunks, now, after.chunks, new_ids)
+    }
+  } by {
+    recipe_follows_ids(
+      before.references.files[name],
+      before.chunks,
+      after.references.files[name],
+      after.chunks,
+      new_ids,
+    )
+  }
+
+  prove every id in 0..new_ids.size {
+    if before.chunks.size_of(id) > 0 { is_used(after.references.files, new_ids[id]) }
+  } by {
+    prove before.chunks.has(u32(id))
+  }
+
+  prove every new: ChunkId {
+    if is_used(after.references.files, new) { after.chunks.has(new) }
+  }
+}
+
+spec fn follows_ids(
+  was: Recipe,
+  before: ChunkTable,
+  now: Recipe,
+  after: ChunkTable,
+  new_ids: [ChunkId],
+) -> Bool {
+  now.runs.size == was.runs.size
+    and (every at, run in was.runs { is_same_run(run, before, now.runs[at], after) })
+    and (every id in 0..new_ids.size {
+      if was.uses(id) { now.uses(new_ids[id]) }
+    })
+    and every new: ChunkId {
+      if now.uses(new) { after.has(new) }
+    }
+}
+
+proof fn recipe_follows_ids(
+  was: Recipe,
+  before: ChunkTable,
+  now: Recipe,
+  after: ChunkTable,
+  new_ids: [ChunkId],
+) {
+  require before.becomes(after, new_ids) and was.becomes(now, new_ids)
+  require every id: ChunkId {
+    if was.uses(id) { before.has(id) }
+  }
+
+  claim follows_ids(was, before, now, after, new_ids)
+
+  prove every at, run in was.runs {
+    is_same_run(run, before, now.runs[at], after)
+      and (every id in 0..new_ids.size {
+        if run.covers(id) { now.runs[at].covers(new_ids[id]) }
+      })
+      and every new: ChunkId {
+        if now.runs[at].covers(new) { after.has(new) }
+      }
+  } by {
+    run_follows_ids(run, before, now.runs[at], after, new_ids)
+  }
+}
+
+proof fn run_follows_ids(
+  was: Run,
+  before: ChunkTable,
+  now: Run,
+  after: ChunkTable,
+  new_ids: [ChunkId],
+) {
+  require before.becomes(after, new_ids)
+  require new_ids.get(was.first) == now.first and was.has_shape_of(now)
+  require every id: ChunkId {
+    if was.covers(id) { before.has(id) }
+  }
+
+  claim is_same_run(was, before, now, after)
+  claim every id in 0..new_ids.size {
+    if was.covers(id) { now.covers(new_ids[id]) }
+  }
+
+  claim every new: ChunkId {
+    if now.covers(new) { after.has(new) }
+  } by {
+    prove before.has(u32(new - now.first + was.first))
+  }
+
+  prove before.has(was.end - 1)
+  prove every id in was.first..was.end { before.size_of(id) > 0 } by { prove before.has(u32(id)) }
+
+  counts_up(new_ids, was.first, was.end)
+}
+
+proof fn counts_up(ids: [ChunkId], first: Int, end: Int) {
+  require 0 <= first < end <= ids.size
+  require every at in first + 1..end { ids[at] == ids[at - 1] + 1 }
+  claim every at in first..end { ids[at] == ids[first] + at - first }
+
+  if first + 1 < end { counts_up(ids, first, end - 1) }
 }
