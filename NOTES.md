@@ -1,23 +1,11 @@
 # Notes
 
 ## Open questions about the spec
-- **Is a 32-bit fingerprint enough to notice decay?** It's all that a read checks of a chunk's
-  bytes. So a chunk that has decayed gets past it about once in four billion times, as would bytes
-  that someone crafted and wrote straight to the disk. A longer one needs a new format and a larger
-  index.
-- **Should one Store be able to read while another saves?** Here it has to be opened again after
-  each of the other's changes, since that's what keeps rule 1. It could instead read the later
-  batches, and carry on if they freed nothing.
-- **What is a batch?** The spec doesn't say. Here it's everything that one call changes, so a call
-  that has returned is durable, and there's no `flush` to forget. A batch names each saved file with
-  its chunks, which gain a reference, and each deleted file, whose chunks lose one. It holds no
-  totals, which could disagree with the files.
-- **What is "mostly dead"?** Here, more than half of a container is dead.
-- **What does a deletion "free"?** The bytes of its chunks, as the spec's last sentence says. That
-  room can be written again once the container is empty or has been repacked, which may be later.
+None.
 
 ## Rules that must always hold
-1. A saved file comes back byte for byte, or the read fails. It never comes back wrong.
+1. A saved file comes back byte for byte, or the read fails. It never comes back wrong, short of
+   decay that keeps a chunk's 32-bit fingerprint. README.md gives the odds of that.
 2. Two pieces of artwork are only stored as one if their bytes have compared equal, and a chunk
    that's already stored isn't stored again.
 3. No crash frees a chunk that a saved file uses, however often the file repeats it. A call that has
@@ -31,6 +19,9 @@
 8. `create` never writes over a store, even one that has a bad block or is of another version.
 
 ## Other rules
+- A batch is all that one call changes, so there's no `flush` to forget.
+- A deletion frees the bytes of its chunks. Their room can be written again once the container is
+  empty or has been repacked, which may be later.
 - A name is any text, even an empty one, and names are compared by their bytes. A file may be empty.
 - A selection with an unknown name is refused as a whole. A name that's repeated counts once.
 - Replacing a file needs room for both versions, on the disk and in the journal, until it's done.
@@ -41,10 +32,11 @@
   bytes a pixel has. Deleting files never makes new artwork take more of it.
 - A store can be filled and emptied without end, and doesn't grow in memory. After many chunks have
   been freed, one save writes the whole list, and so is slower.
-- Up to half of each container may be dead, so a save may fail with `:disk_full` and then succeed
-  after `compact`.
+- A container is mostly dead, and is repacked, when more than half of it is dead. So a save may fail
+  with `:disk_full` and then succeed after `compact`.
 - Only one Store may change a disk at a time. Once another has, a Store's changes and reads fail
-  with `:stale`, as they do on the wrong disk. It still lists and measures the files that it knew.
+  with `:stale` until it's opened again, as they do on the wrong disk. It still lists and measures
+  the files that it knew.
 - A `save_from` fails with `:stale` if another Store has so much as begun a change while it waited
   for a piece, even one that was refused.
 - After a commit or a repacking has failed with `DeviceFailed`, every call fails with `:stale`. If
