@@ -88,9 +88,8 @@ pub fn ChunkTable.close_gaps(edit self) -> List<ChunkId> {
   claim (old self).becomes(self, result) and @gaps() == 0
 
   var new_ids = List<ChunkId>(), kept = List<Chunk>()
-  spec var old_ids: [Int] = []
   for at, chunk in @slots {
-    invariant new_ids.size == at and old_ids.size == kept.size
+    invariant new_ids.size == at
     invariant every id in 0..at {
       if @slots[id].size > 0 {
         kept.get(new_ids[id]) == @slots[id]
@@ -98,17 +97,8 @@ pub fn ChunkTable.close_gaps(edit self) -> List<ChunkId> {
       }
     }
 
-    invariant every new, id in old_ids {
-      0 <= id < at and @slots[id].size > 0 and new_ids[id] == new
-    }
-
-    invariant kept == @slots[..at].filter(slot => slot.size > 0)
-
     new_ids.push(u32(kept.size))
-    if chunk.size > 0 {
-      kept.push(chunk)
-      spec old_ids = old_ids + [at]
-    }
+    if chunk.size > 0 { kept.push(chunk) }
   }
 
   @slots = kept

@@ -130,7 +130,6 @@ proof fn run_follows_ids(
   }
 
   prove before.has(was.end - 1)
-  prove every id in was.first..was.end { before.size_of(id) > 0 } by { prove before.has(u32(id)) }
 
   counts_up(new_ids, was.first, was.end)
 }
