@@ -1,7 +1,10 @@
 # Notes
 
 ## Open questions about the spec
-None.
+- **Does a store of version 1 need protecting once its first block is bad?** That format has both
+  copies of its layout there, and nothing else that names it as a store. So the disk is
+  `:not_a_store`, and `create` accepts it. It would take a search of the disk for the old journal's
+  headers to notice most of them, which didn't seem worth it while no store has to be carried over.
 
 ## Rules that must always hold
 1. A saved file comes back byte for byte, or the read fails. It never comes back wrong, short of
@@ -16,7 +19,8 @@ None.
 6. I can always delete a file, however full the disk is.
 7. One bad block, an aligned 4 KiB, never silently takes back a change whose call returned or that
    `open` has shown. `open` shows them all or fails with `:damaged`, which a crash alone never causes.
-8. `create` never writes over a store, even one that has a bad block or is of another version.
+8. `create` never writes over a store, even one that has a bad block or is of another version. The
+   question above is the one exception.
 
 ## Other rules
 - A batch is all that one call changes, so there's no `flush` to forget.

@@ -257,8 +257,9 @@ spec fn was_just_added(chunk: Chunk, bytes: [u8]) -> Bool {
   last Containers.add(_, given, _) returned added and added == chunk and given == bytes
 }
 
-// In a file that's like an earlier one, a chunk is usually followed by the one with the next id.
-// Trying that size first saves rolling the checksum over it, and gives the same cuts.
+// In a file that's like an earlier one, a chunk is usually followed by the one with the next id,
+// and in a solid color by the next in its cycle. Trying that size first saves rolling the checksum
+// over it, and gives the same cuts.
 fn Store.guess_chunk(self, rest: [u8], likely: ChunkId?, edit buffer: List<u8>) -> ChunkId? {
   claim if succeeds and result is some(id) {
     @catalog.chunks.get(id) is some(chunk)
