@@ -1,29 +1,42 @@
 # Notes
 
 ## Open questions about the spec
-- **Does a store of version 1 need protecting once its first block is bad?** That format has both
-  copies of its layout there, and nothing else that names it as a store. So the disk is
-  `:not_a_store`, and `create` accepts it. It would take a search of the disk for the old journal's
-  headers to notice most of them, which didn't seem worth it while no store has to be carried over.
+None.
 
 ## Rules that must always hold
 1. A saved file comes back byte for byte, or the read fails. It never comes back wrong, short of
    decay that keeps a chunk's 32-bit fingerprint. README.md gives the odds of that.
-2. Two pieces of artwork are only stored as one if their bytes have compared equal, and a chunk
-   that's already stored isn't stored again.
+2. Two pieces of artwork are only stored as one if their original bytes have compared equal, and a
+   chunk that's already stored, in whichever form, isn't stored again.
 3. No crash frees a chunk that a saved file uses, however often the file repeats it. A call that has
    returned stays done, and one that was interrupted happened completely or not at all.
 4. No crash leaks a chunk. Once the store is open again, it holds just the chunks that files use.
-5. The saving that's predicted for a deletion is the bytes of the chunks that only those files use,
-   and it's what the deletion then frees.
-6. I can always delete a file, however full the disk is.
+   This and rule 3 also hold while an old store is being converted.
+5. The saving that's predicted for a deletion is the stored size of the chunks that only those files
+   use. It's what the deletion then frees, and `stored_bytes` falls by that much.
+6. I can always delete a file, however full the disk or the journal is, and even if it's damaged.
 7. One bad block, an aligned 4 KiB, never silently takes back a change whose call returned or that
    `open` has shown. `open` shows them all or fails with `:damaged`, which a crash alone never causes.
 8. `create` never writes over a store, even one that has a bad block or is of another version. The
-   question above is the one exception.
+   one exception is a store of version 1 whose first block is bad.
+9. No chunk is stored larger than its original, and artwork that doesn't compress has as much room
+   as in version 2, on the disk and in the journal.
+10. No call panics, hangs or takes unbounded memory over a chunk's damaged bytes, and neither
+    repacking nor `compact` makes them pass for whole.
+11. A store of version 2 opens with all its files, however full it is, and every call works on it.
+    It becomes version 3 before it holds anything that version 2's package would misread.
+12. Only `compact` changes a chunk's stored size, and it never fails with `:disk_full` or
+    `:journal_full`. If it's interrupted, the next one finishes the job.
 
 ## Other rules
 - A batch is all that one call changes, so there's no `flush` to forget.
+- A new chunk is stored compressed if LZ4 makes it smaller, even by a byte. It then takes 24 bytes of
+  the journal's list, where any other takes 20.
+- A new store is version 3. An old one stays version 2 until a save commits a new chunk, or `compact`
+  has tried an old one. Opening, reading, deleting and a refused save leave its version alone.
+- `compact` compresses old chunks until the journal's list is full, so a save may then fail with
+  `:journal_full`. Once deletions have made room, the next `compact` carries on. A chunk that it has
+  found not to compress isn't tried again.
 - A deletion frees the bytes of its chunks. Their room can be written again once the container is
   empty or has been repacked, which may be later.
 - A name is any text, even an empty one, and names are compared by their bytes. A file may be empty.
@@ -36,8 +49,8 @@
   bytes a pixel has. Deleting files never makes new artwork take more of it.
 - A store can be filled and emptied without end, and doesn't grow in memory. After many chunks have
   been freed, one save writes the whole list, and so is slower.
-- A container is mostly dead, and is repacked, when more than half of it is dead. So a save may fail
-  with `:disk_full` and then succeed after `compact`.
+- A container is mostly dead, and is repacked, when more than half of it is dead, going by stored
+  sizes. So a save may fail with `:disk_full` and then succeed after `compact`.
 - Only one Store may change a disk at a time. Once another has, a Store's changes and reads fail
   with `:stale` until it's opened again, as they do on the wrong disk. It still lists and measures
   the files that it knew.

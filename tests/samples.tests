@@ -27,6 +27,15 @@ pub fn design(artwork: Int, slogan: Str, size: Size = 6000) -> List<u8> {
   concat([bytes[..size / 2], slogan, bytes[size / 2..]])
 }
 
+pub fn zeros(size: Size) -> List<u8> { List.filled(size, u8(0)) }
+
+// A vector drawing, which compresses to about a quarter.
+pub fn drawing(lines: Size = 50_000, first: Size = 0) -> List<u8> {
+  var text = ""
+  for i in first..first + lines { text.add("<path fill=\"#c01020\" d=\"M{i} {i * i % 997}\"/>\n") }
+  text.into_bytes()
+}
+
 // Returns two texts whose hashes have the same low 32 bits.
 pub fn colliding_slogans(is_same_size: Bool) -> (Text, Text) {
   var seen = Map<u32, Text>(), number = 0
