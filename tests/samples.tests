@@ -32,7 +32,10 @@ pub fn zeros(size: Size) -> List<u8> { List.filled(size, u8(0)) }
 // A vector drawing, which compresses to about a quarter.
 pub fn drawing(lines: Size = 50_000, first: Size = 0) -> List<u8> {
   var text = ""
-  for i in first..first + lines { text.add("<path fill=\"#c01020\" d=\"M{i} {i * i % 997}\"/>\n") }
+  for i in first..first + lines {
+    text.add("<path fill=\"#c01020\" d=\"M{i} {i * i % 997}\"/>\n")
+  }
+
   text.into_bytes()
 }
 
