@@ -1,7 +1,7 @@
 // The changes that one call makes, which the journal stores together or not at all.
 
 import cursor { Cursor }
-import ./chunk_table { Chunk, Entry }
+import ./chunk_table { Chunk, Entry, Form, max_chunk_size }
 import ./recipe { ChunkId, Recipe, Repeat, Run }
 
 pub data Batch {
@@ -24,6 +24,13 @@ pub spec fn places(placed: [Entry], id: ChunkId) -> Bool {
 pub const empty_size = 3 * 4
 pub const entry_size = 5 * 4
 
+// A compressed chunk's entry ends with one more number, its stored size.
+pub const extra_if_compressed = 4
+
+// A chunk's form is in the top two bits of its size, which version 2 left as zeros. So its batches
+// are read as they are, and take no more room than they did.
+const form_shift = 30
+
 pub fn file_size(name: Str, recipe: Recipe) -> Int {
   4 + name.size + 4 + 2 * 4 * pair_count(recipe)
 }
@@ -43,16 +50,17 @@ spec fn size_of_runs(runs: [Run]) -> Int {
 }
 
 pub fn Batch.encode(self) -> List<u8> {
-  claim if @deleted.is_empty() { result.size == 12 + 20 * @placed.size + listed_size(@saved) }
+  claim if @deleted.is_empty() {
+    result.size
+      == 12
+        + 20 * @placed.size
+        + 4 * @placed.count(entry => entry.chunk.is_compressed())
+        + listed_size(@saved)
+  }
 
   var out = List<u8>()
   out.put_le32(u32(@placed.size))
-  for entry in @placed {
-    chunk = entry.chunk
-    for n in [entry.id, chunk.container, chunk.offset, chunk.size, chunk.fingerprint] {
-      out.put_le32(n)
-    }
-  }
+  for entry in @placed { put_entry(edit out, entry) }
 
   out.put_le32(u32(@deleted.size))
   for name in @deleted { put_name(edit out, name) }
@@ -64,6 +72,24 @@ pub fn Batch.encode(self) -> List<u8> {
   }
 
   out
+}
+
+fn put_entry(edit out: List<u8>, entry: Entry) {
+  claim out.size == old out.size + if entry.chunk.is_compressed() { 24 } else { 20 }
+
+  chunk = entry.chunk
+  form: u32 = match chunk.form {
+    :untried => 0
+    :plain => 1
+    :compressed(_) => 2
+  }
+
+  form_and_size = (form << form_shift) | chunk.size
+  for n in [entry.id, chunk.container, chunk.offset, form_and_size, chunk.fingerprint] {
+    out.put_le32(n)
+  }
+
+  if chunk.form is :compressed(stored_size) { out.put_le32(stored_size) }
 }
 
 fn put_recipe(edit out: List<u8>, recipe: Recipe) {
@@ -110,8 +136,18 @@ fn read_entry(edit input: Cursor) -> Entry {
   id = input.le32()
   container = input.le32()
   offset = input.le32()
-  size = input.le32()
-  Entry { id, chunk: Chunk { container, offset, size, fingerprint: input.le32() } }
+  form_and_size = input.le32()
+  fingerprint = input.le32()
+  size = form_and_size % (1 << form_shift)
+  form: Form = match form_and_size >> form_shift {
+    0 => :untried
+    1 => :plain
+    2 => :compressed(input.le32())
+    else => fail Malformed {}
+  }
+
+  if size > max_chunk_size or not form.is_possible_for(size) { fail Malformed {} }
+  Entry { id, chunk: Chunk { container, offset, size, fingerprint, form } }
 }
 
 fn read_name(edit input: Cursor) -> Text {

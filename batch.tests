@@ -8,7 +8,9 @@ test "a snapshot's size is known without encoding it" (
   recipe: Recipe,
 ) {
   snapshot = Batch { placed, saved: Map.of_pairs([(name, recipe)]) }
-  expect snapshot.encode().size == empty_size + placed.size * entry_size + file_size(name, recipe)
+  extra = placed.count(entry => entry.chunk.is_compressed()) * extra_if_compressed
+  expect snapshot.encode().size
+    == empty_size + placed.size * entry_size + extra + file_size(name, recipe)
 }
 
 test "a batch that's cut short or has bytes left over is refused" (batch: Batch) {
@@ -30,6 +32,28 @@ test "the format is the one that saved stores have" {
     deleted: Set.of(["a"]),
     saved: Map.of_pairs([("b", Recipe { runs: [Run { first: 7, end: 8 }] })]),
   }
+}
+
+// Decodes a batch of one chunk, whose entry ends with these numbers.
+fn form_from(numbers: [u32]) -> Form? {
+  var bytes = List<u8>()
+  for n in [u32(1), 7, 1, 512] { bytes.put_le32(n) }
+  for n in numbers { bytes.put_le32(n) }
+  bytes.grow_by(8, 0)
+  batch = try Batch.decode(bytes)
+  batch.placed[0].chunk.form
+}
+
+test form_from {
+  [0x0000_0063, 5]     => :untried
+  [0x4000_0063, 5]     => :plain
+  [0x8000_0063, 5, 98] => :compressed(98)
+  [0xa000_0000, 5, 98] => :compressed(98)
+  [0xa000_0001, 5, 98] => none
+  [0x8000_0063, 5, 99] => none
+  [0x8000_0063, 5, 0]  => none
+  [0x8000_0063, 5]     => none
+  [0xc000_0063, 5]     => none
 }
 
 // Decodes a batch of one file, whose recipe is these pairs.

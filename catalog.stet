@@ -2,7 +2,9 @@
 
 part proofs/catalog
 
-import ./batch { Batch, empty_size, entry_size, file_size, listed_size, places }
+import ./batch {
+  Batch, empty_size, entry_size, extra_if_compressed, file_size, listed_size, places,
+}
 import ./chunk_table { Chunk, ChunkTable, Entry, total_size_by_ids }
 import ./recipe { ChunkId, Recipe, Run, id_count }
 import ./references { References, are_renumbered, is_only_used_by, is_used }
@@ -20,7 +22,7 @@ pub type Catalog {
 
 // The bytes that a snapshot takes.
 pub spec fn Catalog.encoded_size(self) -> Int {
-  12 + 20 * @chunks.count + listed_size(@references.files)
+  12 + 20 * @chunks.count + 4 * @chunks.compressed_count + listed_size(@references.files)
 }
 
 // No chunk that a file uses is missing, and none has leaked.
@@ -300,7 +302,8 @@ pub fn Catalog.snapshot(self) -> Batch {
 pub fn Catalog.snapshot_size(self) -> Int {
   claim result == @encoded_size()
 
-  empty_size + @chunks.count * entry_size + @files_size
+  entries_size = @chunks.count * entry_size + @chunks.compressed_count * extra_if_compressed
+  empty_size + entries_size + @files_size
 }
 
 // Applies a batch from the journal. Returns false if it doesn't follow from the ones before it, and

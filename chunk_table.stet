@@ -2,8 +2,36 @@
 
 import ./recipe { ChunkId, id_count }
 
-// The fingerprint only narrows a search and detects decay. Different chunks may have the same one.
-pub data Chunk { container: u32, offset: u32, size: u32, fingerprint: u32 }
+// A container has at most 2 GiB, and holds four of the largest chunks.
+pub const max_chunk_size = 1 << 29
+
+// How a chunk's bytes are stored.
+pub type Form =
+  // As they are, since version 2 stored them. They may yet compress.
+  | untried
+  // As they are, since they don't compress.
+  | plain
+  // In this many bytes.
+  | compressed(u32)
+
+// The size and the fingerprint are of the original bytes. The fingerprint only narrows a search and
+// detects decay. Different chunks may have the same one.
+pub data Chunk { container: u32, offset: u32, size: u32, fingerprint: u32, form: Form = :untried }
+  where size <= max_chunk_size and form.is_possible_for(size)
+
+// A chunk is only compressed if that makes it smaller.
+pub fn Form.is_possible_for(self, size: u32) -> Bool {
+  if self is :compressed(stored_size) { 0 < stored_size < size } else { true }
+}
+
+pub fn Chunk.is_compressed(self) -> Bool { @form is :compressed(_) }
+
+// The bytes that it takes in its container.
+pub fn Chunk.stored_size(self) -> Size {
+  claim result <= @size
+
+  if @form is :compressed(stored_size) { stored_size } else { @size }
+}
 
 pub data Entry { id: ChunkId, chunk: Chunk }
 
@@ -13,10 +41,14 @@ const vacant = Chunk { container: 0, offset: 0, size: 0, fingerprint: 0 }
 pub type ChunkTable {
   slots: List<Chunk> = [],
   pub readonly count: Int = 0,
+  pub readonly compressed_count: Int = 0,
   pub readonly total_size: Int = 0,
+  pub readonly stored_size: Int = 0,
 }
   claim @count == @slots.count(chunk => chunk.size > 0)
+  claim @compressed_count == @slots.count(chunk => chunk.is_compressed())
   claim @total_size == @slots.sum(chunk => Int(chunk.size))
+  claim @stored_size == @slots.sum(chunk => chunk.stored_size())
   claim @slots.size <= id_count
 
 pub fn ChunkTable.new() -> ChunkTable { ChunkTable {} }
@@ -28,6 +60,10 @@ pub fn ChunkTable.get(self, id: ChunkId) -> Chunk? {
 // The size of a chunk, or 0 if there's none with this id.
 pub spec fn ChunkTable.size_of(self, id: Int) -> Int {
   if 0 <= id < @slots.size { Int(@slots[id].size) } else { 0 }
+}
+
+pub spec fn ChunkTable.stored_size_of(self, id: Int) -> Int {
+  if 0 <= id < @slots.size { @slots[id].stored_size() } else { 0 }
 }
 
 // The same chunks are stored, though they may have moved.
@@ -67,7 +103,9 @@ pub fn ChunkTable.put(edit self, id: ChunkId, chunk: Chunk) {
 
   @slots.grow_to(Int(id) + 1, vacant)
   if @slots[id].size == 0 { @count += 1 }
+  @compressed_count += Int(chunk.is_compressed()) - Int(@slots[id].is_compressed())
   @total_size += Int(chunk.size) - Int(@slots[id].size)
+  @stored_size += chunk.stored_size() - @slots[id].stored_size()
   @slots[id] = chunk
 }
 
@@ -78,7 +116,9 @@ pub fn ChunkTable.remove(edit self, id: ChunkId) -> Chunk? {
   chunk = try @get(id)
   @slots[id] = vacant
   @count -= 1
+  @compressed_count -= Int(chunk.is_compressed())
   @total_size -= chunk.size
+  @stored_size -= chunk.stored_size()
   while @slots.last()?.size == 0 { _ = @slots.pop() }
   chunk
 }

@@ -15,3 +15,12 @@ test "the ids below one that was put are gaps, until they're closed" {
   expect chunks.close_gaps()[2] == 0
   expect chunks.entries() == [Entry { id: 0, chunk: chunk_of_size(7) }] and chunks.gaps() == 0
 }
+
+test "a chunk is counted at the size that it's now stored in" {
+  var chunks = ChunkTable()
+  for _ in 0..2 { _ = chunks.add(chunk_of_size(100)) }
+  chunks.put(0, Chunk { ..chunk_of_size(100), form: :compressed(7) })
+  expect (chunks.total_size, chunks.stored_size, chunks.compressed_count) == (200, 107, 1)
+  _ = chunks.remove(0)
+  expect (chunks.total_size, chunks.stored_size, chunks.compressed_count) == (100, 100, 0)
+}
