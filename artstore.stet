@@ -115,7 +115,7 @@ pub fn Store.open() -> Store fails DeviceFailed | Error uses Device {
 
   // Every batch leaves an empty container, without which nothing could be repacked.
   if store.containers.in_use() == plan.container_count { fail Error.damaged }
-  Layout.mend()
+  plan.mend()
   store
 }
 

@@ -4,7 +4,7 @@ pub type Error =
   | disk_too_small
   | already_a_store
   | not_a_store
-  // The disk holds a store in an earlier or a later format.
+  // The disk holds a store in a format that this package can't read.
   | other_version
   | no_such_file(Text)
   | disk_full

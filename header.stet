@@ -14,11 +14,23 @@ type Sector = [u8; sector_size]
 
 const checksum_at = sector_size - 8
 
-pub fn write(place: Place, numbers: [u64]) {
+pub fn write(place: Place, numbers: [u64]) { write_both(place, sector_of(numbers)) }
+
+// Durably replaces a header. It writes one copy at a time, so that a crash can't tear both.
+pub fn rewrite(place: Place, numbers: [u64]) {
+  claim if succeeds { has_never_failed() }
+
+  for at in [place.first, place.second] {
+    Device.write(at, sector_of(numbers))
+    Device.sync()
+  }
+}
+
+fn sector_of(numbers: [u64]) -> Sector {
   var sector = [u8(0); sector_size]
   for index, number in numbers { sector.store_le64(8 * index, number) }
   sector.store_le64(checksum_at, xxh.xxh64(sector[..checksum_at]))
-  write_both(place, sector)
+  sector
 }
 
 // Returns none if neither copy is whole, as when both are zeros.
@@ -26,7 +38,7 @@ pub fn read(place: Place, count: Size) -> List<u64>? {
   read_copy(place.first, count) else read_copy(place.second, count)
 }
 
-pub fn read_copy(at: Size, count: Size) -> List<u64>? {
+fn read_copy(at: Size, count: Size) -> List<u64>? {
   sector = read_sector(at)
   if is_whole(sector) { sector[..8 * count].load_le64s(number => number) } else { none }
 }

@@ -7,13 +7,18 @@ import ./device { Device, block_size, has_never_failed, sector_size }
 import ./errors { Error }
 import ./header { Place }
 
-// "artstor2", where the last byte is the format's version. A later version has to begin a header in
+// "artstor3", where the last byte is the format's version. A later version has to begin a header in
 // the same place with its own, or this one would take its disk for an unused one.
-const magic: u64 = 0x3272_6f74_7374_7261
+const magic: u64 = 0x3372_6f74_7374_7261
+
+// Version 2 is the same format, but with no form for a chunk other than :untried.
+const version_2_magic: u64 = 0x3272_6f74_7374_7261
+
 const place = Place { first: 0, second: block_size }
 
-// This is only read to tell that a disk is in use.
-const version_1_second_copy = sector_size
+// These copies stand in for the others during an upgrade. The first is also where version 1 kept
+// its second copy, which shows that its disk is in use.
+const spare_place = Place { first: sector_size, second: block_size + sector_size }
 
 const journal_start = 2 * block_size
 const min_journal_size = 16 * sector_size
@@ -59,22 +64,40 @@ pub fn Layout.plan(disk_size: Size, options: Options) -> Layout fails Error {
   }
 }
 
-pub fn Layout.write(self) {
+pub fn Layout.write(self) { header.write(place, @numbers()) }
+
+fn Layout.numbers(self) -> List<u64> {
   sizes = [u64(@average_chunk_size), u64(@container_size), u64(@journal_size)]
-  header.write(place, [magic] + sizes + [u64(@container_count)])
+  [magic] + sizes + [u64(@container_count)]
 }
 
-pub fn Layout.mend() { header.mend(place) }
+pub fn Layout.is_version_2() -> Bool { header.read(place, 1) == [version_2_magic] }
+
+// Durably gives a store this version's number. A crash may tear a copy in one block, and the other
+// block may then go bad, so each of them gets a spare first.
+pub fn Layout.upgrade(self) {
+  claim if succeeds { has_never_failed() }
+
+  @mend()
+  header.write(spare_place, @numbers())
+  Device.sync()
+  header.rewrite(place, @numbers())
+}
+
+pub fn Layout.mend(self) {
+  is_only_in_spare = header.read(place, 1) is none
+  if is_only_in_spare { header.rewrite(place, @numbers()) } else { header.mend(place) }
+}
 
 // Returns none if the disk has no store.
 pub fn Layout.read() -> Layout? {
   claim if succeeds { has_never_failed() }
 
   if Device.size() < journal_start { return none }
-  numbers = header.read(place, 5) else header.read_copy(version_1_second_copy, 5)
+  numbers = header.read(place, 5) else header.read(spare_place, 5)
   [format, average, container_size, journal_size, count] = try numbers else return none
   if format.le_bytes()[..7] != magic.le_bytes()[..7] { return none }
-  if format != magic { fail Error.other_version }
+  if format != magic and format != version_2_magic { fail Error.other_version }
   layout = Layout.checked(average, container_size, journal_size, count) else fail Error.damaged
   room = Device.size() - containers_start(layout.journal_size)
   if layout.container_count > room / layout.container_size { fail Error.damaged }

@@ -1,3 +1,4 @@
+import ./device { DeviceFailed }
 import ./simulated_disk { SimulatedDisk }
 
 const small = Options { average_chunk_size: 256, container_size: 4096 }
@@ -53,5 +54,63 @@ test "whatever numbers a layout has, it's damage or it fits on the disk" {
         expect layout is not none and 16_384 + journal_size + count * container_size <= 45_000
       }
     }
+  }
+}
+
+fn disk_of_version_2(layout: Layout) -> SimulatedDisk {
+  var disk = SimulatedDisk(45_000)
+  with Device = edit disk {
+    header.write(place, [version_2_magic] + layout.numbers()[1..])
+    Device.sync()
+  }
+
+  disk
+}
+
+fn wipe_block(edit disk: SimulatedDisk, block: Size) {
+  with Device = edit disk {
+    Device.write(block * block_size, [u8(0); block_size])
+    Device.sync()
+  }
+}
+
+test "an upgrade changes only the version, and no bad block takes it back" {
+  layout = Layout.plan(45_000, small)
+  var disk = disk_of_version_2(layout)
+  with Device = edit disk {
+    expect Layout.read() == layout and Layout.is_version_2()
+    layout.upgrade()
+  }
+
+  wipe_block(edit disk, each(0, 1))
+  with Device = edit disk {
+    expect Layout.read() == layout and header.read(place, 1) == [magic]
+  }
+}
+
+test "a layout outlasts two crashes in its upgrade, and a block that goes bad at any time" {
+  layout = Layout.plan(45_000, small)
+  (block, goes_bad_after) = (each(0, 1), each(0..=2))
+  calls = [each(0..=10), each(0..=12)]
+  for seed in 0..40 {
+    var disk = disk_of_version_2(layout)
+    for crashes in 0..=2 {
+      if crashes == goes_bad_after { wipe_block(edit disk, block) }
+      disk.fail_after(calls.get(crashes) else break)
+      with Device = edit disk {
+        layout.upgrade() catch DeviceFailed(_) {}
+      }
+
+      disk.cut_power(:scrambles(seed))
+    }
+
+    with Device = edit disk {
+      expect Layout.read() == layout
+      layout.mend()
+    }
+
+    // Once it's mended, it can lose the other block too.
+    wipe_block(edit disk, 1 - block)
+    with Device = edit disk { expect Layout.read() == layout }
   }
 }

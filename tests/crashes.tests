@@ -386,7 +386,7 @@ test "a crash while a store is being made leaves an empty store or none" {
     }
   }
 
-  disk.fail_after(each(0..17))
+  disk.fail_after(each(0..18))
   is_made = with Device = edit disk {
     not device_fails(() => { _ = Store.create(small) })
   }

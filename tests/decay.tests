@@ -109,7 +109,7 @@ test "opening a store only writes to mend a header, and a crash in that loses no
   }
 
   disk.flip_bit(each(layout_copies, snapshot_copies, batch_copies)[each(0, 1)] + 9)
-  for calls in 0..22 {
+  for calls in 0..26 {
     for seed in 0..100 {
       var crashed = copy disk
       crashed.fail_after(calls)
