@@ -1,4 +1,5 @@
-// A store for large files that are mostly alike, which keeps each distinct chunk of them once.
+// A store for large files that are mostly alike, which keeps each distinct chunk of them once,
+// compressed if that makes it smaller.
 //
 // Every call needs the store's disk to be the provider of `Device`. A change is durable when its
 // call returns. If it fails with an Error, nothing has changed. If it fails with DeviceFailed, it
@@ -36,6 +37,9 @@ pub unique type Store {
   containers: Containers,
   journal: Journal,
 
+  // An old store keeps its version number until it has to hold something new.
+  is_version_2: Bool = false,
+
   // This is set for as long as memory may disagree with the disk, so a change that's cut short
   // leaves it set.
   is_stale: Bool = false,
@@ -70,8 +74,11 @@ pub data Stats {
   files: Int,
   chunks: Int,
 
-  // The total size of the distinct chunks.
+  // The total size of the distinct chunks, as they were given.
   chunk_bytes: Int,
+
+  // Their total size as they're stored, which is less if any is compressed.
+  stored_bytes: Int,
 
   // The containers that aren't empty.
   containers: Int,
@@ -111,11 +118,12 @@ pub fn Store.open() -> Store fails DeviceFailed | Error uses Device {
 
   // Records that fit in half of the journal can't add up to more, but no proof covers the disk.
   if catalog.snapshot_size() > journal.max_snapshot_size() { fail Error.damaged }
-  store = Store.assemble(plan, catalog, journal)
+  var store = Store.assemble(plan, catalog, journal)
 
   // Every batch leaves an empty container, without which nothing could be repacked.
   if store.containers.in_use() == plan.container_count { fail Error.damaged }
   plan.mend()
+  store.is_version_2 = Layout.is_version_2()
   store
 }
 
@@ -193,13 +201,14 @@ spec fn was_current_after_reading() -> Bool {
 fn Store.read_chunk(self, chunk: Chunk, edit out: List<u8>) {
   start = out.size
   out.grow_by(chunk.size, 0)
-  @containers.read(chunk, edit out[start..])
-  if fingerprint_of(out[start..]) != chunk.fingerprint {
+  is_read = @containers.read(chunk, edit out[start..])
+  if not is_read or fingerprint_of(out[start..]) != chunk.fingerprint {
     fail if @journal.is_current() { Error.damaged } else { Error.stale }
   }
 }
 
-// Returns how many bytes deleting these files would free: those of the chunks that only they use.
+// Returns how many bytes deleting these files would free: the stored size of the chunks that only
+// they use.
 pub fn Store.freed_by_deleting(self, names: [Text]) -> Int fails Error {
   claim fails == (@is_stale or any name in names { not @catalog.references.files.has(name) })
   claim if succeeds { result == @catalog.bytes_only_used_by(Set.of(names)) }
@@ -207,14 +216,14 @@ pub fn Store.freed_by_deleting(self, names: [Text]) -> Int fails Error {
   @catalog.exclusive_size(@selection(names))
 }
 
-// Deletes all of these files in one batch, and returns how many bytes of chunks that freed. It
+// Deletes all of these files in one batch, and returns how many stored bytes that freed. It
 // works however full the disk is.
 pub fn Store.delete(edit self, names: [Text]) -> Int fails DeviceFailed | Error uses Device {
   claim if succeeds { @containers.mostly_dead().is_empty() }
   claim not fails Error.disk_full and not fails Error.journal_full
   claim if succeeds { result == (old @catalog).bytes_only_used_by(Set.of(names)) }
   claim if succeeds {
-    result == old @catalog.chunks.total_size - @catalog.chunks.total_size
+    result == old @catalog.chunks.stored_size - @catalog.chunks.stored_size
   }
 
   claim if succeeds {
@@ -226,12 +235,12 @@ pub fn Store.delete(edit self, names: [Text]) -> Int fails DeviceFailed | Error 
 
   @begin_change()
   batch = Batch { deleted: @selection(names) }
-  before = @catalog.chunks.total_size
+  before = @catalog.chunks.stored_size
   @is_stale = true
   @commit(batch)
   @is_stale = false
   @repack_mostly_dead()
-  before - @catalog.chunks.total_size
+  before - @catalog.chunks.stored_size
 }
 
 pub fn Store.stats(self) -> Stats fails Error {
@@ -242,6 +251,7 @@ pub fn Store.stats(self) -> Stats fails Error {
     files: @catalog.references.files.size,
     chunks: @catalog.chunks.count,
     chunk_bytes: @catalog.chunks.total_size,
+    stored_bytes: @catalog.chunks.stored_size,
     containers: @containers.in_use(),
   }
 }
@@ -311,12 +321,17 @@ fn Store.commit(edit self, batch: Batch) {
   claim if succeeds { has_never_failed() }
   claim if batch.deleted.is_empty() and batch.saved.is_empty() { identical(@catalog, old @catalog) }
   claim if succeeds and batch.saved.is_empty() {
-    old @catalog.chunks.total_size - @catalog.chunks.total_size
+    old @catalog.chunks.stored_size - @catalog.chunks.stored_size
       == (old @catalog).bytes_only_used_by(batch.deleted)
   }
 
   claim before Journal.commit { Containers.flush returned _ }
   claim before Containers.release { Journal.commit returned _ }
+
+  if @is_version_2 and batch.placed.any(entry => entry.chunk.form is not :untried) {
+    @journal.layout.upgrade()
+    @is_version_2 = false
+  }
 
   @containers.flush()
   freed = @catalog.change_files(batch.deleted, batch.saved)

@@ -186,7 +186,7 @@ test "a crash in a save that renumbers the chunks loses none and leaks none" {
       _ = store.delete(["gone"])
     }
 
-    kept_bytes = store.stats().chunk_bytes
+    kept_bytes = store.stats().stored_bytes
     disk.fail_after(calls)
     is_interrupted = with Device = edit disk {
       store.save("new", new)

@@ -83,7 +83,7 @@ pub fn Catalog.change_files(
   claim if deleted.is_empty() and saved.is_empty() { identical(self, old self) }
 
   claim if saved.is_empty() {
-    old @chunks.total_size - @chunks.total_size == (old self).bytes_only_used_by(deleted)
+    old @chunks.stored_size - @chunks.stored_size == (old self).bytes_only_used_by(deleted)
   } by {
     prove every id: ChunkId {
       is_only_used_by(old @references.files, deleted, id)
@@ -238,6 +238,7 @@ pub fn Catalog.renumber(edit self) {
   claim @has_just_used_chunks() and @chunks.gaps() == 0
   claim @encoded_size() == (old self).encoded_size()
     and @chunks.total_size == old @chunks.total_size
+    and @chunks.stored_size == old @chunks.stored_size
   claim every name: Text {
     @has_file(name, (old @references.files).get(name), old @chunks)
   }
@@ -269,13 +270,13 @@ spec fn is_same_run(a: Run, a_chunks: ChunkTable, b: Run, b_chunks: ChunkTable) 
   }
 }
 
-// The bytes of the chunks that only these files use.
+// The stored bytes of the chunks that only these files use.
 pub spec fn Catalog.bytes_only_used_by(self, names: Set<Text>) -> Int {
   range_list(0, id_count).sum(id => @size_if_only_used_by(names, id))
 }
 
 spec fn Catalog.size_if_only_used_by(self, names: Set<Text>, id: Int) -> Int {
-  if is_only_used_by(@references.files, names, id) { @chunks.size_of(id) } else { 0 }
+  if is_only_used_by(@references.files, names, id) { @chunks.stored_size_of(id) } else { 0 }
 }
 
 pub fn Catalog.exclusive_size(self, names: Set<Text>) -> Int {
@@ -283,7 +284,7 @@ pub fn Catalog.exclusive_size(self, names: Set<Text>) -> Int {
 
   ids = @references.only_used_by(names)
   proof sum_of_sorted_ids(ids, id_count, id => @size_if_only_used_by(names, id))
-  ids.sum(id => Int(@chunks.at(id).size))
+  ids.sum(id => @chunks.at(id).stored_size())
 }
 
 pub fn Catalog.content_size(self, recipe: Recipe) -> Int {

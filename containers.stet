@@ -4,7 +4,8 @@
 // live chunk shares its sector. Nothing here is journaled, since it all follows from the chunk
 // table.
 
-import ./chunk_table { Chunk, ChunkTable }
+import ./chunk_table { Chunk, ChunkTable, Form }
+import ./compression { compress, expand }
 import ./device { Device, has_never_failed, pad_to_sector, sector_size }
 import ./errors { Error }
 import ./layout { Layout }
@@ -26,8 +27,8 @@ pub fn Containers.of(layout: Layout, chunks: ChunkTable) -> Containers {
   count = layout.container_count
   var live_bytes = List.filled(count, 0), ends = List.filled(count, 0)
   chunks.each((_, chunk) => {
-    live_bytes[chunk.container] += chunk.size
-    ends[chunk.container] = max(ends[chunk.container], Int(chunk.offset) + chunk.size)
+    live_bytes[chunk.container] += chunk.stored_size()
+    ends[chunk.container] = max(ends[chunk.container], Int(chunk.offset) + chunk.stored_size())
   })
 
   // The head is whichever has the most room after its last live chunk.
@@ -46,15 +47,23 @@ pub fn Containers.of(layout: Layout, chunks: ChunkTable) -> Containers {
 
 pub fn Containers.in_use(self) -> Int { @live_bytes.size - @empty.size }
 
-// Appends a new chunk. It never takes the last empty container, which repacking needs.
+// Appends a new chunk, compressed if that makes it smaller. It never takes the last empty
+// container, which repacking needs.
 pub fn Containers.add(edit self, bytes: [u8], fingerprint: u32) -> Chunk {
   require 0 < bytes.size <= @layout.container_size
   claim if succeeds {
     result.size == bytes.size and result.fingerprint == fingerprint
   }
 
-  if bytes.size > @room() and @empty.size <= 1 { fail Error.disk_full }
-  @append(bytes, fingerprint)
+  compressed = compress(bytes)
+  stored = if compressed is some(smaller) { smaller[..] } else { bytes }
+  if stored.size > @room() and @empty.size <= 1 { fail Error.disk_full }
+  (container, offset) = @append(stored)
+  Chunk { container, offset, size: u32(bytes.size), fingerprint, form: form_of(compressed) }
+}
+
+fn form_of(compressed: List<u8>?) -> Form {
+  if compressed is some(bytes) { :compressed(u32(bytes.size)) } else { :plain }
 }
 
 // Appends a copy of a chunk that's being repacked. The one empty container is room enough for all
@@ -65,9 +74,8 @@ pub fn Containers.relocate(edit self, chunk: Chunk) -> Chunk {
     result.size == chunk.size and result.fingerprint == chunk.fingerprint
   }
 
-  var bytes = List.filled(chunk.size, u8(0))
-  @read(chunk, edit bytes)
-  @append(bytes, chunk.fingerprint)
+  (container, offset) = @append(@stored_bytes(chunk))
+  Chunk { ..chunk, container, offset }
 }
 
 pub fn Containers.mostly_dead(self) -> Set<u32> { @wasting_more_than(@layout.container_size / 2) }
@@ -90,13 +98,28 @@ pub fn Containers.close(edit self, containers: Set<u32>) {
   if @head is some(head) and containers.has(head.container) { @head = none }
 }
 
-// Reads as many bytes as the chunk has, whether or not they've reached the disk yet.
-pub fn Containers.read(self, chunk: Chunk, edit into: [u8]) {
+// Reads a chunk's original bytes. Returns false if it's compressed, and too damaged to expand.
+pub fn Containers.read(self, chunk: Chunk, edit into: [u8]) -> Bool {
   require into.size == chunk.size
+
+  if chunk.is_compressed() { return expand(@stored_bytes(chunk), edit into) }
+  @read_stored(chunk, edit into)
+  true
+}
+
+fn Containers.stored_bytes(self, chunk: Chunk) -> List<u8> {
+  var bytes = List.filled(chunk.stored_size(), u8(0))
+  @read_stored(chunk, edit bytes)
+  bytes
+}
+
+// Reads the bytes that are stored for a chunk, whether or not they've reached the disk yet.
+fn Containers.read_stored(self, chunk: Chunk, edit into: [u8]) {
+  require into.size == chunk.stored_size()
 
   if @head is some(head) and head.container == chunk.container and chunk.offset >= head.written {
     start = chunk.offset - head.written
-    into.copy_from(@pending[start..start + chunk.size])
+    into.copy_from(@pending[start..start + into.size])
   } else {
     Device.read(@layout.container_start(chunk.container) + chunk.offset, edit into)
   }
@@ -118,7 +141,7 @@ pub fn Containers.flush(edit self) {
 // Counts a chunk's bytes as dead. They may then be overwritten, so the journal on the disk must no
 // longer refer to them.
 pub fn Containers.release(edit self, chunk: Chunk) {
-  @live_bytes[chunk.container] -= chunk.size
+  @live_bytes[chunk.container] -= chunk.stored_size()
   if @live_bytes[chunk.container] > 0 { return }
   @empty.push(chunk.container)
   if @head?.container == chunk.container { @rewind(none) }
@@ -130,7 +153,8 @@ pub fn Containers.rewind(edit self, head: Head?) {
   @pending.clear()
 }
 
-fn Containers.append(edit self, bytes: [u8], fingerprint: u32) -> Chunk {
+// Returns the container that the bytes went in, and their offset.
+fn Containers.append(edit self, bytes: [u8]) -> (u32, u32) {
   if bytes.size > @room() {
     @flush()
     container = @empty.pop() else panic("a container is always kept empty")
@@ -141,7 +165,7 @@ fn Containers.append(edit self, bytes: [u8], fingerprint: u32) -> Chunk {
   offset = u32(head.written + @pending.size)
   @pending.extend(bytes)
   @live_bytes[head.container] += bytes.size
-  Chunk { container: head.container, offset, size: u32(bytes.size), fingerprint }
+  (head.container, offset)
 }
 
 fn Containers.room(self) -> Int {

@@ -1,3 +1,4 @@
+import random
 import ./layout { Options }
 import ./simulated_disk { SimulatedDisk }
 
@@ -12,14 +13,17 @@ fn containers_of(chunks: [Chunk]) -> Containers {
   Containers.of(Layout.plan(disk_size, options), table)
 }
 
-fn Containers.add_filled(edit self, size: Size, byte: u8) -> Chunk {
-  @add(List.filled(size, byte), 0)
+// These bytes don't compress.
+fn noise(size: Size, seed: u8) -> List<u8> {
+  var rng = random.new(seed)
+  rng.bytes(size)
 }
 
-fn Containers.is_filled(self, chunk: Chunk, byte: u8) -> Bool {
+fn Containers.add_filled(edit self, size: Size, seed: u8) -> Chunk { @add(noise(size, seed), 0) }
+
+fn Containers.is_filled(self, chunk: Chunk, seed: u8) -> Bool {
   var bytes = List.filled(chunk.size, u8(0))
-  @read(chunk, edit bytes)
-  bytes.all(each => each == byte)
+  @read(chunk, edit bytes) and bytes == noise(chunk.size, seed)
 }
 
 test "chunks read back before and after they're written" {

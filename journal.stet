@@ -17,7 +17,7 @@ import ./errors { Error }
 import ./header { Place }
 import ./layout { Layout }
 
-pub type Journal { layout: Layout, newest: Record }
+pub type Journal { pub readonly layout: Layout, newest: Record }
 
 // A record's checksum is seeded by the one before it, so it stands for its generation so far.
 data Record { at: Place, generation: u64, size: Size, checksum: u64 }

@@ -125,8 +125,11 @@ pub fn Layout.container_start(self, container: u32) -> Int {
   containers_start(@journal_size) + Int(container) * @container_size
 }
 
+// The original size is limited too, since reading the chunk takes that much memory.
 pub fn Layout.has_place_for(self, chunk: Chunk) -> Bool {
-  chunk.container < @container_count and Int(chunk.offset) + chunk.size <= @container_size
+  chunk.container < @container_count
+    and Int(chunk.offset) + chunk.stored_size() <= @container_size
+    and chunk.size <= @container_size
 }
 
 // Each half has a block more than its share, which stays between the copies of its headers.

@@ -22,10 +22,10 @@ pub fn predict_then_delete(edit catalog: Catalog, names: Set<Text>) -> List<Chun
 pub fn predict_then_measure(edit store: Store, names: [Text]) -> Savings {
   claim if succeeds { result.predicted == result.reported == result.measured }
 
-  before = store.stats().chunk_bytes
+  before = store.stats().stored_bytes
   predicted = store.freed_by_deleting(names)
   reported = store.delete(names)
-  Savings { predicted, reported, measured: before - store.stats().chunk_bytes }
+  Savings { predicted, reported, measured: before - store.stats().stored_bytes }
 }
 
 pub data Savings { predicted: Int, reported: Int, measured: Int }

@@ -250,7 +250,7 @@ fn Store.first_chunk(edit self, rest: [u8], likely: ChunkId?, edit draft: Draft)
 }
 
 spec fn was_just_read(chunk: Chunk, bytes: [u8]) -> Bool {
-  last Containers.read(_, source, found) returned _ and source == chunk and found == bytes
+  last Containers.read(_, source, found) returned true and source == chunk and found == bytes
 }
 
 spec fn was_just_added(chunk: Chunk, bytes: [u8]) -> Bool {
@@ -309,7 +309,7 @@ fn Store.store_chunk(edit self, bytes: [u8], edit draft: Draft) -> ChunkId {
   id
 }
 
-// Returns a stored chunk whose bytes have just compared equal to these.
+// Returns a stored chunk whose original bytes have just compared equal to these.
 fn Store.find_copy(self, bytes: [u8], fingerprint: u32, edit buffer: List<u8>) -> ChunkId? {
   claim if succeeds and result is some(id) {
     @catalog.chunks.get(id) is some(chunk)
@@ -321,7 +321,7 @@ fn Store.find_copy(self, bytes: [u8], fingerprint: u32, edit buffer: List<u8>) -
   for id in @index.find(fingerprint, @catalog.chunks) {
     chunk = @catalog.chunks.at(id)
     if chunk.size != bytes.size { continue }
-    @containers.read(chunk, edit buffer[..bytes.size])
+    if not @containers.read(chunk, edit buffer[..bytes.size]) { continue }
     if buffer[..bytes.size] == bytes { return id }
   }
 

@@ -2,7 +2,7 @@ import artstore { Error, Options, Store }
 import ../device { Device, DeviceFailed }
 import ../simulated_disk { SimulatedDisk }
 import ./model { Model }
-import ./samples { design, disk_with, files_in, noise, overhead, small }
+import ./samples { design, disk_with, drawing, files_in, noise, overhead, small }
 import ./spoiling { Harm, each_spoiled_copy, expect_create_to_refuse, expect_files_or_damage }
 
 // Each of these disks is small enough to fill.
@@ -30,8 +30,8 @@ table Name | spelling: Str | repeats: Size {
 
 fn Name.spelled(self) -> Text { @spelling.repeat(@repeats) }
 
-// The last two are a solid color, whose chunks repeat, and an empty file.
-type Artwork = Int where 0 <= it < 8
+// The last three are a solid color, whose chunks repeat, an empty file, and a drawing.
+type Artwork = Int where 0 <= it < 9
 data Design { artwork: Artwork, slogan: u8 }
 type Designs = List<(Name, Design)> where it.size <= 3
 type PieceSize = Int where 1 <= it <= 3000
@@ -58,6 +58,7 @@ fn Design.bytes(self) -> List<u8> {
   match @artwork {
     6 => concat([List.filled(6000, u8(255)), "NO. {@slogan}"])
     7 => []
+    8 => concat([drawing(60), "NO. {@slogan}", drawing(60, first: 60)])
     else => design(@artwork, "NO. {@slogan}", 700 + 1100 * @artwork)
   }
 }
@@ -83,7 +84,7 @@ fn World.new(shape: Shape = :usual) -> World {
 
 // One container is kept empty, one is being filled, and the rest are at least half alive.
 fn World.is_disk_nearly_full(self, more: Model) -> Bool {
-  size = @store.stats().chunk_bytes + more.files.values().sum(contents => contents.size)
+  size = @store.stats().stored_bytes + more.files.values().sum(contents => contents.size)
   2 * size > (@shape.containers - 2) * @shape.container_size
 }
 

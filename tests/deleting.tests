@@ -24,8 +24,9 @@ test "shared artwork is only freed with the last file that has it" {
 test "a chunk or a name that's repeated counts once" {
   var store = Store.create(small)
   store.save("blank", List.filled(10 * 1024, u8(255)))
-  expect store.freed_by_deleting(["blank", "blank"]) == 1024
-  expect store.delete(["blank", "blank"]) == 1024
+  expect store.stats().chunk_bytes == 1024 and store.stats().stored_bytes == 14
+  expect store.freed_by_deleting(["blank", "blank"]) == 14
+  expect store.delete(["blank", "blank"]) == 14
   expect store.freed_by_deleting([]) == 0 and store.delete([]) == 0
 }
 
@@ -36,12 +37,12 @@ test "a chunk that two files repeat is only freed with the second of them" {
     store.save("b", List.filled(2 << 20, u8(0)))
     expect store.stats().chunks == 1 and store.stats().chunk_bytes == 32_768
     expect store.freed_by_deleting(["a"]) == 0 and store.freed_by_deleting(["b"]) == 0
-    expect store.freed_by_deleting(["a", "b"]) == 32_768
+    expect store.freed_by_deleting(["a", "b"]) == 139 and store.stats().stored_bytes == 139
     expect store.delete(["b"]) == 0
 
     store = Store.open()
     expect store.read("a") == List.filled(1 << 20, u8(0))
-    expect store.delete(["a"]) == 32_768 and store.stats().chunks == 0
+    expect store.delete(["a"]) == 139 and store.stats().chunks == 0
   }
 }
 

@@ -2,6 +2,7 @@
 // chunks there should be by cutting them all up again.
 
 import artstore { Options, Store }
+import lz4
 import splitmix
 import xxh
 import ./samples { files_in, small }
@@ -39,20 +40,24 @@ fn Model.chunks(self, names: [Text]) -> Set<List<u8>> {
 
 pub fn Model.bytes_only_used_by(self, names: [Text]) -> Int {
   others = @files.keys().filter(name => not names.has(name))
-  @chunks(names).difference(@chunks(others)).keys().sum(chunk => chunk.size)
+  @chunks(names).difference(@chunks(others)).keys().sum(stored_size)
 }
+
+fn stored_size(chunk: [u8]) -> Size { min(chunk.size, lz4.compress_block(chunk).size) }
 
 // Every file is intact, and the store has each of their chunks once and nothing else.
 pub fn Model.expect_matches(self, store: Store) {
   expect files_in(store) == @files
-  expect store.stats().chunks == @chunks(@files.keys()).size
-  expect store.stats().chunk_bytes == @bytes_only_used_by(@files.keys())
+  chunks = @chunks(@files.keys()).keys()
+  expect store.stats().chunks == chunks.size
+  expect store.stats().chunk_bytes == chunks.sum(chunk => chunk.size)
+  expect store.stats().stored_bytes == @bytes_only_used_by(@files.keys())
 }
 
 // Each container in use is at least half alive, apart from the one that's being filled.
 pub fn Model.expect_packed(self, store: Store) {
   stats = store.stats()
-  expect (stats.containers - 1) * @options.container_size <= 2 * stats.chunk_bytes
+  expect (stats.containers - 1) * @options.container_size <= 2 * stats.stored_bytes
 }
 
 // The most that a list of the files and their chunks can take, which is if no two chunks are a run.

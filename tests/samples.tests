@@ -11,6 +11,7 @@ pub const small = Options { average_chunk_size: 256, container_size: 4096, journ
 // The layout takes two blocks, and each half of the journal has one more than its share.
 pub const overhead = 4 * 4096
 pub const small_containers_start = overhead + 16_384
+pub const containers_start_on_4_mib = overhead + (128 << 10)
 
 pub fn disk_with(containers: Size) -> SimulatedDisk {
   SimulatedDisk(small_containers_start + containers * 4096)

@@ -59,8 +59,9 @@ test "whenever another Store reuses a file's room, a reader is only given that f
 
 fn reuse_room(edit store: Store, contents: [u8]) {
   {
-    _ = store.delete(["shirt"])
+    freed = store.delete(["shirt"])
     store.save("mug", contents)
+    expect store.stats().stored_bytes == freed  // Otherwise it couldn't pass for the old chunk.
   } catch e {
     panic("{e}")
   }

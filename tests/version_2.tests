@@ -146,6 +146,18 @@ pub fn the_old_store(is_journal_full: Bool = false) -> SimulatedDisk {
   disk
 }
 
+// Returns the version that the package of version 2 would find: that of the first whole copy of the
+// layout, among those that it knows of.
+pub fn version_on_disk() -> u8? {
+  var sector = zeros(512)
+  for at in [0, 4096, 512] {
+    Device.read(at, edit sector)
+    if sector.load_le64(504) == xxh.xxh64(sector[..504]) { return sector[7] }
+  }
+
+  none
+}
+
 pub fn hash_of_disk() -> u64 {
   var bytes = zeros(Device.size())
   Device.read(0, edit bytes)
