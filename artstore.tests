@@ -8,8 +8,12 @@ fn entry_at(id: u32, container: u32, offset: u32) -> Entry {
 
 // The chunk has a user, so only its id or its place can be wrong.
 fn placing(id: u32, container: u32, offset: u32) -> List<u8> {
-  var batch = Batch { placed: [entry_at(id, container, offset)] }
-  batch.saved.get_or_insert("shirt", Recipe {}).push(id)
+  saving(entry_at(id, container, offset))
+}
+
+fn saving(entry: Entry) -> List<u8> {
+  var batch = Batch { placed: [entry] }
+  batch.saved.get_or_insert("shirt", Recipe {}).push(entry.id)
   batch.encode()
 }
 
@@ -22,6 +26,10 @@ test "a batch that has the right checksum but that no store would write is damag
       placing(0, 2, 0),
       Batch { placed: [entry_at(0, 0, 0)] }.encode(),
       placing(0, 0, 4000),
+      saving(Entry {
+        id: 0,
+        chunk: Chunk { ..entry_at(0, 0, 0).chunk, size: 1 << 29, form: :compressed(9) },
+      }),
       Batch { deleted: Set.of(["missing"]) }.encode(),
     )
 

@@ -31,6 +31,15 @@ pub fn spoil(block: Size, harm: Harm) {
   Device.sync()
 }
 
+// Changes some bytes of the disk, from the start of a sector on.
+pub fn change_bytes(at: Size, size: Size, change: fn(edit [u8])) {
+  var sectors = List.filled(size.round_up(512), u8(0))
+  Device.read(at, edit sectors)
+  change(edit sectors[..size])
+  Device.write(at, sectors)
+  Device.sync()
+}
+
 // The store has just these files, apart from any damage that it reports.
 pub fn expect_files_or_damage(files: Map<Text, List<u8>>) {
   store = Store.open() catch Error.damaged { return }
