@@ -10,10 +10,11 @@ pub module
 part repacking, saving
 
 import xxh
-import ./batch { Batch, entry_size, file_size, listed_size, places }
+import ./batch { Batch, entry_size, extra_if_compressed, file_size, listed_size, places }
 import ./catalog { Catalog, changed_file, has_changed }
 import ./chunk_table { Chunk, Entry, same_ids_same_count }
 import ./chunker { Chunker }
+import ./compression { compress }
 import ./containers { Containers, Head }
 import ./device { Device, DeviceFailed, has_never_failed }
 import ./errors
@@ -69,6 +70,9 @@ pub unique type Store {
 spec fn Store.has_journal_room_for(self, saved: Map<Text, Recipe>) -> Bool {
   @catalog.encoded_size() + listed_size(saved) <= @journal.max_snapshot_size()
 }
+
+// Returns how many more bytes a snapshot could take.
+fn Store.journal_room(self) -> Int { @journal.max_snapshot_size() - @catalog.snapshot_size() }
 
 pub data Stats {
   files: Int,

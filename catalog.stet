@@ -219,13 +219,13 @@ spec fn is_garbage(references: References, runs: [Run], id: Int) -> Bool {
   not is_used(references.files, id) and any run in runs { run.covers(id) }
 }
 
-// Says where some stored chunks have been copied to.
-pub fn Catalog.move(edit self, placed: [Entry]) {
-  proved require every entry in placed { @chunks.size_of(entry.id) == entry.chunk.size }
+// Says where a stored chunk is now, and in what form.
+pub fn Catalog.move(edit self, entry: Entry) {
+  proved require @chunks.size_of(entry.id) == entry.chunk.size
   claim @has_same_contents(old self)
   claim if (old self).has_just_used_chunks() { @has_just_used_chunks() }
 
-  for entry in placed { @chunks.put(entry.id, entry.chunk) }
+  @chunks.put(entry.id, entry.chunk)
 }
 
 // A gap in the ids takes as much memory as a chunk's entry. Renumbering takes time for the whole

@@ -59,23 +59,27 @@ pub fn Containers.add(edit self, bytes: [u8], fingerprint: u32) -> Chunk {
   stored = if compressed is some(smaller) { smaller[..] } else { bytes }
   if stored.size > @room() and @empty.size <= 1 { fail Error.disk_full }
   (container, offset) = @append(stored)
-  Chunk { container, offset, size: u32(bytes.size), fingerprint, form: form_of(compressed) }
-}
-
-fn form_of(compressed: List<u8>?) -> Form {
-  if compressed is some(bytes) { :compressed(u32(bytes.size)) } else { :plain }
+  form: Form = if compressed is none { :plain } else { :compressed(u32(stored.size)) }
+  Chunk { container, offset, size: u32(bytes.size), fingerprint, form }
 }
 
 // Appends a copy of a chunk that's being repacked. The one empty container is room enough for all
 // that's in the chunk's container, which then takes its place. The bytes aren't checked, since the
-// copy keeps the fingerprint and a read will still report any damage.
-pub fn Containers.relocate(edit self, chunk: Chunk) -> Chunk {
+// copy keeps the fingerprint and a read will still report any damage. That's so even if they're
+// compressed on the way.
+pub fn Containers.relocate(edit self, chunk: Chunk, may_compress: Bool) -> Chunk {
   claim if succeeds {
     result.size == chunk.size and result.fingerprint == chunk.fingerprint
   }
 
-  (container, offset) = @append(@stored_bytes(chunk))
-  Chunk { ..chunk, container, offset }
+  var stored = @stored_bytes(chunk), form = chunk.form
+  if may_compress and form is :untried and compress(stored) is some(compressed) {
+    form = :compressed(u32(compressed.size))
+    stored = compressed
+  }
+
+  (container, offset) = @append(stored)
+  Chunk { ..chunk, container, offset, form }
 }
 
 pub fn Containers.mostly_dead(self) -> Set<u32> { @wasting_more_than(@layout.container_size / 2) }
@@ -107,7 +111,7 @@ pub fn Containers.read(self, chunk: Chunk, edit into: [u8]) -> Bool {
   true
 }
 
-fn Containers.stored_bytes(self, chunk: Chunk) -> List<u8> {
+pub fn Containers.stored_bytes(self, chunk: Chunk) -> List<u8> {
   var bytes = List.filled(chunk.stored_size(), u8(0))
   @read_stored(chunk, edit bytes)
   bytes

@@ -2,15 +2,42 @@
 
 part of artstore
 
-// Repacks every container that has more dead bytes than the largest chunk would take. Mostly dead
+// Compresses the chunks that version 2 stored, as far as the journal has room to list them. Then it
+// repacks every container that has more dead bytes than the largest chunk would take. Mostly dead
 // containers are repacked without asking, so this is for when the disk is full.
 pub fn Store.compact(edit self) fails DeviceFailed | Error uses Device {
   claim if succeeds { @catalog.has_same_contents(old @catalog) }
   claim if succeeds { @containers.mostly_dead().is_empty() }
 
   @begin_change()
+  @repack(@try_old_chunks(), compresses: true)
   @repack(@containers.wasting_more_than(@chunker.max_size))
   @repack_mostly_dead()
+}
+
+// Returns the containers that have old chunks to compress. It records which ones don't compress, so
+// that they aren't read again, and leaves those where they are.
+fn Store.try_old_chunks(edit self) -> Set<u32> {
+  proved require not @is_stale
+  claim @is_stale == fails
+
+  @is_stale = true
+  var worthwhile = Set<u32>(), placed = List<Entry>(), room = @journal_room()
+  for entry in @catalog.chunks.entries_where(chunk => chunk.form is :untried) {
+    if room < extra_if_compressed { break }
+    if compress(@containers.stored_bytes(entry.chunk)) is none {
+      tried = Entry { id: entry.id, chunk: Chunk { ..entry.chunk, form: :plain } }
+      @catalog.move(tried)
+      placed.push(tried)
+    } else {
+      worthwhile.add(entry.chunk.container)
+      room -= extra_if_compressed
+    }
+  }
+
+  if not placed.is_empty() { @commit(Batch { placed }) }
+  @is_stale = false
+  worthwhile
 }
 
 // A pass can fill up a head that had dead bytes already, and so leave that mostly dead in its turn.
@@ -28,7 +55,7 @@ fn Store.repack_mostly_dead(edit self) {
   }
 }
 
-fn Store.repack(edit self, wasteful: Set<u32>) {
+fn Store.repack(edit self, wasteful: Set<u32>, compresses: Bool = false) {
   proved require not @is_stale
   claim @is_stale == fails
   claim if succeeds {
@@ -50,12 +77,14 @@ fn Store.repack(edit self, wasteful: Set<u32>) {
 
     prove every entry in entries { live.has(entry) }
     prove every entry in entries { (old @catalog).chunks.size_of(entry.id) == entry.chunk.size }
-    placed = entries.map(entry => Entry { id: entry.id, chunk: @containers.relocate(entry.chunk) })
-    prove placed.size == entries.size and every i in 0..placed.size {
-      placed[i].id == entries[i].id and placed[i].chunk.size == entries[i].chunk.size
+    var placed = List<Entry>()
+    for entry in entries {
+      may_compress = compresses and @journal_room() >= extra_if_compressed
+      moved = Entry { id: entry.id, chunk: @containers.relocate(entry.chunk, may_compress) }
+      @catalog.move(moved)
+      placed.push(moved)
     }
 
-    @catalog.move(placed)
     @commit(Batch { placed })
 
     // A crash before the commit would have needed the old copies.

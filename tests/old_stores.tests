@@ -1,7 +1,12 @@
 import artstore { Error, Store }
-import ../device { Device }
-import ./samples { drawing, files_in, noise, zeros }
-import ./version_2 { hash_of_disk, the_old_store, version_on_disk }
+import ../device { Device, DeviceFailed }
+import ../simulated_disk { PowerCut }
+import ./samples {
+  containers_start_on_4_mib, disk_with, drawing, files_in, noise, small, small_containers_start,
+  zeros,
+}
+import ./spoiling { Harm, each_spoiled_copy, expect_create_to_refuse }
+import ./version_2 { OldStore, hash_of_disk, the_old_store, version_on_disk }
 
 fn old_files() -> Map<Text, List<u8>> { Map.of_pairs([("a", zeros(1 << 20)), ("b", drawing())]) }
 
@@ -23,5 +28,137 @@ test "an old store keeps its version and its sizes until it gets a new chunk" {
 
     store.save("a", zeros(1 << 20))
     expect version_on_disk() == '3' and Store.open().stats().stored_bytes == 1_882_964 + 139
+  }
+}
+
+fn totals(store: Store) -> (Int, Int, Int) {
+  stats = store.stats()
+  (stats.chunks, stats.chunk_bytes, stats.stored_bytes)
+}
+
+test "compacting an old store compresses its chunks, and gives back their room" {
+  with Device = the_old_store() {
+    var store = Store.open(), files = old_files()
+    files["c"] = drawing()
+    files["d"] = noise(1, 1 << 20)
+    expect totals(store) == (226, 1_915_732, 1_915_732)
+    store.save("c", files["c"])
+    expect totals(store) == (226, 1_915_732, 1_915_732)
+    expect store.save("d", files["d"]) fails Error.disk_full
+
+    store.compact()
+    expect totals(store) is (226, 1_915_732, stored_bytes) and stored_bytes <= 500_000
+    store.save("d", files["d"])
+    expect files_in(Store.open()) == files
+    for harm in Harm.all {
+      each_spoiled_copy(harm, spoiled => {
+        with Device = take spoiled { expect version_on_disk() == '3' }
+      })
+    }
+  }
+}
+
+test "the next compaction finishes a conversion that was interrupted, and hides no damage" {
+  set_time_limit(120s)
+  (is_damaged, scrambles) = (each(false, true), each(false, true))
+  var old = the_old_store(), calls = 0, is_interrupted = true
+  if is_damaged { old.flip_bit(containers_start_on_4_mib + 1000) }
+  files = old_files()
+  while is_interrupted {
+    var disk = copy old
+    var store = with Device = edit disk { Store.open() }
+    disk.fail_after(calls)
+    is_interrupted = with Device = edit disk {
+      store.compact()
+      false
+    } catch DeviceFailed(_) {
+      true
+    }
+
+    disk.cut_power(if scrambles { PowerCut.scrambles(calls) } else { :loses_all })
+    with Device = edit disk {
+      expect_create_to_refuse()
+      store = Store.open()
+      expect_old_files(store, files, is_damaged)
+      store.compact()
+      expect store.stats().stored_bytes <= 500_000
+      expect_old_files(Store.open(), files, is_damaged)
+    }
+
+    calls += 1
+  }
+}
+
+fn expect_old_files(store: Store, files: Map<Text, List<u8>>, is_damaged: Bool) {
+  expect store.stats().chunks == 226 and store.read("b") == files["b"]
+  if is_damaged {
+    expect store.read("a") fails Error.damaged
+  } else {
+    expect store.read("a") == files["a"]
+  }
+}
+
+test "an old store whose journal is full can be compacted and emptied" {
+  set_time_limit(120s)
+  with Device = the_old_store(is_journal_full: true) {
+    var store = Store.open()
+    if each(false, true) { store.compact() }
+    expect Store.open().stats().files == 5004
+    expect_old_files(store, old_files(), false)
+    for name in List.filled_by(5002, number => "{number}") + ["a", "b"] {
+      before = store.stats().stored_bytes
+      predicted = store.freed_by_deleting([name])
+      expect store.delete([name]) == predicted and store.stats().stored_bytes == before - predicted
+    }
+
+    expect totals(Store.open()) == (0, 0, 0)
+  }
+}
+
+// A snapshot has 6144 bytes, and this one has 122 besides the long name. Each color is one chunk,
+// which compresses to 14 bytes.
+test "old chunks are compressed as far as the journal has room, and the rest once it has more" {
+  room = each(0..=17)
+  colors = List.filled_by(4, color => List.filled(1024, u8(color))).flatten()
+  with Device = disk_with(2) {
+    var old = OldStore.create(small)
+    old.save("colors", colors)
+    long_name = "x".repeat(6144 - 122 - room)
+    old.save(long_name, [])
+
+    var store = Store.open()
+    store.compact()
+    expect Store.open().stats().stored_bytes == 4096 - min(room / 4, 4) * (1024 - 14)
+    _ = store.delete([long_name])
+    store.compact()
+    expect store.stats().stored_bytes == 4 * 14 and Store.open().read("colors") == colors
+  }
+}
+
+test "old chunks that don't compress aren't moved, and are only tried once" {
+  with Device = disk_with(4) {
+    var old = OldStore.create(small)
+    old.save("old", noise(1, 6000))
+    var store = Store.open()
+    store.save("new", noise(2, 3000))
+    writes = Device.write.calls.size
+    store.compact()
+    store = Store.open()
+    reads = Device.read.calls.size
+    store.compact()
+    expect Device.write.calls[writes..].all(call => call.args.at < small_containers_start)
+    expect Device.read.calls[reads..].all(call => call.args.at < small_containers_start)
+  }
+}
+
+test "the repacking after a deletion leaves old chunks as they are" {
+  with Device = disk_with(2) {
+    var old = OldStore.create(small)
+    old.save("dead", noise(1, 3000))
+    old.save("blank", zeros(1024))
+    var store = Store.open()
+    expect store.delete(["dead"]) == 3000 and version_on_disk() == '2'
+    store.save("new", noise(2, 3000))
+    expect Store.open().stats().stored_bytes == 1024 + 3000
   }
 }
