@@ -3,7 +3,10 @@ import ../device { Device, DeviceFailed }
 import ../simulated_disk { SimulatedDisk }
 import ./model { Model }
 import ./samples { design, disk_with, drawing, files_in, noise, overhead, small }
-import ./spoiling { Harm, each_spoiled_copy, expect_create_to_refuse, expect_files_or_damage }
+import ./spoiling {
+  Harm, ScratchCopy, each_spoiled_copy, expect_create_to_refuse, expect_files_or_damage, spoil,
+}
+import ./version_2 { OldStore, version_on_disk }
 
 // Each of these disks is small enough to fill.
 table Shape | average_chunk_size: Size | container_size: Size | journal_size: Size
@@ -70,16 +73,38 @@ fn files_of(designs: Designs) -> Map<Text, List<u8>> {
 // A store on a disk, beside the model of what it should hold.
 type World { shape: Shape, disk: SimulatedDisk, store: Store, model: Model }
 
+fn Shape.options(self) -> Options {
+  Options {
+    average_chunk_size: @average_chunk_size,
+    container_size: @container_size,
+    journal_size: @journal_size,
+  }
+}
+
+fn Shape.blank_disk(self) -> SimulatedDisk {
+  SimulatedDisk(overhead + @journal_size + @containers * @container_size)
+}
+
 fn World.new(shape: Shape = :usual) -> World {
-  options = Options {
-    average_chunk_size: shape.average_chunk_size,
-    container_size: shape.container_size,
-    journal_size: shape.journal_size,
+  var disk = shape.blank_disk()
+  store = with Device = edit disk { Store.create(shape.options()) }
+  World { shape, disk, store, model: Model { options: shape.options() } }
+}
+
+// Starts from a store of version 2, which has as many of these designs as fit.
+fn World.of_version_2(shape: Shape, designs: Designs) -> World {
+  var disk = shape.blank_disk()
+  var model = with Device = edit disk {
+    var old = OldStore.create(shape.options())
+    for name, contents in files_of(designs) { old.save(name, contents) }
+    copy old.model
+  } catch Error(_) {
+    return World.of_version_2(shape, designs[..designs.size - 1])
   }
 
-  var disk = SimulatedDisk(overhead + shape.journal_size + shape.containers * shape.container_size)
-  store = with Device = edit disk { Store.create(options) }
-  World { shape, disk, store, model: Model { options } }
+  model.old_chunks = model.chunks(model.files.keys())
+  store = with Device = edit disk { Store.open() }
+  World { shape, disk, store, model }
 }
 
 // One container is kept empty, one is being filled, and the rest are at least half alive.
@@ -107,7 +132,12 @@ fn Model.after(self, change: Change) -> Model {
     :compact => {}
   }
 
-  Model { ..self, files }
+  var model = Model { ..self, files }
+  if not @old_chunks.is_empty() {
+    model.old_chunks = @old_chunks.intersection(model.chunks(model.files.keys()))
+  }
+
+  model
 }
 
 // Makes a change in the store, and in the model if the store accepts it.
@@ -122,6 +152,7 @@ fn World.make(edit self, change: Change) {
 
   @model = @model.after(change)
   @model.expect_packed(@store)
+  if change is :compact and not @is_journal_nearly_full(Model {}) { @model.old_chunks = Set() }
 }
 
 fn World.send(edit self, change: Change) {
@@ -136,12 +167,15 @@ fn World.send(edit self, change: Change) {
       :save_all(designs) => @store.save_all(files_of(designs))
       :delete(names) => {
         selection = @model.saved_among(names)
-        saving = @model.bytes_only_used_by(selection)
-        expect @store.freed_by_deleting(selection) == saving
+        (before, saving) = (@store.stats().stored_bytes, @store.freed_by_deleting(selection))
+        @model.expect_saving(selection, saving)
         freed = @store.delete(selection)
-        expect freed == saving
+        expect freed == saving and @store.stats().stored_bytes == before - saving
       }
-      :compact => @store.compact()
+      :compact => {
+        @model.is_partly_converted = true
+        @store.compact()
+      }
     }
   }
 }
@@ -367,13 +401,93 @@ test "after any history, one bad block is harmless or reported, and leaves a sto
   var world = World(shape)
   for step in steps {
     world.take_step(step)
-    with Device = edit world.disk {
-      each_spoiled_copy(harm, spoiled => {
-        with Device = take spoiled {
-          expect_create_to_refuse(world.model.options)
-          expect_files_or_damage(world.model.files)
+    world.spoil_each_block(harm)
+  }
+}
+
+// Whichever block is bad, version 2's package only takes the store if it has nothing new.
+fn World.spoil_each_block(edit self, harm: Harm) {
+  is_all_old = @model.old_chunks == @model.chunks(@model.files.keys())
+    and @store.stats().stored_bytes == @store.stats().chunk_bytes
+  with Device = edit @disk {
+    each_spoiled_copy(harm, spoiled => {
+      with Device = take spoiled {
+        expect is_all_old or version_on_disk() == '3'
+        expect_create_to_refuse(@model.options)
+        expect_files_or_damage(@model.files)
+      }
+    })
+  }
+}
+
+test "an old store agrees with the model and outlasts a bad block, after any history" (
+  shape: Shape,
+  designs: Designs,
+  steps: Steps,
+  harm: Harm,
+) {
+  set_time_limit(120s)
+  var world = World.of_version_2(shape, designs)
+  for step in steps {
+    world.take_step(step)
+    world.check()
+  }
+
+  world.spoil_each_block(harm)
+  world.make(:compact)
+  world.delete_one_by_one()
+}
+
+// These take all the containers that they can, and some of their chunks don't compress.
+fn full_old_world() -> World {
+  world = World.of_version_2(:usual, [
+    (:a, Design { artwork: 8, slogan: 1 }),
+    (:b, Design { artwork: 5, slogan: 1 }),
+    (:c, Design { artwork: 6, slogan: 1 }),
+  ])
+
+  expect world.store.stats().files == 3 and world.store.stats().containers == 4
+  world
+}
+
+test "a crash at any call while an old store is converted loses no chunk and leaks none" {
+  set_time_limit(120s)
+  change = each(Change.compact, save(:d, 8, 2), save(:d, 0, 1))
+  recovery = each(Recovery.reopens, Recovery.carries_on)
+  var calls = 0, is_interrupted = true
+  while is_interrupted {
+    for crash in [Crash.of_program, :loses_all, :scrambles(calls), :scrambles(-1 - calls)] {
+      var world = full_old_world()
+      is_interrupted = world.crash_during(change, calls, crash, recovery)
+      world.spoil_each_block(Harm.all[calls % 3])
+      world.make(:compact)
+      expect world.model.old_chunks.is_empty()
+      world.delete_one_by_one()
+    }
+
+    calls += 1
+  }
+}
+
+// The upgrade is in the first hundred calls, and nothing has mended what its crash tore.
+test "a block that goes bad between a crash in a conversion and the next opening leaves a store" {
+  set_time_limit(120s)
+  calls = each(0..100)
+  var world = full_old_world()
+  world.disk.fail_after(calls)
+  expect world.send(:compact) fails DeviceFailed {}
+  for seed in 0..20 {
+    var disk = copy world.disk
+    disk.cut_power(:scrambles(seed))
+    with Device = edit disk {
+      expect calls < 99 or version_on_disk() == '3'
+      for block in 0..2 {
+        with Device = ScratchCopy {} {
+          spoil(block, Harm.all[seed % 3])
+          expect_create_to_refuse()
+          expect files_in(Store.open()) == world.model.files
         }
-      })
+      }
     }
   }
 }

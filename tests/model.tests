@@ -7,7 +7,15 @@ import splitmix
 import xxh
 import ./samples { files_in, small }
 
-pub data Model { options: Options = small, files: Map<Text, List<u8>> = Map() }
+pub data Model {
+  options: Options = small,
+  files: Map<Text, List<u8>> = Map(),
+
+  // The chunks that version 2 stored. Any of them may have been compressed, once a compaction has
+  // been interrupted or has found the journal nearly full.
+  old_chunks: Set<List<u8>> = Set(),
+  is_partly_converted: Bool = false,
+}
 
 const gear: List<u64> = List.filled_by(256, n => splitmix.mix(u64(n + 1) *% splitmix.increment))
 
@@ -34,13 +42,21 @@ pub fn Model.cut(self, contents: [u8]) -> List<List<u8>> {
 }
 
 // The distinct chunks of some of the files.
-fn Model.chunks(self, names: [Text]) -> Set<List<u8>> {
+pub fn Model.chunks(self, names: [Text]) -> Set<List<u8>> {
   Set.of(names.flat_map(name => @cut(@files[name])))
 }
 
-pub fn Model.bytes_only_used_by(self, names: [Text]) -> Int {
+// That's the stored size of the chunks that only these files use.
+pub fn Model.expect_saving(self, names: [Text], saving: Int) {
   others = @files.keys().filter(name => not names.has(name))
-  @chunks(names).difference(@chunks(others)).keys().sum(stored_size)
+  chunks = @chunks(names).difference(@chunks(others)).keys()
+  unconverted =
+    chunks.sum(chunk => if @old_chunks.has(chunk) { chunk.size } else { stored_size(chunk) })
+  if @is_partly_converted {
+    expect chunks.sum(stored_size) <= saving <= unconverted
+  } else {
+    expect saving == unconverted
+  }
 }
 
 fn stored_size(chunk: [u8]) -> Size { min(chunk.size, lz4.compress_block(chunk).size) }
@@ -51,7 +67,7 @@ pub fn Model.expect_matches(self, store: Store) {
   chunks = @chunks(@files.keys()).keys()
   expect store.stats().chunks == chunks.size
   expect store.stats().chunk_bytes == chunks.sum(chunk => chunk.size)
-  expect store.stats().stored_bytes == @bytes_only_used_by(@files.keys())
+  @expect_saving(@files.keys(), store.stats().stored_bytes)
 }
 
 // Each container in use is at least half alive, apart from the one that's being filled.
@@ -63,7 +79,9 @@ pub fn Model.expect_packed(self, store: Store) {
 // The most that a list of the files and their chunks can take, which is if no two chunks are a run.
 pub fn Model.largest_list_size(self) -> Int {
   files = @files.map((name, contents) => name.size + 8 + 8 * @cut(contents).size)
-  12 + 20 * @chunks(@files.keys()).size + files.sum()
+  entries =
+    @chunks(@files.keys()).map(chunk => if stored_size(chunk) < chunk.size { 24 } else { 20 })
+  12 + entries.sum() + files.sum()
 }
 
 // Returns two chunks that have the same fingerprint, and that are like this one but for its start.

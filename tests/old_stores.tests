@@ -143,6 +143,7 @@ test "old chunks that don't compress aren't moved, and are only tried once" {
     store.save("new", noise(2, 3000))
     writes = Device.write.calls.size
     store.compact()
+    expect version_on_disk() == '3'
     store = Store.open()
     reads = Device.read.calls.size
     store.compact()
