@@ -9,6 +9,7 @@ const mib = 1 << 20
 
 fn main() {
   with Device = SimulatedDisk(128 * mib) { similar_designs(500, 32 * mib) }
+  with Device = SimulatedDisk(128 * mib) { flat_designs() }
   with Device = SimulatedDisk(600 * mib) { one_unique_file(512 * mib) }
   with Device = SimulatedDisk(600 * mib) { small_files(100_000) }
 }
@@ -66,6 +67,48 @@ fn similar_designs(count: Size, size: Size) {
   }
 
   watch.report("read the rest", store.stats().files * size)
+}
+
+// Paints a disc on 3,600 rows of 3,000 pixels.
+fn paint_disc(red: u8, edit pixels: [u8]) {
+  color = [red, 0, 40, 255].load_le32(0)
+  for y in 401..2200 {
+    reach = (900 * 900 - (y - 1300) * (y - 1300) - 1).isqrt()
+    for x in 1500 - reach..=1500 + reach { pixels.store_le32(4 * (3000 * y + x), color) }
+  }
+}
+
+fn flat_designs() {
+  Console.print("100 colors of a flat design of 43 MB")
+  var store = Store.create(), watch = Stopwatch {}, disc = List.filled(43_200_000, u8(0))
+  for red in u8(0)..100 {
+    paint_disc(red, edit disc)
+    watch.time(() => store.save("{red}", disc))
+  }
+
+  watch.report("save", 100 * disc.size)
+  store = watch.time(() => Store.open())
+  watch.report("open")
+  before = store.stats()
+  Console.print("  stored: {before}")
+  if (before.chunks, before.chunk_bytes) != (66_456, 2_152_435_520) { panic("the cuts have moved") }
+  if before.stored_bytes > 16_000_000 { panic("the discs take too much room") }
+  for red in u8(0)..100 {
+    paint_disc(red, edit disc)
+    if watch.time(() => store.read("{red}")) != disc or store.size_of("{red}") != disc.size {
+      panic("disc {red} came back wrong")
+    }
+  }
+
+  watch.report("read", 100 * disc.size)
+  saving = store.freed_by_deleting(["1"])
+  if not 0 < saving <= 160_000 or store.delete(["1"]) != saving {
+    panic("the prediction was wrong")
+  }
+
+  after = store.stats()
+  fall = (before.stored_bytes - after.stored_bytes, before.chunk_bytes - after.chunk_bytes)
+  if fall != (saving, 21_594_112) { panic("the totals fell by {fall}") }
 }
 
 fn one_unique_file(size: Size) {

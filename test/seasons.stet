@@ -48,4 +48,7 @@ fn one_mural() {
   mural = rng.bytes(118 * mib)
   store.save("mural", mural)
   if Store.open().read("mural") != mural { panic("the mural came back wrong") }
+  stats = store.stats()
+  sizes = [stats.chunk_bytes, stats.stored_bytes, store.freed_by_deleting(["mural"])]
+  if sizes != [123_731_968; 3] { panic("the mural wasn't stored as it is: {sizes}") }
 }
