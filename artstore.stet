@@ -12,7 +12,7 @@ part repacking, saving
 import xxh
 import ./batch { Batch, entry_size, extra_if_compressed, file_size, listed_size, places }
 import ./catalog { Catalog, changed_file, has_changed }
-import ./chunk_table { Chunk, Entry, same_ids_same_count }
+import ./chunk_table { Chunk, Entry, same_chunks_same_counts }
 import ./chunker { Chunker }
 import ./compression { compress }
 import ./containers { Containers, Head }
@@ -249,6 +249,7 @@ pub fn Store.delete(edit self, names: [Text]) -> Int fails DeviceFailed | Error 
 
 pub fn Store.stats(self) -> Stats fails Error {
   claim fails == @is_stale
+  claim if succeeds { result.stored_bytes <= result.chunk_bytes }
 
   @check_not_stale()
   Stats {
@@ -331,6 +332,13 @@ fn Store.commit(edit self, batch: Batch) {
 
   claim before Journal.commit { Containers.flush returned _ }
   claim before Containers.release { Journal.commit returned _ }
+
+  // An old store is upgraded before its journal lists a chunk in a form that version 2 lacks.
+  claim before Journal.commit {
+    not old @is_version_2
+      or Layout.upgrade returned _
+      or every entry in batch.placed { entry.chunk.form is :untried }
+  }
 
   if @is_version_2 and batch.placed.any(entry => entry.chunk.form is not :untried) {
     @journal.layout.upgrade()

@@ -5,7 +5,7 @@ part proofs/catalog
 import ./batch {
   Batch, empty_size, entry_size, extra_if_compressed, file_size, listed_size, places,
 }
-import ./chunk_table { Chunk, ChunkTable, Entry, total_size_by_ids }
+import ./chunk_table { Chunk, ChunkTable, Entry, stored_size_by_ids }
 import ./recipe { ChunkId, Recipe, Run, id_count }
 import ./references { References, are_renumbered, is_only_used_by, is_used }
 
@@ -37,9 +37,18 @@ pub spec fn Catalog.is_ready_for(self, saved: Map<Text, Recipe>) -> Bool {
   }
 }
 
-// The files and the chunks are the same, though chunks may have moved.
+// The files and the chunks are the same, though chunks may have moved or been compressed.
 pub spec fn Catalog.has_same_contents(self, other: Catalog) -> Bool {
   identical(@references, other.references) and @chunks.has_same_chunks(other.chunks)
+}
+
+// The same, and no chunk's stored size has grown, or has even changed unless it `compresses`.
+pub spec fn Catalog.is_repacked_from(self, other: Catalog, compresses: Bool) -> Bool {
+  @has_same_contents(other)
+    and (compresses or @chunks.has_same_stored_sizes(other.chunks))
+    and every id: ChunkId {
+      @chunks.stored_size_of(id) <= other.chunks.stored_size_of(id)
+    }
 }
 
 pub fn Catalog.new() -> Catalog {
@@ -194,6 +203,7 @@ fn free_unreferenced(edit chunks: ChunkTable, references: References, runs: [Run
   }
 
   claim chunks.count <= (old chunks).count
+  claim chunks.compressed_count <= (old chunks).compressed_count
 
   var freed = List<Chunk>()
   for run in runs {
@@ -224,6 +234,14 @@ pub fn Catalog.move(edit self, entry: Entry) {
   proved require @chunks.size_of(entry.id) == entry.chunk.size
   claim @has_same_contents(old self)
   claim if (old self).has_just_used_chunks() { @has_just_used_chunks() }
+  claim if (old @chunks).stored_size_of(entry.id) == entry.chunk.stored_size() {
+    @chunks.has_same_stored_sizes(old @chunks)
+  }
+
+  // The snapshot only grows if the chunk has been compressed.
+  claim @encoded_size()
+    <= (old self).encoded_size()
+      + if entry.chunk.stored_size() < (old @chunks).stored_size_of(entry.id) { 4 } else { 0 }
 
   @chunks.put(entry.id, entry.chunk)
 }

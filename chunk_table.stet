@@ -66,11 +66,21 @@ pub spec fn ChunkTable.stored_size_of(self, id: Int) -> Int {
   if 0 <= id < @slots.size { @slots[id].stored_size() } else { 0 }
 }
 
-// The same chunks are stored, though they may have moved.
+// The same chunks are stored, though they may have moved or been compressed.
 pub spec fn ChunkTable.has_same_chunks(self, other: ChunkTable) -> Bool {
   @count == other.count
     and @total_size == other.total_size
     and every id: ChunkId { @size_of(id) == other.size_of(id) }
+}
+
+pub spec fn ChunkTable.has_same_stored_sizes(self, other: ChunkTable) -> Bool {
+  @stored_size == other.stored_size
+    and every id: ChunkId { @stored_size_of(id) == other.stored_size_of(id) }
+}
+
+// All of the other table's chunks are here, just as they are there.
+pub spec fn ChunkTable.includes(self, other: ChunkTable) -> Bool {
+  every id: ChunkId { not other.has(id) or @get(id) == other.get(id) }
 }
 
 pub spec fn ChunkTable.has(self, id: ChunkId) -> Bool { @get(id) is not none }
@@ -170,6 +180,8 @@ pub fn ChunkTable.each(self, visit: fn(ChunkId, Chunk)) {
 pub fn ChunkTable.entries_where(self, is_wanted: fn(Chunk) -> Bool) -> List<Entry> {
   claim every entry in result { @get(entry.id) == some(entry.chunk) }
   claim result.size == @slots.count(chunk => chunk.size > 0 and is_wanted(chunk))
+  claim result.count(entry => entry.chunk.is_compressed())
+    == @slots.count(chunk => chunk.is_compressed() and is_wanted(chunk))
 
   var entries = List<Entry>()
   @each((id, chunk) => if is_wanted(chunk) { entries.push(Entry { id, chunk }) })
@@ -178,26 +190,32 @@ pub fn ChunkTable.entries_where(self, is_wanted: fn(Chunk) -> Bool) -> List<Entr
 
 pub fn ChunkTable.entries(self) -> List<Entry> {
   claim result.size == @count
+  claim result.count(entry => entry.chunk.is_compressed()) == @compressed_count
 
   @entries_where(_ => true)
 }
 
-pub proof fn total_size_by_ids(chunks: ChunkTable) {
-  claim chunks.total_size == range_list(0, id_count).sum(id => chunks.size_of(id))
+pub proof fn stored_size_by_ids(chunks: ChunkTable) {
+  claim chunks.stored_size == range_list(0, id_count).sum(id => chunks.stored_size_of(id))
 
-  prove chunks.total_size == range_list(0, chunks.slots.size).sum(id => chunks.size_of(id))
+  prove chunks.stored_size == range_list(0, chunks.slots.size).sum(id => chunks.stored_size_of(id))
 }
 
-pub proof fn same_ids_same_count(a: ChunkTable, b: ChunkTable) {
-  require every id: ChunkId { a.has(id) == b.has(id) }
-  claim a.count == b.count
+pub proof fn same_chunks_same_counts(a: ChunkTable, b: ChunkTable) {
+  require every id: ChunkId { a.get(id) == b.get(id) }
+  claim a.count == b.count and a.compressed_count == b.compressed_count
 
   count_by_ids(a)
   count_by_ids(b)
 }
 
+spec fn ChunkTable.has_compressed(self, id: Int) -> Bool { @stored_size_of(id) < @size_of(id) }
+
 proof fn count_by_ids(chunks: ChunkTable) {
   claim chunks.count == range_list(0, id_count).count(id => chunks.size_of(id) > 0)
+  claim chunks.compressed_count == range_list(0, id_count).count(id => chunks.has_compressed(id))
 
+  prove chunks.compressed_count
+    == range_list(0, chunks.slots.size).count(id => chunks.has_compressed(id))
   prove chunks.count == range_list(0, chunks.slots.size).count(id => chunks.size_of(id) > 0)
 }

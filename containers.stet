@@ -72,6 +72,10 @@ pub fn Containers.relocate(edit self, chunk: Chunk, may_compress: Bool) -> Chunk
     result.size == chunk.size and result.fingerprint == chunk.fingerprint
   }
 
+  claim if succeeds {
+    result.form == chunk.form or (may_compress and chunk.form is :untried)
+  }
+
   var stored = @stored_bytes(chunk), form = chunk.form
   if may_compress and form is :untried and compress(stored) is some(compressed) {
     form = :compressed(u32(compressed.size))

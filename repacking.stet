@@ -8,6 +8,7 @@ part of artstore
 pub fn Store.compact(edit self) fails DeviceFailed | Error uses Device {
   claim if succeeds { @catalog.has_same_contents(old @catalog) }
   claim if succeeds { @containers.mostly_dead().is_empty() }
+  claim not fails Error.disk_full and not fails Error.journal_full
 
   @begin_change()
   @repack(@try_old_chunks(), compresses: true)
@@ -20,10 +21,16 @@ pub fn Store.compact(edit self) fails DeviceFailed | Error uses Device {
 fn Store.try_old_chunks(edit self) -> Set<u32> {
   proved require not @is_stale
   claim @is_stale == fails
+  claim if succeeds {
+    Store.commit never failed and @catalog.has_same_contents(old @catalog) and has_never_failed()
+  }
 
   @is_stale = true
   var worthwhile = Set<u32>(), placed = List<Entry>(), room = @journal_room()
   for entry in @catalog.chunks.entries_where(chunk => chunk.form is :untried) {
+    invariant @has_journal_room_for(Map())
+    invariant @catalog.has_just_used_chunks() and @catalog.has_same_contents(old @catalog)
+
     if room < extra_if_compressed { break }
     if compress(@containers.stored_bytes(entry.chunk)) is none {
       tried = Entry { id: entry.id, chunk: Chunk { ..entry.chunk, form: :plain } }
@@ -46,6 +53,7 @@ fn Store.repack_mostly_dead(edit self) {
   claim @is_stale == fails
   claim if succeeds { Store.commit never failed and Store.repack never failed }
   claim if succeeds { @catalog.has_same_contents(old @catalog) }
+  claim if succeeds { @catalog.chunks.has_same_stored_sizes(old @catalog.chunks) }
   claim if succeeds { has_never_failed() and @containers.mostly_dead().is_empty() }
 
   loop {
@@ -62,6 +70,10 @@ fn Store.repack(edit self, wasteful: Set<u32>, compresses: Bool = false) {
     Store.commit never failed and @catalog.has_same_contents(old @catalog)
   }
 
+  claim if succeeds and not compresses {
+    @catalog.chunks.has_same_stored_sizes(old @catalog.chunks)
+  }
+
   claim if succeeds { has_never_failed() }
   claim before Containers.release {
     after Containers.relocate returned _ { Journal.commit returned _ }
@@ -73,14 +85,19 @@ fn Store.repack(edit self, wasteful: Set<u32>, compresses: Bool = false) {
   for _, entries in live.group_by(entry => entry.chunk.container) {
     invariant @has_journal_room_for(Map())
     invariant @is_stale and @catalog.has_just_used_chunks()
-    invariant @catalog.has_same_contents(old @catalog)
+    invariant @catalog.is_repacked_from(old @catalog, compresses)
 
     prove every entry in entries { live.has(entry) }
-    prove every entry in entries { (old @catalog).chunks.size_of(entry.id) == entry.chunk.size }
+    prove every entry in entries { (old @catalog).chunks.get(entry.id) == some(entry.chunk) }
     var placed = List<Entry>()
     for entry in entries {
+      invariant @has_journal_room_for(Map())
+      invariant @catalog.has_just_used_chunks()
+      invariant @catalog.is_repacked_from(old @catalog, compresses)
+
       may_compress = compresses and @journal_room() >= extra_if_compressed
       moved = Entry { id: entry.id, chunk: @containers.relocate(entry.chunk, may_compress) }
+      prove may_compress or moved.chunk.stored_size() >= @catalog.chunks.stored_size_of(entry.id)
       @catalog.move(moved)
       placed.push(moved)
     }

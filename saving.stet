@@ -70,7 +70,7 @@ fn Store.save_batch<E>(edit self, fill: fn(edit Store, edit Draft) fails E) {
     @check_journal_room(draft.batch)
   } catch e {
     @take_back(draft, head)
-    proof same_ids_same_count(before, @catalog.chunks)
+    proof same_chunks_same_counts(before, @catalog.chunks)
     @is_stale = false
     fail e
   }
@@ -91,6 +91,7 @@ fn Store.save_batch<E>(edit self, fill: fn(edit Store, edit Draft) fails E) {
 fn Store.take_back(edit self, draft: Draft, head: Head?) {
   proved require @can_take_back(draft)
   claim @is_stale and @catalog.has_just_used_chunks()
+  claim (old @catalog.chunks).includes(@catalog.chunks)
 
   spec before = @catalog.chunks
   for at, entry in draft.batch.placed {
@@ -118,6 +119,7 @@ fn Store.add_files(edit self, files: Map<Text, List<u8>>, edit draft: Draft) {
   proved require @can_take_back(draft) and @catalog.is_ready_for(draft.batch.saved)
   proved require draft.batch.saved.is_empty()
   claim @can_take_back(draft)
+  claim @catalog.chunks.includes(old @catalog.chunks)
   claim if succeeds { @catalog.is_ready_for(draft.batch.saved) }
   claim if succeeds {
     every name: Text { draft.batch.saved.has(name) == files.has(name) }
@@ -139,6 +141,7 @@ fn Store.add_file(edit self, name: Str, contents: [u8], edit draft: Draft) {
   proved require @can_take_back(draft) and @catalog.is_ready_for(draft.batch.saved)
   proved require not draft.batch.saved.has(name)
   claim @can_take_back(draft)
+  claim @catalog.chunks.includes(old @catalog.chunks)
   claim if succeeds { @catalog.is_ready_for(draft.batch.saved) }
   claim if succeeds {
     every other: Text {
@@ -160,6 +163,7 @@ fn Store.add_pieces<E>(
   proved require @can_take_back(draft) and @catalog.is_ready_for(draft.batch.saved)
   proved require draft.batch.saved.is_empty()
   claim @can_take_back(draft)
+  claim @catalog.chunks.includes(old @catalog.chunks)
   claim if succeeds {
     @catalog.is_ready_for(draft.batch.saved) and draft.batch.saved.has(name)
   }
@@ -201,6 +205,7 @@ fn Store.add_chunks(
 ) -> Size {
   proved require @is_stale
   claim if (old self).can_take_back(old draft) { @can_take_back(draft) }
+  claim @catalog.chunks.includes(old @catalog.chunks)
   claim if (old self).accounts_for(old draft, old builder.recipe) {
     @accounts_for(draft, builder.recipe)
   }
@@ -227,6 +232,7 @@ fn Store.add_chunks(
 fn Store.first_chunk(edit self, rest: [u8], likely: ChunkId?, edit draft: Draft) -> ChunkId {
   proved require @is_stale
   claim if (old self).can_take_back(old draft) { @can_take_back(draft) }
+  claim @catalog.chunks.includes(old @catalog.chunks)
   claim every id: ChunkId {
     (succeeds and id == result) or @catalog.chunks.get(id) == (old @catalog.chunks).get(id)
   }
@@ -276,6 +282,7 @@ fn Store.guess_chunk(self, rest: [u8], likely: ChunkId?, edit buffer: List<u8>) 
 fn Store.store_chunk(edit self, bytes: [u8], edit draft: Draft) -> ChunkId {
   proved require @is_stale
   claim if (old self).can_take_back(old draft) { @can_take_back(draft) }
+  claim @catalog.chunks.includes(old @catalog.chunks)
   claim every id: ChunkId {
     (succeeds and id == result) or @catalog.chunks.get(id) == (old @catalog.chunks).get(id)
   }

@@ -18,13 +18,14 @@ proof fn sum_of_sorted_ids(ids: [ChunkId], end: Int, amount: fn(Int) -> Int) {
 // A deletion takes the bytes of the chunks that only its files used off the total.
 proof fn deletion_frees(before: Catalog, after: Catalog, names: Set<Text>) {
   require every id in 0..id_count {
-    after.chunks.size_of(id) == before.chunks.size_of(id) - before.size_if_only_used_by(names, id)
+    after.chunks.stored_size_of(id)
+      == before.chunks.stored_size_of(id) - before.size_if_only_used_by(names, id)
   }
 
-  claim before.chunks.total_size - after.chunks.total_size == before.bytes_only_used_by(names)
+  claim before.chunks.stored_size - after.chunks.stored_size == before.bytes_only_used_by(names)
 
-  total_size_by_ids(before.chunks)
-  total_size_by_ids(after.chunks)
+  stored_size_by_ids(before.chunks)
+  stored_size_by_ids(after.chunks)
 }
 
 proof fn renumbering_keeps_files(before: Catalog, after: Catalog, new_ids: [ChunkId]) {
