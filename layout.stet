@@ -38,9 +38,9 @@ pub data Options {
   // This has to hold four of the largest chunks, so that a full container is never mostly dead.
   container_size: ContainerSize = 1 << 20,
 
-  // The default is 1/32 of the disk. Half of it has to hold 20 bytes for each chunk, and for each
-  // file its name, 8 bytes, and 8 more for each run of chunks that were stored together and
-  // for each stretch that repeats.
+  // The default is 1/32 of the disk. Half of it has to hold 20 bytes for each chunk, or 24 if it's
+  // compressed, and for each file its name, 8 bytes, and 8 more for each run of chunks that were
+  // stored together and for each stretch that repeats. Flat artwork wants a quarter of the disk.
   journal_size: JournalSize? = none,
 } where container_size >= 16 * average_chunk_size
 
