@@ -2,8 +2,6 @@
 
 import ./artstore { Store }
 import ./catalog { Catalog }
-import ./chunk_table { max_chunk_size }
-import ./compression { compress, expand }
 import ./recipe { ChunkId }
 import ./references { is_used }
 
@@ -31,14 +29,6 @@ pub fn predict_then_measure(edit store: Store, names: [Text]) -> Savings {
 }
 
 pub data Savings { predicted: Int, reported: Int, measured: Int }
-
-// Whatever has been compressed expands to the same bytes.
-pub fn compress_then_expand(bytes: [u8], edit into: [u8]) -> Bool? {
-  require into.size == bytes.size <= max_chunk_size
-  claim if result is some(is_expanded) { is_expanded and into == bytes }
-
-  expand(try compress(bytes), edit into)
-}
 
 // `save_from` is generic, so it's only proved for the sources that something gives it. This one may
 // give any pieces, and fail at any point.

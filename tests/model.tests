@@ -1,8 +1,7 @@
 // A plain version of the store, from the spec's words: it keeps whole files, and works out which
 // chunks there should be by cutting them all up again.
 
-import artstore { Options, Store }
-import lz4
+import artstore { Options, Store, stored_size }
 import splitmix
 import xxh
 import ./samples { files_in, small }
@@ -58,8 +57,6 @@ pub fn Model.expect_saving(self, names: [Text], saving: Int) {
     expect saving == unconverted
   }
 }
-
-fn stored_size(chunk: [u8]) -> Size { min(chunk.size, lz4.compress_block(chunk).size) }
 
 // Every file is intact, and the store has each of their chunks once and nothing else.
 pub fn Model.expect_matches(self, store: Store) {
