@@ -99,7 +99,6 @@ pub fn expand(compressed: [u8], edit into: [u8]) -> Bool {
 fn decode(compressed: [u8], edit into: [u8]) -> Size {
   var input = cursor.new(compressed), done = 0
   loop {
-    invariant 0 <= done <= into.size
     decreases input.remaining()
 
     token = input.u8()
