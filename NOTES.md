@@ -27,13 +27,17 @@ None.
     It becomes version 3 before it holds anything that version 2's package would misread.
 12. Only `compact` changes a chunk's stored size, and it never fails with `:disk_full` or
     `:journal_full`. If it's interrupted, the next one finishes the job.
+13. A rename never loses a file, overwrites one, or changes what one holds. It never fails with
+    `:disk_full`.
+14. After a crash in the middle of a rename, the file has exactly one of its two names.
 
 ## Other rules
 - A batch is all that one call changes, so there's no `flush` to forget.
 - A new chunk is stored compressed if LZ4 makes it smaller, even by a byte. It then takes 24 bytes of
   the journal's list, where any other takes 20.
 - A new store is version 3. An old one stays version 2 until a save commits a new chunk, or `compact`
-  has tried an old one. Opening, reading, deleting and a refused save leave its version alone.
+  has tried an old one. Opening, reading, renaming, deleting and a refused save leave its version
+  alone.
 - `compact` compresses old chunks until the journal's list is full, so a save may then fail with
   `:journal_full`. Once deletions have made room, the next `compact` carries on. A chunk that it has
   found not to compress isn't tried again.
@@ -45,6 +49,12 @@ None.
 - A save fails with `:journal_full` if the list of all chunks and files wouldn't fit in half of the
   journal, even if the containers have room. The sizes are fixed when the store is created. Close to
   that limit, every change writes the whole list, and so is much slower.
+- A rename to a longer name fails with `:journal_full` if that list would no longer fit, since rule 6
+  needs it to. Only the extra bytes of the name count, so any other rename works on a full journal.
+- A rename is refused for the first of these that applies: `:stale`, `:no_such_file`, `:name_taken`,
+  `:journal_full`. A damaged file can be renamed, and stays as damaged as it was.
+- Renaming a file to the name that it has commits nothing, so other Stores don't become stale. Like
+  a refused change, it still counts as begun for a `save_from` that's waiting.
 - A long stretch of one color takes no more of the journal than one of a few chunks, however many
   bytes a pixel has. Deleting files never makes new artwork take more of it.
 - A store can be filled and emptied without end, and doesn't grow in memory. After many chunks have
