@@ -247,6 +247,24 @@ pub fn Store.delete(edit self, names: [Text]) -> Int fails DeviceFailed | Error 
   before - @catalog.chunks.stored_size
 }
 
+// Gives a file a name that no other file has. It doesn't touch the file's chunks, so it works if
+// they're damaged or the disk is full. A longer name needs that many more bytes of the journal.
+pub fn Store.rename(edit self, old_name: Str, new_name: Str) fails DeviceFailed | Error
+    uses Device {
+  @begin_change()
+  recipe = @recipe(old_name)
+  if new_name == old_name { return }
+  if @catalog.references.files.has(new_name) { fail Error.name_taken(new_name) }
+  if new_name.size - old_name.size > @journal_room() { fail Error.journal_full }
+
+  var batch = Batch {}
+  batch.deleted.add(old_name)
+  batch.saved[new_name] = recipe
+  @is_stale = true
+  @commit(batch)
+  @is_stale = false
+}
+
 pub fn Store.stats(self) -> Stats fails Error {
   claim fails == @is_stale
   claim if succeeds { result.stored_bytes <= result.chunk_bytes }
@@ -295,7 +313,7 @@ fn Store.check_is_current(self) {
 }
 
 // Applies a batch whose chunks are already placed, and makes it durable.
-fn Store.commit(edit self, batch: Batch) {
+fn Store.commit(edit self, batch: Batch, may_renumber: Bool = false) {
   proved require @is_stale and @catalog.is_ready_for(batch.saved)
   proved require @has_journal_room_for(batch.saved)
   claim if succeeds { @has_journal_room_for(Map()) }
@@ -349,7 +367,7 @@ fn Store.commit(edit self, batch: Batch) {
   freed = @catalog.change_files(batch.deleted, batch.saved)
 
   // Only a save takes new ids. Renumbering changes every file, so it needs a snapshot.
-  if not batch.saved.is_empty() and @catalog.has_many_gaps() {
+  if may_renumber and not batch.saved.is_empty() and @catalog.has_many_gaps() {
     @catalog.renumber()
     @index = FingerprintIndex.of(@catalog.chunks)
     record(edit @journal, none, @catalog)

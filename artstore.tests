@@ -237,3 +237,4 @@ test "a store that has as many chunks and gaps as it can opens again" {
 }
 
 expect "{Error.no_such_file("fox")}" == "there's no file named fox"
+expect "{Error.name_taken("fox")}" == "there's already a file named fox"

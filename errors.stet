@@ -7,6 +7,7 @@ pub type Error =
   // The disk holds a store in a format that this package can't read.
   | other_version
   | no_such_file(Text)
+  | name_taken(Text)
   | disk_full
   | journal_full
   // What the disk holds isn't what was written to it.
@@ -23,6 +24,7 @@ pub Error is Shown {
       :not_a_store => "the disk doesn't hold a store"
       :other_version => "the disk holds a store of another version"
       :no_such_file(name) => "there's no file named {name}"
+      :name_taken(name) => "there's already a file named {name}"
       :disk_full => "the disk is full"
       :journal_full => "the journal is full, and journal_size sets how much it holds"
       :damaged => "the stored data is damaged"

@@ -81,7 +81,7 @@ fn Store.save_batch<E>(edit self, fill: fn(edit Store, edit Draft) fails E) {
     if @catalog.references.files.has(name) { draft.batch.deleted.add(name) }
   }
 
-  @commit(draft.batch)
+  @commit(draft.batch, may_renumber: true)
   @is_stale = false
   @repack_mostly_dead()
 }

@@ -568,6 +568,7 @@ fn World.expect_every_call_refused(edit self) {
     expect @store.save_all(Map()) fails Error.stale
     expect @store.save_from("b", () => none) fails Error.stale
     expect @store.delete([]) fails Error.stale
+    expect @store.rename("a", "b") fails Error.stale
     expect @store.compact() fails Error.stale
   }
 }

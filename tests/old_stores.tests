@@ -31,6 +31,17 @@ test "an old store keeps its version and its sizes until it gets a new chunk" {
   }
 }
 
+test "a file in an old store can be renamed, however full its journal, and the version stays" {
+  with Device = the_old_store(is_journal_full: each(false, true)) {
+    var store = Store.open()
+    before = store.stats()
+    store.rename("b", "c")
+    store = Store.open()
+    expect store.read("c") == drawing() and not store.names().has("b")
+    expect version_on_disk() == '2' and store.stats() == before
+  }
+}
+
 fn totals(store: Store) -> (Int, Int, Int) {
   stats = store.stats()
   (stats.chunks, stats.chunk_bytes, stats.stored_bytes)
