@@ -44,6 +44,7 @@ type Change =
   | save_from(Name, Design, PieceSize)
   | save_all(Designs)
   | delete(List<Name>)
+  | rename(Name, Name)
   | compact
 
 type Crash = of_program | loses_all | scrambles(Int)
@@ -114,8 +115,10 @@ fn World.is_disk_nearly_full(self, more: Model) -> Bool {
 }
 
 // Half of the journal has to hold the list, and four sectors of headers.
+fn Shape.list_room(self) -> Int { (@journal_size / 1024 - 4) * 512 }
+
 fn World.is_journal_nearly_full(self, more: Model) -> Bool {
-  @model.largest_list_size() + more.largest_list_size() > (@shape.journal_size / 1024 - 4) * 512
+  @model.largest_list_size() + more.largest_list_size() > @shape.list_room()
 }
 
 fn Model.saved_among(self, names: [Name]) -> List<Text> {
@@ -129,6 +132,9 @@ fn Model.after(self, change: Change) -> Model {
       files[name.spelled()] = contents.bytes()
     :save_all(designs) => for name, contents in files_of(designs) { files[name] = contents }
     :delete(names) => for name in names { files.swap_remove(name.spelled()) }
+    :rename(from, to) => if not files.has(to.spelled()) {
+      if files.swap_remove(from.spelled()) is some(contents) { files[to.spelled()] = contents }
+    }
     :compact => {}
   }
 
@@ -140,16 +146,37 @@ fn Model.after(self, change: Change) -> Model {
   model
 }
 
-// Makes a change in the store, and in the model if the store accepts it.
-fn World.make(edit self, change: Change) {
-  @send(change) catch Error(e) {
-    more = Model { options: @model.options }.after(change)
-    expect not more.files.is_empty()
-    expect (e == :disk_full and @is_disk_nearly_full(more))
-      or (e == :journal_full and @is_journal_nearly_full(more))
+// Returns why a change has to be refused, however much room there is.
+fn Model.refusal_of(self, change: Change) -> Error? {
+  :rename(from, to) = change else return none
+  if not @files.has(from.spelled()) { return :no_such_file(from.spelled()) }
+  if to != from and @files.has(to.spelled()) { return :name_taken(to.spelled()) }
+  none
+}
+
+fn World.expect_lack_of_room(self, change: Change, refusal: Error) {
+  if change is :rename(from, to) {
+    growth = to.spelled().size - from.spelled().size
+    expect refusal == :journal_full and growth > 0
+    expect @model.largest_list_size() + growth > @shape.list_room()
     return
   }
 
+  more = Model { options: @model.options }.after(change)
+  expect not more.files.is_empty()
+  expect (refusal == :disk_full and @is_disk_nearly_full(more))
+    or (refusal == :journal_full and @is_journal_nearly_full(more))
+}
+
+// Makes a change in the store, and in the model if the store accepts it.
+fn World.make(edit self, change: Change) {
+  refusal = @model.refusal_of(change)
+  @send(change) catch Error(e) {
+    if refusal is none { @expect_lack_of_room(change, e) } else { expect refusal == e }
+    return
+  }
+
+  expect refusal is none
   @model = @model.after(change)
   @model.expect_packed(@store)
   if change is :compact and not @is_journal_nearly_full(Model {}) { @model.old_chunks = Set() }
@@ -171,6 +198,11 @@ fn World.send(edit self, change: Change) {
         @model.expect_saving(selection, saving)
         freed = @store.delete(selection)
         expect freed == saving and @store.stats().stored_bytes == before - saving
+      }
+      :rename(from, to) => {
+        before = @store.stats()
+        @store.rename(from.spelled(), to.spelled())
+        expect @store.stats() == before
       }
       :compact => {
         @model.is_partly_converted = true
@@ -287,6 +319,8 @@ fn story() -> List<Change> {
     ]),
     save(:longer, 0, 2),
     :delete([:long, :e]),
+    :rename(:empty, :long),
+    :rename(:longer, :a),
   ]
 }
 
@@ -342,6 +376,27 @@ test "a Store that outlives a failure at any call can be trusted, unless it says
     world.make(story()[step])
     world.check()
     world.delete_one_by_one()
+    calls += 1
+  }
+}
+
+// The earlier renames take the journal round, so that some of these are committed by a snapshot.
+test "a crash at any call in a rename leaves one of the names, and a bad block doesn't swap it" {
+  set_time_limit(120s)
+  earlier = each(0..8)
+  var calls = 0, is_interrupted = true
+  while is_interrupted {
+    for crash in [Crash.of_program, :loses_all, :scrambles(calls), :scrambles(-1 - calls)] {
+      var world = World.before_step(2)
+      for _ in 0..earlier {
+        world.make(if world.model.files.has("b") { :rename(:b, :c) } else { :rename(:c, :b) })
+      }
+
+      is_interrupted = world.crash_during(:rename(:a, :d), calls, crash)
+      world.spoil_each_block(Harm.all[calls % 3])
+      world.delete_one_by_one()
+    }
+
     calls += 1
   }
 }

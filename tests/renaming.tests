@@ -1,6 +1,6 @@
 import artstore { Error, Store }
-import ../device { Device }
-import ../simulated_disk { SimulatedDisk }
+import ../device { Device, DeviceFailed }
+import ../simulated_disk { PowerCut, SimulatedDisk }
 import ./samples { containers_start_on_4_mib, disk_with, drawing, files_in, noise, small, zeros }
 import ./spoiling { change_bytes }
 
@@ -106,6 +106,45 @@ test "a damaged file can be renamed, and is just as damaged" {
   store.rename("a", "b")
   expect store.read("b") fails Error.damaged
   expect store.delete(["b"]) == 1000
+}
+
+test "a rename that's interrupted at any call leaves the file with exactly one of its names" {
+  set_time_limit(120s)
+  contents = drawing()
+  var saved = SimulatedDisk(4 << 20), calls = 0, is_interrupted = true, seen = Set<Text>()
+  with Device = edit saved {
+    var store = Store.create()
+    store.save("draft", contents)
+  }
+
+  while is_interrupted {
+    for seed in 0..10 {
+      var disk = copy saved
+      var store = with Device = edit disk { Store.open() }
+      disk.fail_after(calls)
+      is_interrupted = with Device = edit disk {
+        store.rename("draft", "final")
+        false
+      } catch DeviceFailed(_) {
+        true
+      }
+
+      disk.cut_power(if seed == 0 { PowerCut.loses_all } else { :scrambles(100 * seed + calls) })
+      with Device = edit disk {
+        store = Store.open()
+        names = store.names()
+        expect names == ["final"] or (is_interrupted and names == ["draft"])
+        expect store.read(names[0]) == contents and store.stats().chunks == 225
+        _ = store.delete(names)
+        expect store.stats().chunks == 0
+        if is_interrupted { seen.add(names[0]) }
+      }
+    }
+
+    calls += 1
+  }
+
+  expect seen.size == 2
 }
 
 test "a stale Store refuses a rename before it looks at the names" {

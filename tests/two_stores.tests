@@ -14,6 +14,7 @@ test "once one Store has changed a disk, another that was already open can't" {
   for number in 0..each(1..12) { first.save("new", noise(number, 100)) }
   expect second.save("other", noise(99, 100)) fails Error.stale
   expect second.delete([]) fails Error.stale
+  expect second.rename("old", "other") fails Error.stale
   expect second.compact() fails Error.stale
   expect Store.open().read("new") == first.read("new")
 }
@@ -135,7 +136,7 @@ test "a Store that saves in pieces doesn't commit what another's refused save ha
   expect Store.open().read("shirt") == "art".bytes
 }
 
-type Attempt = save | save_too_much | save_from_a_source_that_fails | delete | compact
+type Attempt = save | save_too_much | save_from_a_source_that_fails | delete | rename | compact
 data SourceFailed {}
 
 // However it ends, this leaves the file "kept" alone.
@@ -150,6 +151,7 @@ fn attempt(edit store: Store, kind: Attempt) {
       noise(-count, 2000)
     })
     :delete => _ = store.delete(store.names().filter(name => name == "spare"))
+    :rename => store.rename("spare", "renamed")
     :compact => store.compact()
   }
 }
