@@ -115,8 +115,10 @@ fn one_unique_file(size: Size) {
   Console.print("One file of {size / mib} MiB that shares nothing")
   var store = Store.create(), watch = Stopwatch {}, rng = random.new(2), at = 0
   contents = rng.bytes(size)
-  watch.time(() => store.save("mural", contents))
+  watch.time(() => store.save("draft", contents))
   watch.report("save", size)
+  watch.time(() => store.rename("draft", "mural"))
+  watch.report("rename")
   store = watch.time(() => Store.open())
   watch.report("open")
   watch.time(() => store.read_with("mural", piece => {
@@ -141,8 +143,11 @@ fn small_files(count: Size) {
   }
 
   watch.report("save")
+  watch.time(() => for name in store.names() { store.rename(name, "#{name}") })
+  watch.report("rename")
   store = watch.time(() => Store.open())
   watch.report("open")
+  if store.names().count(name => name.starts_with("#")) != count { panic("a rename was lost") }
   watch.time(() => for name in store.names() { _ = store.delete([name]) })
   watch.report("delete")
   if store.stats().containers != 0 { panic("something leaked") }
