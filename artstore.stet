@@ -251,6 +251,50 @@ pub fn Store.delete(edit self, names: [Text]) -> Int fails DeviceFailed | Error 
 // they're damaged or the disk is full. A longer name needs that many more bytes of the journal.
 pub fn Store.rename(edit self, old_name: Str, new_name: Str) fails DeviceFailed | Error
     uses Device {
+  spec files = old @catalog.references.files
+
+  // The new name has what the old one had, and every other file is as it was.
+  claim if succeeds {
+    every name: Text {
+      @catalog.references.files.get(name)
+        == if name == new_name {
+          files.get(old_name)
+        } else if name == old_name {
+          none
+        } else {
+          files.get(name)
+        }
+    }
+  }
+
+  // However it ends, no file is lost or overwritten, and no chunk is touched.
+  claim every name, recipe in files {
+    @catalog.references.files.get(name) == some(recipe)
+      or (name == old_name and @catalog.references.files.get(new_name) == some(recipe))
+  }
+
+  claim identical(@catalog.chunks, old @catalog.chunks)
+  claim if fails Error(_) { identical(self, old self) }
+  claim never fails Error.disk_full
+
+  // Unless the Store is stale or the device fails, these are just the renames that are refused.
+  claim if Store.begin_change returned _ {
+    if not files.has(old_name) {
+      fails Error.no_such_file(missing) and missing == old_name
+    } else if new_name != old_name and files.has(new_name) {
+      fails Error.name_taken(taken) and taken == new_name
+    } else if (old @catalog).encoded_size() - old_name.size + new_name.size
+        > (old @journal).max_snapshot_size() {
+      fails Error.journal_full
+    } else {
+      never fails Error(_)
+    }
+  }
+
+  // Both names change in one record, which is committed before this returns.
+  claim Journal.commit.calls.size <= 1
+  claim if succeeds and new_name != old_name { Journal.commit returned _ }
+
   @begin_change()
   recipe = @recipe(old_name)
   if new_name == old_name { return }
@@ -315,7 +359,7 @@ fn Store.check_is_current(self) {
 // Applies a batch whose chunks are already placed, and makes it durable.
 fn Store.commit(edit self, batch: Batch, may_renumber: Bool = false) {
   proved require @is_stale and @catalog.is_ready_for(batch.saved)
-  proved require @has_journal_room_for(batch.saved)
+  proved require @catalog.size_after(batch.deleted, batch.saved) <= @journal.max_snapshot_size()
   claim if succeeds { @has_journal_room_for(Map()) }
   claim @is_stale
   claim if succeeds { @catalog.has_just_used_chunks() }
@@ -340,7 +384,7 @@ fn Store.commit(edit self, batch: Batch, may_renumber: Bool = false) {
     }
   }
 
-  claim if batch.saved.is_empty() { Catalog.renumber never called }
+  claim if not may_renumber or batch.saved.is_empty() { Catalog.renumber never called }
   claim if succeeds { has_never_failed() }
   claim if batch.deleted.is_empty() and batch.saved.is_empty() { identical(@catalog, old @catalog) }
   claim if succeeds and batch.saved.is_empty() {

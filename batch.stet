@@ -8,7 +8,8 @@ pub data Batch {
   // The chunks that are new or have moved.
   placed: List<Entry> = [],
 
-  // The files that are deleted or replaced. Each of their runs takes a reference from its chunks.
+  // The files that are deleted, replaced or renamed. Each of their runs takes a reference from its
+  // chunks.
   deleted: Set<Text> = Set(),
 
   // Each run in one of these adds a reference to its chunks.
@@ -42,7 +43,11 @@ fn pair_count(recipe: Recipe) -> Int {
 
 // The bytes that these files take in a batch.
 pub spec fn listed_size(files: Map<Text, Recipe>) -> Int {
-  files.entry_list().sum(file => 8 + file.key.size + size_of_runs(file.value.runs))
+  files.entry_list().sum(file => listed_file_size(file.key, file.value))
+}
+
+pub spec fn listed_file_size(name: Str, recipe: Recipe) -> Int {
+  8 + name.size + size_of_runs(recipe.runs)
 }
 
 spec fn size_of_runs(runs: [Run]) -> Int {

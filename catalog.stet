@@ -3,7 +3,8 @@
 part proofs/catalog
 
 import ./batch {
-  Batch, empty_size, entry_size, extra_if_compressed, file_size, listed_size, places,
+  Batch, empty_size, entry_size, extra_if_compressed, file_size, listed_file_size, listed_size,
+  places,
 }
 import ./chunk_table { Chunk, ChunkTable, Entry, stored_size_by_ids }
 import ./recipe { ChunkId, Recipe, Run, id_count }
@@ -23,6 +24,23 @@ pub type Catalog {
 // The bytes that a snapshot takes.
 pub spec fn Catalog.encoded_size(self) -> Int {
   12 + 20 * @chunks.count + 4 * @chunks.compressed_count + listed_size(@references.files)
+}
+
+// The most that it takes once these files have been deleted, and those saved.
+pub spec fn Catalog.size_after(self, deleted: Set<Text>, saved: Map<Text, Recipe>) -> Int {
+  @encoded_size() - listed_size_of(@references.files, deleted.keys()) + listed_size(saved)
+}
+
+spec fn listed_size_of(files: Map<Text, Recipe>, names: [Text]) -> Int {
+  opaque
+
+  claim result >= 0
+
+  names.sum(name => if files.get(name) is some(recipe) {
+    listed_file_size(name, recipe)
+  } else {
+    0
+  })
 }
 
 // No chunk that a file uses is missing, and none has leaked.
@@ -102,7 +120,12 @@ pub fn Catalog.change_files(
     deletion_frees(old self, self, deleted)
   }
 
-  claim @encoded_size() <= (old self).encoded_size() + listed_size(saved)
+  claim @encoded_size() <= (old self).size_after(deleted, saved)
+  claim if every id: ChunkId {
+    not is_used(old @references.files, id) or is_used(@references.files, id)
+  } {
+    identical(@chunks, old @chunks)
+  }
 
   // A new version may share chunks with the one it replaces, so none is freed until it's in.
   released = @remove_files(deleted)
@@ -153,7 +176,7 @@ fn Catalog.remove_files(edit self, names: Set<Text>) -> List<Run> {
     any _, recipe in old @references.files { recipe.runs.has(run) }
   }
 
-  claim @files_size <= old @files_size
+  claim @files_size == old @files_size - listed_size_of(old @references.files, names.keys())
 
   spec before = @references.files
   var released = List<Run>()
@@ -200,6 +223,10 @@ fn Catalog.add_files(edit self, files: Map<Text, Recipe>) {
 fn free_unreferenced(edit chunks: ChunkTable, references: References, runs: [Run]) -> List<Chunk> {
   claim every id: ChunkId {
     chunks.get(id) == if is_garbage(references, runs, id) { none } else { (old chunks).get(id) }
+  }
+
+  claim if every id: ChunkId { not is_garbage(references, runs, id) } {
+    identical(chunks, old chunks)
   }
 
   claim chunks.count <= (old chunks).count
