@@ -1,19 +1,9 @@
 import artstore { Store }
 import ../device { Device, DeviceFailed }
 import ../simulated_disk { SimulatedDisk }
-import ./samples { files_in }
+import ./samples { files_in, save_the_ten, shirts }
 import ./spoiling {
   Harm, ScratchCopy, each_spoiled_copy, expect_create_to_refuse, expect_files_or_damage, spoil,
-}
-
-fn shirts(count: Size) -> Map<Text, List<u8>> {
-  Map.of_pairs(List.filled_by(count, n => ("shirt {n}", "SLOGAN {n}".into_bytes())))
-}
-
-fn save_the_ten() -> Store {
-  var store = Store.create()
-  for name, slogan in shirts(10) { store.save(name, slogan) }
-  store
 }
 
 with Device = SimulatedDisk(4 << 20)

@@ -40,6 +40,16 @@ pub fn drawing(lines: Size = 50_000, first: Size = 0) -> List<u8> {
   text.into_bytes()
 }
 
+pub fn shirts(count: Size) -> Map<Text, List<u8>> {
+  Map.of_pairs(List.filled_by(count, n => ("shirt {n}", "SLOGAN {n}".into_bytes())))
+}
+
+pub fn save_the_ten() -> Store {
+  var store = Store.create()
+  for name, slogan in shirts(10) { store.save(name, slogan) }
+  store
+}
+
 // Returns two texts whose hashes have the same low 32 bits.
 pub fn colliding_slogans(is_same_size: Bool) -> (Text, Text) {
   var seen = Map<u32, Text>(), number = 0
