@@ -109,6 +109,8 @@ pub fn Store.create(options: Options = Options {}) -> Store fails DeviceFailed |
 // Opens a store, whether or not its last user crashed. It only writes to the disk if a header has
 // lost one of its two copies. A store never needs closing.
 pub fn Store.open() -> Store fails DeviceFailed | Error uses Device {
+  claim Device.write never called
+
   plan = Layout.read() else fail Error.not_a_store
   var catalog = Catalog()
   journal = Journal.open(plan, bytes => {
@@ -160,6 +162,7 @@ pub fn Store.size_of(self, name: Str) -> Int fails Error {
 }
 
 pub fn Store.read(self, name: Str) -> List<u8> fails DeviceFailed | Error uses Device {
+  claim Device.write never called
   claim if succeeds {
     not @is_stale and has_never_failed() and was_current_after_reading()
   }
@@ -174,6 +177,7 @@ pub fn Store.read(self, name: Str) -> List<u8> fails DeviceFailed | Error uses D
 // fails, or if another Store has changed the disk.
 pub fn Store.read_with<E>(self, name: Str, consume: fn([u8]) fails E) fails DeviceFailed | E | Error
     uses Device {
+  claim Device.write never called
   claim if succeeds {
     not @is_stale and has_never_failed() and was_current_after_reading()
   }

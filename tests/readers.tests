@@ -1,10 +1,12 @@
 // A program that opens and reads a store while another changes it. A reader can't affect the
 // writer, so the writer goes first, and its writes are then played back between the reader's calls.
 
-import artstore { Error, Store }
+import artstore { Error, Options, Store }
+import random
 import ../device { Device }
 import ../simulated_disk { SimulatedDisk }
-import ./samples { files_in, save_the_ten, shirts }
+import ./samples { disk_with, files_in, noise, save_the_ten, shirts, small }
+import ./version_2 { OldStore }
 
 // Acts as a copy of the disk around it, and remembers all that each sector has held. Time is
 // counted in sectors written.
@@ -89,6 +91,92 @@ test "a reader does no harm, however many drafts are saved before any call that 
       with Device = edit playback {
         for name, slogan in shirts(10) { expect_contents_or_stale(reader, name, slogan) }
       }
+    }
+  }
+}
+
+type Name = a | b | c
+type Length = Int where 0 <= it <= 2500
+type Change = save(Name, Length) | delete(Name) | rename(Name, Name) | compact
+type Changes = List<Change> where it.size <= 8
+
+// The files as a change left them, and the time at which it returned.
+data State { time: Int, files: Map<Text, List<u8>> }
+data History { recording: Frozen<Recording>, states: List<State> }
+
+// It makes the changes over and over, so that the journal and the containers are used again.
+fn History.of(changes: [Change]) -> History {
+  var writer = Store.open(), recording = Recording {}
+  var states: List<State> = [State { time: 0, files: files_in(writer) }]
+  for step, change in (changes + [Change.save(:a, 300)]).repeat(1 + 16 / (changes.size + 1)) {
+    files = with Device = edit recording {
+      make(edit writer, change, step) catch Error(e) {
+        expect e is :no_such_file(_) | :name_taken(_) | :disk_full
+      }
+
+      files_in(writer)
+    }
+
+    states.push(State { time: recording.now, files })
+  }
+
+  History { recording: Frozen.of(recording), states }
+}
+
+fn make(edit store: Store, change: Change, seed: Int) {
+  match change {
+    :save(name, length) => store.save(name.name, noise(seed, length))
+    :delete(name) => _ = store.delete([name.name])
+    :rename(from, to) => store.rename(from.name, to.name)
+    :compact => store.compact()
+  }
+}
+
+// A reader that starts at this time is told :stale, or else sees the files as the last change to
+// return had left them, or as a later one did.
+fn History.expect_sound_reader(self, start: Int, leaps: Map<Int, Int>) {
+  var playback = Playback { recording: @recording, now: start, leaps }
+  with Device = edit playback {
+    reader = Store.open() catch Error.stale {
+      expect not leaps.is_empty()
+      return
+    }
+
+    names = reader.names()
+    var possible = @states[@states.count(state => state.time <= start) - 1..].filter(
+      state => state.files.keys().sorted() == names
+    )
+    for name in names {
+      contents = reader.read(name) catch Error.stale {
+        expect not leaps.is_empty()
+        continue
+      }
+
+      possible.retain(state => state.files[name] == contents)
+    }
+
+    expect not possible.is_empty()
+  }
+}
+
+// With the smallest journal, every second change is a snapshot. An old store is upgraded too.
+test "whatever the writer does between a reader's calls, the reader sees a recent state or :stale" (
+  changes: Changes,
+  has_smallest_journal: Bool,
+  is_old: Bool,
+  seed: Int,
+) {
+  set_time_limit(120s)
+  options = if has_smallest_journal { Options { ..small, journal_size: 8192 } } else { small }
+  with Device = disk_with(4) {
+    if is_old { _ = OldStore.create(options) } else { _ = Store.create(options) }
+    history = History.of(changes)
+    var rng = random.new(seed)
+    for reader in 0..200 {
+      // The leaps are close together, since a race takes several within one check.
+      first = rng.below(45)
+      leaps = List.filled_by(reader % 6, _ => (first + rng.below(12), rng.below(60)))
+      history.expect_sound_reader(rng.below(history.recording.now + 1), Map.of_pairs(leaps))
     }
   }
 }
