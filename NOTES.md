@@ -15,8 +15,9 @@ None.
 5. The saving that's predicted for a deletion is the stored size of the chunks that only those files
    use. It's what the deletion then frees, and `stored_bytes` falls by that much.
 6. I can always delete a file, however full the disk or the journal is, and even if it's damaged.
-7. One bad block, an aligned 4 KiB, never silently takes back a change whose call returned or that
-   `open` has shown. `open` shows them all or fails with `:damaged`, which a crash alone never causes.
+7. One bad block, an aligned 4 KiB, never silently takes back a change whose call returned. `open`
+   shows them all or fails with `:damaged`, which a crash alone never causes. An interrupted change
+   that `open` has shown is as safe from the next change on.
 8. `create` never writes over a store, even one that has a bad block or is of another version. The
    one exception is a store of version 1 whose first block is bad.
 9. No chunk is stored larger than its original, and artwork that doesn't compress has as much room
@@ -70,6 +71,9 @@ None.
   the device fails a save before its commit, nothing has changed and the Store can still be used.
 - A damaged chunk fails the reads of its files with `:damaged`, and saving such a file again stores
   a good copy for that file. A damaged batch fails `open`. Neither is repaired.
-- A header is stored twice, in different blocks. If one copy is lost, `open` writes it again, and
-  that's all that `open` ever writes.
+- A header is stored twice, in different blocks. If one copy is lost, the next change writes it
+  again, even one that's then refused. A Store's first change looks at every header. Its later ones
+  look at the layout's and the journal's oldest and newest, and at the rest if either of those two
+  has lost a copy.
+- `open` syncs the disk, so that a power cut can't take back what it has shown.
 - Besides its journal and its containers, a store takes 16 KiB of the disk.

@@ -38,9 +38,6 @@ pub unique type Store {
   containers: Containers,
   journal: Journal,
 
-  // An old store keeps its version number until it has to hold something new.
-  is_version_2: Bool = false,
-
   // This is set for as long as memory may disagree with the disk, so a change that's cut short
   // leaves it set.
   is_stale: Bool = false,
@@ -69,6 +66,11 @@ pub unique type Store {
 
 spec fn Store.has_journal_room_for(self, saved: Map<Text, Recipe>) -> Bool {
   @catalog.encoded_size() + listed_size(saved) <= @journal.max_snapshot_size()
+}
+
+// It may have mended the journal's headers, but nothing else is different.
+spec fn Store.is_unchanged_from(self, other: Store) -> Bool {
+  identical(self, Store { ..other, journal: @journal }) and @journal.has_records_of(other.journal)
 }
 
 // Returns how many more bytes a snapshot could take.
@@ -106,8 +108,7 @@ pub fn Store.create(options: Options = Options {}) -> Store fails DeviceFailed |
   Store.assemble(plan, Catalog(), journal)
 }
 
-// Opens a store, whether or not its last user crashed. It only writes to the disk if a header has
-// lost one of its two copies. A store never needs closing.
+// Opens a store, whether or not its last user crashed. A store never needs closing.
 pub fn Store.open() -> Store fails DeviceFailed | Error uses Device {
   claim Device.write never called
 
@@ -124,12 +125,10 @@ pub fn Store.open() -> Store fails DeviceFailed | Error uses Device {
 
   // Records that fit in half of the journal can't add up to more, but no proof covers the disk.
   if catalog.snapshot_size() > journal.max_snapshot_size() { fail Error.damaged }
-  var store = Store.assemble(plan, catalog, journal)
+  store = Store.assemble(plan, catalog, journal)
 
   // Every batch leaves an empty container, without which nothing could be repacked.
   if store.containers.in_use() == plan.container_count { fail Error.damaged }
-  plan.mend()
-  store.is_version_2 = Layout.is_version_2()
   store
 }
 
@@ -278,7 +277,7 @@ pub fn Store.rename(edit self, old_name: Str, new_name: Str) fails DeviceFailed 
   }
 
   claim identical(@catalog.chunks, old @catalog.chunks)
-  claim if fails Error(_) { identical(self, old self) }
+  claim if fails Error(_) { @is_unchanged_from(old self) }
   claim never fails Error.disk_full
 
   // Unless the Store is stale or the device fails, these are just the renames that are refused.
@@ -345,13 +344,17 @@ fn Store.check_not_stale(self) {
   if @is_stale { fail Error.stale }
 }
 
-fn Store.begin_change(self) {
+// Only the writer may mend a header, since a reader can't know that its place is still a header's.
+fn Store.begin_change(edit self) {
+  claim @is_unchanged_from(old self)
   claim if succeeds {
     not @is_stale and has_never_failed() and Journal.count_attempt returned _
   }
 
   @check_not_stale()
   @check_is_current()
+  @journal.layout.mend()
+  @journal.mend()
   @journal.count_attempt()
 }
 
@@ -401,16 +404,10 @@ fn Store.commit(edit self, batch: Batch, may_renumber: Bool = false) {
 
   // An old store is upgraded before its journal lists a chunk in a form that version 2 lacks.
   claim before Journal.commit {
-    not old @is_version_2
-      or Layout.upgrade returned _
-      or every entry in batch.placed { entry.chunk.form is :untried }
+    Layout.upgrade returned _ or every entry in batch.placed { entry.chunk.form is :untried }
   }
 
-  if @is_version_2 and batch.placed.any(entry => entry.chunk.form is not :untried) {
-    @journal.layout.upgrade()
-    @is_version_2 = false
-  }
-
+  if batch.placed.any(entry => entry.chunk.form is not :untried) { @journal.layout.upgrade() }
   @containers.flush()
   freed = @catalog.change_files(batch.deleted, batch.saved)
 

@@ -43,6 +43,10 @@ fn read_copy(at: Size, count: Size) -> List<u64>? {
   if is_whole(sector) { sector[..8 * count].load_le64s(number => number) } else { none }
 }
 
+pub fn has_equal_copies(place: Place) -> Bool {
+  read_sector(place.first) == read_sector(place.second)
+}
+
 // Makes both copies durably hold what `read` returns, which a power cut or decay may have left in
 // only one. That one isn't written, so a crash here can't lose it.
 pub fn mend(place: Place) {

@@ -17,18 +17,29 @@ import ./errors { Error }
 import ./header { Place }
 import ./layout { Layout }
 
-pub type Journal { pub readonly layout: Layout, newest: Record }
+pub type Journal {
+  pub readonly layout: Layout,
+  newest: Record,
+
+  // Where this generation's headers are, and whether each has been seen to have both its copies.
+  headers: List<Place>,
+  is_mended: Bool,
+}
+
+pub spec fn Journal.has_records_of(self, other: Journal) -> Bool {
+  identical(self, Journal { ..other, is_mended: @is_mended })
+}
 
 // A record's checksum is seeded by the one before it, so it stands for its generation so far.
 data Record { at: Place, generation: u64, size: Size, checksum: u64 }
 
 pub fn Journal.create(layout: Layout, take snapshot: List<u8>) -> Journal {
   erase_snapshot(layout, 1)
-  Journal { layout, newest: write_record(snapshot_place(layout, 0), 0, 0, snapshot) }
+  newest = write_record(snapshot_place(layout, 0), 0, 0, snapshot)
+  Journal { layout, newest, headers: [newest.at], is_mended: true }
 }
 
-// Passes the newest snapshot to `replay`, and then each later batch. It mends their headers, so
-// that one bad block can't take back what it has shown.
+// Passes the newest snapshot to `replay`, and then each later batch.
 pub fn Journal.open<E>(layout: Layout, replay: fn([u8]) fails E) -> Journal {
   claim if succeeds { has_never_failed() }
 
@@ -38,15 +49,29 @@ pub fn Journal.open<E>(layout: Layout, replay: fn([u8]) fails E) -> Journal {
 
   snapshot = newest_snapshot(layout) else fail Error.damaged
   replay(read_body(layout, snapshot, 0))
-  var newest = snapshot
+  var newest = snapshot, headers: List<Place> = [snapshot.at]
   while read_record(newest.next_place()) is some(batch) {
     replay(read_body(layout, batch, newest.checksum))
-    header.mend(batch.at)
+    headers.push(batch.at)
     newest = batch
   }
 
-  header.mend(snapshot.at)
-  Journal { layout, newest }
+  Journal { layout, newest, headers, is_mended: false }
+}
+
+// Durably gives the headers both their copies, so that one bad block can't take back a record that
+// a change builds on. There may be thousands, so after the first time it only goes through them if
+// the oldest or the newest has lost one.
+pub fn Journal.mend(edit self) {
+  claim @has_records_of(old self)
+  claim if succeeds { has_never_failed() }
+
+  ends = [snapshot_place(@layout, @newest.generation), @newest.at]
+  if @is_mended and ends.all(header.has_equal_copies) { return }
+  @is_mended = false
+  for place in @headers { header.mend(place) }
+  Device.sync()  // An earlier try may have left a copy in the disk's cache.
+  @is_mended = true
 }
 
 // Returns false if someone else has written to the journal, or if this is another disk.
@@ -80,6 +105,7 @@ pub fn Journal.commit(edit self, take batch: List<u8>?, snapshot: fn() -> List<u
 
   if take batch is some(bytes) and bytes.size <= room_at(@newest.next_place()) {
     @newest = write_record(@newest.next_place(), @newest.generation, @newest.checksum, bytes)
+    @headers.push(@newest.at)
     return
   }
 
@@ -88,6 +114,7 @@ pub fn Journal.commit(edit self, take batch: List<u8>?, snapshot: fn() -> List<u
   generation = @newest.generation +% 1
   erase_snapshot(@layout, generation)
   @newest = write_record(snapshot_place(@layout, generation), generation, 0, body)
+  @headers = [@newest.at]
 }
 
 // Blanks the place for a generation's header. A crash could otherwise leave an old header in one

@@ -71,14 +71,13 @@ fn Layout.numbers(self) -> List<u64> {
   [magic] + sizes + [u64(@container_count)]
 }
 
-pub fn Layout.is_version_2() -> Bool { header.read(place, 1) == [version_2_magic] }
-
-// Durably gives a store this version's number. A crash may tear a copy in one block, and the other
-// block may then go bad, so each of them gets a spare first.
+// Gives a store this version's number, if it hasn't got it. A crash may tear a copy in one block,
+// and the other block may then go bad, so each of them gets a spare first.
 pub fn Layout.upgrade(self) {
   claim if succeeds { has_never_failed() }
 
   @mend()
+  if header.read(place, 1) == [magic] { return }
   header.write(spare_place, @numbers())
   Device.sync()
   header.rewrite(place, @numbers())

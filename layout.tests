@@ -78,7 +78,7 @@ test "an upgrade changes only the version, and no bad block takes it back" {
   layout = Layout.plan(45_000, small)
   var disk = disk_of_version_2(layout)
   with Device = edit disk {
-    expect Layout.read() == layout and Layout.is_version_2()
+    expect Layout.read() == layout and header.read(place, 1) == [version_2_magic]
     layout.upgrade()
   }
 
@@ -91,7 +91,7 @@ test "an upgrade changes only the version, and no bad block takes it back" {
 test "a layout outlasts two crashes in its upgrade, and a block that goes bad at any time" {
   layout = Layout.plan(45_000, small)
   (block, goes_bad_after) = (each(0, 1), each(0..=2))
-  calls = [each(0..=10), each(0..=12)]
+  calls = [each(0..=12), each(0..=14)]
   for seed in 0..40 {
     var disk = disk_of_version_2(layout)
     for crashes in 0..=2 {

@@ -31,7 +31,7 @@ fn main() {
   describe(store)
 
   // The disk dies while the owl's chunks are being written.
-  disk.fail_after(10)
+  disk.fail_after(17)
   with Device = edit disk {
     store.save("owl", shirt(owl, "NIGHT OWL")) catch DeviceFailed(_) {
       Console.print("The power failed during a save")

@@ -3,10 +3,18 @@ import ../device { Device, DeviceFailed }
 import ../simulated_disk { SimulatedDisk }
 import ./samples { files_in, save_the_ten, shirts }
 import ./spoiling {
-  Harm, ScratchCopy, each_spoiled_copy, expect_create_to_refuse, expect_files_or_damage, spoil,
+  Harm, ScratchCopy, each_spoiled_copy, expect_create_to_refuse, expect_files_or_damage,
+  has_files_or_damage, spoil,
 }
 
 with Device = SimulatedDisk(4 << 20)
+
+fn read_without_writing() -> Map<Text, List<u8>> {
+  var scratch = ScratchCopy {}
+  files = with Device = edit scratch { files_in(Store.open()) }
+  expect scratch.sectors.is_empty()
+  files
+}
 
 test "a bad block doesn't silently hide a saved file, or bring back a deleted one" {
   var store = save_the_ten(), files = shirts(10)
@@ -27,7 +35,7 @@ test "a bad block doesn't let a store be made over another" {
   })
 }
 
-test "a bad block doesn't silently change what a store showed after an interrupted save" {
+test "a bad block can only take back an interrupted save, and only until the next change" {
   set_time_limit(120s)
   var ten = SimulatedDisk(4 << 20), calls = 0, is_interrupted = true
   with Device = edit ten { _ = save_the_ten() }
@@ -45,9 +53,19 @@ test "a bad block doesn't silently change what a store showed after an interrupt
 
     disk.cut_power(if seed == 0 { :loses_all } else { :scrambles(100 * seed + calls) })
     with Device = edit disk {
-      shown = files_in(Store.open())
+      var shown = read_without_writing()
       expect shown == shirts(11) or (is_interrupted and shown == shirts(10))
-      each_spoiled_copy(Harm.all[(seed + calls) % 3], spoiled => {
+      harm = Harm.all[(seed + calls) % 3]
+      each_spoiled_copy(harm, spoiled => {
+        with Device = take spoiled {
+          expect has_files_or_damage(shown) or (is_interrupted and has_files_or_damage(shirts(10)))
+        }
+      })
+
+      shown["next"] = "NEXT".bytes
+      store = Store.open()
+      store.save("next", "NEXT")
+      each_spoiled_copy(harm, spoiled => {
         with Device = take spoiled { expect_files_or_damage(shown) }
       })
     }
@@ -70,4 +88,26 @@ test "a Store that's open when a block goes bad can still delete and save, and t
       expect_files_or_damage(files)
     }
   }
+}
+
+test "a layout that has lost a copy is mended by the next change, and not by opening" {
+  var writer = save_the_ten(), files = shirts(10)
+  spoil(0, :zeros)
+  expect read_without_writing() == files
+
+  if each(false, true) { writer = Store.open() }
+  files["next"] = "NEXT".bytes
+  writer.save("next", "NEXT")
+  spoil(1, :zeros)
+  expect files_in(Store.open()) == files
+}
+
+// Blocks 17 and 18 have the second copies of the eleven headers, and each record takes 1 KiB.
+test "a record's header that has lost a copy is mended by the next change" {
+  var writer = save_the_ten()
+  spoil(each(17, 18), :zeros)
+  if each(false, true) { writer = Store.open() }
+  writer.save("shirt 10", "SLOGAN 10")
+  for record in 0..11 { Device.flip_bit(8192 + 1024 * record) }
+  expect files_in(Store.open()) == shirts(11)
 }

@@ -4,7 +4,8 @@ import ../simulated_disk { SimulatedDisk }
 import ./model { Model }
 import ./samples { design, disk_with, drawing, files_in, noise, overhead, small }
 import ./spoiling {
-  Harm, ScratchCopy, each_spoiled_copy, expect_create_to_refuse, expect_files_or_damage, spoil,
+  Harm, ScratchCopy, each_spoiled_copy, expect_create_to_refuse, expect_files_or_damage,
+  has_files_or_damage, have_a_change_refused, spoil,
 }
 import ./version_2 { OldStore, version_on_disk }
 
@@ -48,7 +49,7 @@ type Change =
   | compact
 
 type Crash = of_program | loses_all | scrambles(Int)
-type Calls = Int where 0 <= it < 70
+type Calls = Int where 0 <= it < 100
 
 // What the program does once a change has been cut short.
 type Recovery =
@@ -72,7 +73,15 @@ fn files_of(designs: Designs) -> Map<Text, List<u8>> {
 }
 
 // A store on a disk, beside the model of what it should hold.
-type World { shape: Shape, disk: SimulatedDisk, store: Store, model: Model }
+type World {
+  shape: Shape,
+  disk: SimulatedDisk,
+  store: Store,
+  model: Model,
+
+  // The files from before a change that was interrupted and yet happened, until the next change.
+  before_interruption: Map<Text, List<u8>>? = none,
+}
 
 fn Shape.options(self) -> Options {
   Options {
@@ -173,10 +182,12 @@ fn World.make(edit self, change: Change) {
   refusal = @model.refusal_of(change)
   @send(change) catch Error(e) {
     if refusal is none { @expect_lack_of_room(change, e) } else { expect refusal == e }
+    @before_interruption = none
     return
   }
 
   expect refusal is none
+  @before_interruption = none
   @model = @model.after(change)
   @model.expect_packed(@store)
   if change is :compact and not @is_journal_nearly_full(Model {}) { @model.old_chunks = Set() }
@@ -231,7 +242,10 @@ fn World.crash_during(
   if recovery is not :carries_on or is_stale(@store) {
     with Device = edit @disk {
       @store = Store.open()
-      if is_interrupted and files_in(@store) != @model.files { @model = @model.after(change) }
+      if is_interrupted and files_in(@store) != @model.files {
+        @before_interruption = @model.files
+        @model = @model.after(change)
+      }
     }
   }
 
@@ -372,7 +386,7 @@ test "a Store that outlives a failure at any call can be trusted, unless it says
     is_interrupted = world.crash_during(story()[step], calls, :of_program, :carries_on)
 
     // What the failed change left unsynced may be where this one goes.
-    _ = world.crash_during(save(:c, 3, 9), calls % 36, :scrambles(calls), :carries_on)
+    _ = world.crash_during(save(:c, 3, 9), calls % 50, :scrambles(calls), :carries_on)
     world.make(story()[step])
     world.check()
     world.delete_one_by_one()
@@ -469,9 +483,18 @@ fn World.spoil_each_block(edit self, harm: Harm) {
       with Device = take spoiled {
         expect is_all_old or version_on_disk() == '3'
         expect_create_to_refuse(@model.options)
-        expect_files_or_damage(@model.files)
+        expect has_files_or_damage(@model.files)
+          or (@before_interruption is some(files) and has_files_or_damage(files))
       }
     })
+
+    if @before_interruption is none { return }
+    with Device = ScratchCopy {} {
+      have_a_change_refused()
+      each_spoiled_copy(harm, spoiled => {
+        with Device = take spoiled { expect_files_or_damage(@model.files) }
+      })
+    }
   }
 }
 
@@ -573,12 +596,12 @@ test "a crash while a store is being made leaves an empty store or none" {
   }
 }
 
-// A save of this size makes nine calls to begin, and then writes a whole container.
+// A save of this size makes 16 calls to begin, and then writes a whole container.
 test "a save that the device fails before its commit leaves the Store as it was" {
   var world = World()
   world.make(save(:a, 0, 0))
   before = world.store.stats()
-  world.disk.fail_after(9)
+  world.disk.fail_after(16)
   expect world.send(save(:a, 5, 0)) fails DeviceFailed {}
   world.disk.restart()
   expect world.store.stats() == before
@@ -590,16 +613,16 @@ test "a save that the device fails before its commit leaves the Store as it was"
 
 test "a store whose commit failed refuses every call" {
   var world = World()
-  world.disk.fail_after(11)
+  world.disk.fail_after(22)
   expect world.make(save(:a, 0, 0)) fails DeviceFailed {}
   world.expect_every_call_refused()
 }
 
-// The first eight calls only read the journal's headers and count the attempt.
+// The first 15 calls only read the headers and count the attempt.
 test "a store whose deletion or repacking failed at any later call refuses every call" {
   (step, change) =
     each((6, Change.delete([:a])), (7, Change.delete([:b, :d])), (11, Change.compact))
-  var calls = 8
+  var calls = 15
   loop {
     var world = World.before_step(step)
     world.disk.fail_after(calls)
@@ -608,7 +631,7 @@ test "a store whose deletion or repacking failed at any later call refuses every
     calls += 1
   }
 
-  expect calls >= 15
+  expect calls >= 22
 }
 
 fn World.expect_every_call_refused(edit self) {

@@ -2,6 +2,7 @@ import artstore { Error, Options, Store }
 import ../device { Device, DeviceFailed }
 import ../simulated_disk { SimulatedDisk }
 import ./samples { design, disk_with, files_in, noise, overhead, small, small_containers_start }
+import ./spoiling { have_a_change_refused }
 
 // Where the two copies of each header are, in a small store that has one batch.
 const layout_copies = [0, 4096]
@@ -59,9 +60,15 @@ test "a flipped bit doesn't lose the saves since a power cut that left one copy 
 
 // With the smallest journal, every second save is a snapshot. So these write every kind of header:
 // the layout, a batch, a snapshot over a blank, and a snapshot over an older one.
-fn create_and_save() {
+fn create_and_save(edit returned: Map<Text, List<u8>>?) {
   var store = Store.create(Options { ..small, journal_size: 8192 })
-  for number in 0..5 { store.save("{number}", "art {number}") }
+  var files = Map<Text, List<u8>>()
+  returned = copy files
+  for number in 0..5 {
+    files["{number}"] = "art {number}".into_bytes()
+    store.save("{number}", "art {number}")
+    returned = copy files
+  }
 }
 
 // Returns none if there's no store.
@@ -71,15 +78,26 @@ fn files_on(edit disk: SimulatedDisk) -> Map<Text, List<u8>>? {
   }
 }
 
-test "whatever a store shows when it's opened after a crash, no flipped bit silently changes" {
+// Whichever sector decays, the disk has one of these, or is reported as damaged.
+fn expect_after_a_flipped_bit(disk: SimulatedDisk, allowed: [Map<Text, List<u8>>?]) {
+  for at in 9..overhead + 8192 by 512 {
+    var decayed = copy disk
+    decayed.cut_power(:loses_all)
+    decayed.flip_bit(at)
+    found = files_on(edit decayed) catch Error.damaged { continue }
+    expect allowed.has(found)
+  }
+}
+
+test "after a crash, a flipped bit can only take back what was interrupted, until the next change" {
   set_time_limit(120s)
   seed = each(0..24)
   var calls = 0, is_interrupted = true
   while is_interrupted {
-    var disk = SimulatedDisk(overhead + 8192 + 2 * 4096)
+    var disk = SimulatedDisk(overhead + 8192 + 2 * 4096), returned: Map<Text, List<u8>>? = none
     disk.fail_after(calls)
     is_interrupted = with Device = edit disk {
-      create_and_save()
+      create_and_save(edit returned)
       false
     } catch DeviceFailed(_) {
       true
@@ -89,34 +107,44 @@ test "whatever a store shows when it's opened after a crash, no flipped bit sile
     calls += 1
     seen = files_on(edit disk) else continue
     disk.cut_power(:loses_all)
-    for at in 9..overhead + 8192 by 512 {
-      var decayed = copy disk
-      decayed.flip_bit(at)
-      found = files_on(edit decayed) catch Error.damaged { continue }
-      expect found == seen
-    }
+    expect files_on(edit disk) == seen
+    expect_after_a_flipped_bit(disk, [returned, seen])
+    with Device = edit disk { have_a_change_refused() }
+    expect_after_a_flipped_bit(disk, [seen])
   }
 }
 
-test "opening a store only writes to mend a header, and a crash in that loses nothing" {
+test "opening a store writes nothing, and a crash while a change mends a header loses nothing" {
   var disk = disk_with(4)
   with Device = edit disk {
     var store = Store.create(small)
     store.save("shirt", "art")
+  }
+
+  disk.flip_bit(each(layout_copies, snapshot_copies, batch_copies)[each(0, 1)] + 9)
+  with Device = edit disk {
     writes = Device.write.calls.size
     _ = Store.open()
     expect Device.write.calls.size == writes
   }
 
-  disk.flip_bit(each(layout_copies, snapshot_copies, batch_copies)[each(0, 1)] + 9)
-  for calls in 0..26 {
+  var calls = 0, is_interrupted = true
+  while is_interrupted {
     for seed in 0..100 {
       var crashed = copy disk
       crashed.fail_after(calls)
-      _ = files_on(edit crashed) catch DeviceFailed(_) { none }
+      is_interrupted = with Device = edit crashed {
+        have_a_change_refused()
+        false
+      } catch DeviceFailed(_) {
+        true
+      }
+
       crashed.cut_power(:scrambles(seed))
       expect files_on(edit crashed) == Map.of_pairs([("shirt", "art".bytes)])
     }
+
+    calls += 1
   }
 }
 

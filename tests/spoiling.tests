@@ -41,13 +41,21 @@ pub fn change_bytes(at: Size, size: Size, change: fn(edit [u8])) {
 }
 
 // The store has just these files, apart from any damage that it reports.
-pub fn expect_files_or_damage(files: Map<Text, List<u8>>) {
-  store = Store.open() catch Error.damaged { return }
-  expect store.names() == files.keys().sorted()
-  for name, contents in files {
-    found = store.read(name) catch Error.damaged { continue }
-    expect found == contents
-  }
+pub fn expect_files_or_damage(files: Map<Text, List<u8>>) { expect has_files_or_damage(files) }
+
+pub fn has_files_or_damage(files: Map<Text, List<u8>>) -> Bool {
+  store = Store.open() catch Error.damaged { return true }
+  store.names() == files.keys().sorted() and files.all((name, contents) => {
+    found = store.read(name) catch Error.damaged { return true }
+    found == contents
+  })
+}
+
+// Begins a change, which mends the headers, but commits nothing.
+pub fn have_a_change_refused() {
+  var store = Store.open()
+  _ = store.delete(["missing"]) catch Error.no_such_file(_) { return }
+  panic("no file has that name")
 }
 
 pub fn expect_create_to_refuse(options: Options = Options {}) {

@@ -190,7 +190,7 @@ fn FailingCable.count_call(edit self) {
 }
 
 type Attempts = List<(Attempt, Calls?)> where it.size <= 3
-type Calls = Int where 0 <= it < 44
+type Calls = Int where 0 <= it < 70
 type PieceNumber = Int where 1 <= it <= 6
 
 // The other Store's attempts may succeed, be refused, or lose the device at any call.
