@@ -31,6 +31,9 @@ None.
 13. A rename never loses a file, overwrites one, or changes what one holds. It never fails with
     `:disk_full`.
 14. After a crash in the middle of a rename, the file has exactly one of its two names.
+15. A program that only opens and reads never changes my store, and never calls a whole one damaged,
+    whatever the one writer is doing. `open` fails with `:stale`, or shows the store as some change
+    left it, with every change that had returned before it began.
 
 ## Other rules
 - A batch is all that one call changes, so there's no `flush` to forget.

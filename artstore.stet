@@ -108,7 +108,8 @@ pub fn Store.create(options: Options = Options {}) -> Store fails DeviceFailed |
   Store.assemble(plan, Catalog(), journal)
 }
 
-// Opens a store, whether or not its last user crashed. A store never needs closing.
+// Opens a store, whether or not its last user crashed. It may fail with :stale if a writer is at
+// work, and can then be tried again. A store never needs closing.
 pub fn Store.open() -> Store fails DeviceFailed | Error uses Device {
   claim Device.write never called
 

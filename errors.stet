@@ -13,7 +13,7 @@ pub type Error =
   // What the disk holds isn't what was written to it.
   | damaged
   // This Store no longer knows what's on the disk, since a change was cut short or another Store
-  // has made one. Open it again.
+  // has made one, perhaps while this one was being opened. Open it again.
   | stale
 
 pub Error is Shown {

@@ -64,7 +64,10 @@ pub fn mend(place: Place) {
   Device.sync()
 }
 
-pub fn erase(place: Place) { write_both(place, [u8(0); sector_size]) }
+pub fn erase(place: Place, mark: u64 = 0) {
+  write_mark(place, mark)
+  Device.write(place.second, [u8(0); sector_size])
+}
 
 // A place that has no header can hold one number, which isn't a header since it has no checksum.
 pub fn write_mark(place: Place, mark: u64) {
@@ -73,6 +76,7 @@ pub fn write_mark(place: Place, mark: u64) {
   Device.write(place.first, sector)
 }
 
+// If the place has a header, this is its first number.
 pub fn read_mark(place: Place) -> u64 {
   var bytes = [u8(0); 8]
   Device.read(place.first, edit bytes)

@@ -39,13 +39,31 @@ pub fn Journal.create(layout: Layout, take snapshot: List<u8>) -> Journal {
   Journal { layout, newest, headers: [newest.at], is_mended: true }
 }
 
-// Passes the newest snapshot to `replay`, and then each later batch.
+// Passes the newest snapshot to `replay`, and then each later batch. It fails with :stale if a
+// writer starts a generation meanwhile. That may overwrite the half that's being read, which could
+// then seem to be damaged, or to end early.
 pub fn Journal.open<E>(layout: Layout, replay: fn([u8]) fails E) -> Journal {
   claim if succeeds { has_never_failed() }
 
-  // A program that crashed may have left its last header in the disk's cache. That has to be
-  // durable before the room that its batch freed is used again.
+  started = started_generations(layout)
+  journal = Journal.read(layout, replay) catch Error.damaged {
+    fail if started_generations(layout) == started { Error.damaged } else { Error.stale }
+  }
+
+  if started_generations(layout) != started { fail Error.stale }
+
+  // The last header may only be in the disk's cache, and a power cut mustn't take it back.
   Device.sync()
+  journal
+}
+
+// Returns the generation that each half was last given to, whether or not it has been committed.
+fn started_generations(layout: Layout) -> (u64, u64) {
+  (header.read_mark(snapshot_place(layout, 0)), header.read_mark(snapshot_place(layout, 1)))
+}
+
+fn Journal.read<E>(layout: Layout, replay: fn([u8]) fails E) -> Journal {
+  claim if succeeds { has_never_failed() }
 
   snapshot = newest_snapshot(layout) else fail Error.damaged
   replay(read_body(layout, snapshot, 0))
@@ -118,9 +136,10 @@ pub fn Journal.commit(edit self, take batch: List<u8>?, snapshot: fn() -> List<u
 }
 
 // Blanks the place for a generation's header. A crash could otherwise leave an old header in one
-// copy and the new one in the other, and decay would then decide which counts.
+// copy and the new one in the other, and decay would then decide which counts. The mark warns
+// readers before anything else in that half is overwritten.
 fn erase_snapshot(layout: Layout, generation: u64) {
-  header.erase(snapshot_place(layout, generation))
+  header.erase(snapshot_place(layout, generation), mark: generation)
 }
 
 fn snapshot_place(layout: Layout, generation: u64) -> Place {

@@ -63,13 +63,13 @@ fn append_through_crash(edit disk: SimulatedDisk, batch: [u8], calls: Size, cut:
 test "two crashes in a row keep each batch whole or not at all" {
   earlier = each(0..3)
   for seed in 0..4 {
-    for first in 4..31 {
-      for second in 4..31 {
+    for first in 4..35 {
+      for second in 4..35 {
         var disk = new_disk()
         for _ in 0..earlier { append(edit disk, [9]) }
         _ = append_through_crash(edit disk, batch_from(1), first, :scrambles(100 * seed + first))
         was_cut = append_through_crash(edit disk, batch_from(2), second, :scrambles(seed - second))
-        expect second < 26 or not was_cut
+        expect second < 30 or not was_cut
       }
     }
   }
@@ -79,7 +79,7 @@ fn batch_from(first: u8) -> List<u8> { concat([[first], List.filled(600, u8(7))]
 
 test "a batch that was seen after a restart survives a later power cut" {
   var disk = new_disk()
-  disk.fail_after(each(0..31))
+  disk.fail_after(each(0..35))
   append(edit disk, [1]) catch DeviceFailed(_) {}
   disk.restart()
   seen = state_on(edit disk)
