@@ -180,3 +180,25 @@ test "whatever the writer does between a reader's calls, the reader sees a recen
     }
   }
 }
+
+// It takes one leap to reuse the file's room, and another in the middle of the check for changes.
+test "a read isn't fooled by a writer that takes the journal round between any two of its calls" {
+  set_time_limit(120s)
+  with Device = disk_with(4) {
+    var writer = Store.create(small)
+    for _ in 0..each(1..=4) { writer.save("a", "art") }
+    history = History.of([:delete(:a), :save(:b, 100), :delete(:b)])
+    reader = Store.open()
+    reused = history.states[2].time
+    for first in 0..12 {
+      for second in first + 1..24 {
+        for leap in 1..100 by 7 {
+          leaps = Map.of_pairs([(first, reused), (second, leap)])
+          with Device = Playback { recording: history.recording, now: 0, leaps } {
+            expect_contents_or_stale(reader, "a", "art")
+          }
+        }
+      }
+    }
+  }
+}
