@@ -97,10 +97,12 @@ pub fn Journal.is_current(self) -> Bool {
   claim if succeeds { has_never_failed() }
 
   layout = Layout.read() catch Error.other_version { return false }
+
+  // A blank only ends the log if its half hasn't been reused, so that's checked last.
   layout == @layout
-    and newest_snapshot(@layout)?.generation == @newest.generation
     and read_record(@newest.at) == @newest
     and read_record(@newest.next_place()) is none
+    and newest_snapshot(@layout, read_last: @newest.generation)?.generation == @newest.generation
 }
 
 // A change that's abandoned has written to the containers, and yet leaves no record. So each change
@@ -194,15 +196,17 @@ fn read_body(layout: Layout, record: Record, seed: u64) -> List<u8> {
   body
 }
 
-fn newest_snapshot(layout: Layout) -> Record? {
+// The half of the generation `read_last` is read last. If it's still there, the next generation
+// can't have been erased yet, and so hasn't been missed.
+fn newest_snapshot(layout: Layout, read_last: u64 = 0) -> Record? {
   claim if succeeds { has_never_failed() }
 
-  even = read_record(snapshot_place(layout, 0))
-  odd = read_record(snapshot_place(layout, 1))
-  if even is some(a) and odd is some(b) {
+  first = read_record(snapshot_place(layout, read_last +% 1))
+  last = read_record(snapshot_place(layout, read_last))
+  if first is some(a) and last is some(b) {
     // Generations wrap around, so the newer is the one that's a little way ahead.
     return if Int.wrap(b.generation -% a.generation) > 0 { b } else { a }
   }
 
-  even else odd
+  first else last
 }
