@@ -65,9 +65,9 @@ None.
   been freed, one save writes the whole list, and so is slower.
 - A container is mostly dead, and is repacked, when more than half of it is dead, going by stored
   sizes. So a save may fail with `:disk_full` and then succeed after `compact`.
-- Only one Store may change a disk at a time. Once another has, a Store's changes and reads fail
-  with `:stale` until it's opened again, as they do on the wrong disk. It still lists and measures
-  the files that it knew.
+- Only one Store may change a disk at a time, and the callers' own lock has to see to that. Once
+  another has, a Store's changes and reads fail with `:stale` until it's opened again, as they do on
+  the wrong disk. It still lists and measures the files that it knew.
 - A `save_from` fails with `:stale` if another Store has so much as begun a change while it waited
   for a piece, even one that was refused.
 - After a commit or a repacking has failed with `DeviceFailed`, every call fails with `:stale`. If

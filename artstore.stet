@@ -4,6 +4,8 @@
 // Every call needs the store's disk to be the provider of `Device`. A change is durable when its
 // call returns. If it fails with an Error, nothing has changed. If it fails with DeviceFailed, it
 // happened completely or not at all, and the store has to be opened again to see which.
+//
+// Programs that change a disk need a lock of their own, or they can lose every file. Readers don't.
 
 pub module
 
