@@ -190,7 +190,7 @@ test "a read isn't fooled by a writer that takes the journal round between any t
     history = History.of([:delete(:a), :save(:b, 100), :delete(:b)])
     reader = Store.open()
     reused = history.states[2].time
-    for first in 0..12 {
+    for first in 0..16 {
       for second in first + 1..24 {
         for leap in 1..100 by 7 {
           leaps = Map.of_pairs([(first, reused), (second, leap)])
