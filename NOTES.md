@@ -34,6 +34,7 @@ None.
 15. A program that only opens and reads never changes my store, and never calls a whole one damaged,
     whatever the one writer is doing. `open` fails with `:stale`, or shows the store as some change
     left it, with every change that had returned before it began.
+16. However a save fails, repeating it doesn't make memory grow without limit.
 
 ## Other rules
 - A batch is all that one call changes, so there's no `flush` to forget.

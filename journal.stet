@@ -110,8 +110,13 @@ pub fn Journal.is_current(self) -> Bool {
 // durable, since it only matters to a call that's under way.
 pub fn Journal.attempt_number(self) -> u64 { header.read_mark(@newest.next_place()) }
 
+// A commit leaves the number at 0. Otherwise, nothing has synced what the last attempt wrote, and
+// the disk would have to keep track of more after each one. Syncing it here, and not when that
+// attempt fails, works even if the device is what failed.
 pub fn Journal.count_attempt(self) {
-  header.write_mark(@newest.next_place(), @attempt_number() +% 1)
+  abandoned = @attempt_number()
+  if abandoned > 0 { Device.sync() }
+  header.write_mark(@newest.next_place(), abandoned +% 1)
 }
 
 pub fn Journal.max_snapshot_size(self) -> Int { room_at(snapshot_place(@layout, 0)) }
