@@ -159,6 +159,59 @@ test "whatever was saved and deleted before, new artwork is one run" (steps: Lis
   }
 }
 
+type TileCount = Int where 1 <= it <= 300
+type Streak = Int where 1 <= it <= 4
+
+// How a picture's chunks came to be stored in another order than it has them.
+type Past = nothing | other_order | every_other_deleted
+
+// Each of these is one chunk, wherever it comes after a cut.
+fn Store.tiles(self, count: Size, edit rng: random.Rng) -> List<List<u8>> {
+  List.filled_by(count, _ => {
+    bytes = rng.bytes(@chunker.max_size)
+    copy bytes[..@chunker.first_chunk_size(bytes)]
+  })
+}
+
+// README.md allows twice this of `journal_size`.
+test "a new slogan takes little of the journal, whatever the picture and whatever came before" (
+  tile_count: TileCount,
+  longest_streak: Streak,
+  is_periodic: Bool,
+  past: Past,
+  reopens: Bool,
+  seed: Int,
+) {
+  set_time_limit(120s)
+  with Device = SimulatedDisk(1 << 20) {
+    var store = Store.create(Options { ..roomy, journal_size: 400_000 }), rng = random.new(seed)
+    tiles = store.tiles(tile_count, edit rng)
+    if past is not :nothing { store.save("original", tiles.flatten()) }
+    if past is :every_other_deleted {
+      store.save("proof", tiles.chunks(2).map(pair => copy pair[0]).flatten())
+      _ = store.delete(["original"])
+    }
+
+    var order = List<Int>()
+    while order.size < if is_periodic { tile_count } else { 800 } {
+      order.grow_by(1 + rng.below(longest_streak), rng.below(tile_count))
+    }
+
+    picture = order.repeat(800 / order.size + 1)[..800].flat_map(tile => copy tiles[tile])
+    store.save("picture", picture)
+    before = store.catalog.snapshot().encode().size
+    for number in 0..4 {
+      if reopens { store = Store.open() }
+      at = rng.below(picture.size)
+      shirt = concat([picture[..at], "SLOGAN {number}", picture[at..]])
+      store.save("{number}", shirt)
+      expect store.read("{number}") == shirt
+    }
+
+    expect store.catalog.snapshot().encode().size - before <= 4 * (2048 + 800 / 2)
+  }
+}
+
 // A Store's tables have a slot for each id up to the highest, and there are only so many ids.
 test "a store that's filled and emptied over and over doesn't use ever higher ids" {
   (keeps_newest, reopens) = (each(false, true), each(false, true))
