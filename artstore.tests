@@ -22,7 +22,8 @@ test "a batch that has the right checksum but that no store would write is damag
     var store = Store.create(Options { average_chunk_size: 256, container_size: 4096 })
     forged = each(
       copy "not a batch".bytes,
-      placing(0xffff_fffe, 0, 0),
+      placing(0x7fff_fffe, 0, 0),
+      placing(0x7fff_fffe, 0, 0).replace([0x7f], [0xff]),
       placing(0, 2, 0),
       Batch { placed: [entry_at(0, 0, 0)] }.encode(),
       placing(0, 0, 4000),
@@ -150,7 +151,7 @@ test "whatever was saved and deleted before, new artwork is one run" (steps: Lis
           // It ends at a cut, since a last chunk of a byte or two might not be new.
           artwork = rng.bytes(5000)
           store.save(name.name, artwork[..store.cut_at_or_after(artwork, size)])
-          expect store.recipe(name.name).runs.size <= 1
+          expect store.recipe(name.name).run_list().size <= 1
         }
         :delete(name) => _ = store.delete(store.names().filter(saved => saved == name.name))
         :reopen => store = Store.open()

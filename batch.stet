@@ -2,7 +2,7 @@
 
 import cursor { Cursor }
 import ./chunk_table { Chunk, Entry, Form, max_chunk_size }
-import ./recipe { ChunkId, Recipe, Repeat, Run }
+import ./recipe { ChunkId, Recipe, Repeat, Run, Section, max_run_end }
 
 pub data Batch {
   // The chunks that are new or have moved.
@@ -32,22 +32,32 @@ pub const extra_if_compressed = 4
 // are read as they are, and take no more room than they did.
 const form_shift = 30
 
+// A recipe is pairs of numbers. A run is a pair that rises, and its repeat is a pair that falls.
+const pair_size = 2 * 4
+
+// The first time that a batch has a section, it lists the runs, and adds this to the last one's
+// end.
+// After that, it's one pair: how many other sections came before it, and 0. So no file takes more
+// room than it would without sections, as versions 2 and 3 listed it.
+const end_of_section = max_run_end + 1
+
+// This counts one pair for each section, and `section_size` has the rest.
 pub fn file_size(name: Str, recipe: Recipe) -> Int {
-  4 + name.size + 4 + 2 * 4 * pair_count(recipe)
+  4 + name.size + 4 + pair_size * (recipe.sections.size + pair_count(recipe.loose))
 }
 
-// A run is a pair of numbers that rises, and its repeat is a pair that falls.
-fn pair_count(recipe: Recipe) -> Int {
-  recipe.runs.size + recipe.runs.count(run => run.repeat is not none)
-}
+// The bytes that a section adds to a batch, however many of its files have it.
+pub fn section_size(section: Section) -> Int { pair_size * (pair_count(section.runs.value) - 1) }
 
-// The bytes that these files take in a batch.
+fn pair_count(runs: [Run]) -> Int { runs.size + runs.count(run => run.repeat is not none) }
+
+// The bytes that these files take in a batch, apart from what their sections add.
 pub spec fn listed_size(files: Map<Text, Recipe>) -> Int {
   files.entry_list().sum(file => listed_file_size(file.key, file.value))
 }
 
 pub spec fn listed_file_size(name: Str, recipe: Recipe) -> Int {
-  8 + name.size + size_of_runs(recipe.runs)
+  8 + name.size + 8 * recipe.sections.size + size_of_runs(recipe.loose)
 }
 
 spec fn size_of_runs(runs: [Run]) -> Int {
@@ -71,9 +81,10 @@ pub fn Batch.encode(self) -> List<u8> {
   for name in @deleted { put_name(edit out, name) }
 
   out.put_le32(u32(@saved.size))
+  var listed = Set<Section>()
   for name, recipe in @saved {
     put_name(edit out, name)
-    put_recipe(edit out, recipe)
+    put_recipe(edit out, recipe, edit listed)
   }
 
   out
@@ -97,18 +108,31 @@ fn put_entry(edit out: List<u8>, entry: Entry) {
   if chunk.form is :compressed(stored_size) { out.put_le32(stored_size) }
 }
 
-fn put_recipe(edit out: List<u8>, recipe: Recipe) {
-  claim out.size == old out.size + 4 + size_of_runs(recipe.runs)
+fn put_recipe(edit out: List<u8>, recipe: Recipe, edit listed: Set<Section>) {
+  count_at = out.size
+  out.put_le32(0)
+  for section in recipe.sections { put_section(edit out, section, edit listed) }
+  put_runs(edit out, recipe.loose, is_section: false)
+  out.store_le32(count_at, u32((out.size - count_at - 4) / pair_size))
+}
 
-  out.put_le32(u32(pair_count(recipe)))
-  for run in recipe.runs {
-    out.put_le32(run.first)
-    out.put_le32(run.end)
-    if run.repeat is some(repeat) {
-      out.put_le32(repeat.length)
-      out.put_le32(repeat.period)
-    }
+fn put_section(edit out: List<u8>, section: Section, edit listed: Set<Section>) {
+  if listed.position(section) is some(position) { return put_pair(edit out, u32(position), 0) }
+  put_runs(edit out, section.runs.value, is_section: true)
+  listed.add(section)
+}
+
+fn put_runs(edit out: List<u8>, runs: [Run], is_section: Bool) {
+  for at, run in runs {
+    ends_section = is_section and at == runs.size - 1
+    put_pair(edit out, run.first, if ends_section { run.end + end_of_section } else { run.end })
+    if run.repeat is some(repeat) { put_pair(edit out, repeat.length, repeat.period) }
   }
+}
+
+fn put_pair(edit out: List<u8>, first: u32, second: u32) {
+  out.put_le32(first)
+  out.put_le32(second)
 }
 
 fn put_name(edit out: List<u8>, name: Str) {
@@ -129,9 +153,10 @@ fn read_batch(edit input: Cursor) -> Batch {
   var batch = Batch {}
   for _ in 0..input.le32() { batch.placed.push(read_entry(edit input)) }
   for _ in 0..input.le32() { batch.deleted.add(read_name(edit input)) }
+  var listed = List<Section>()
   for _ in 0..input.le32() {
     name = read_name(edit input)
-    batch.saved[name] = read_recipe(edit input)
+    batch.saved[name] = read_recipe(edit input, edit listed)
   }
 
   batch
@@ -161,19 +186,35 @@ fn read_name(edit input: Cursor) -> Text {
   name
 }
 
-fn read_recipe(edit input: Cursor) -> Recipe {
-  var recipe = Recipe {}
-  for _ in 0..input.le32() {
-    first = input.le32()
-    second = input.le32()
-    if first < second {
-      recipe.runs.push(Run { first, end: second })
-    } else {
-      edit run = recipe.runs.last() else fail Malformed {}
-      if run.repeat is not none or not 0 < second < first { fail Malformed {} }
-      run.repeat = Repeat { length: first, period: second }
+fn read_recipe(edit input: Cursor, edit listed: List<Section>) -> Recipe {
+  var recipe = Recipe {}, pairs = cursor.new(input.bytes(pair_size * Int(input.le32())))
+  while not pairs.is_at_end() {
+    first = pairs.le32()
+    second = pairs.le32()
+    if second == 0 {
+      if not recipe.loose.is_empty() { fail Malformed {} }
+      recipe.sections.push(listed.get(first) else fail Malformed {})
+      continue
+    }
+
+    end = second % end_of_section
+    if end <= first { fail Malformed {} }
+    recipe.loose.push(Run { first, end, repeat: read_any_repeat(edit pairs) })
+    if second >= end_of_section {
+      section = Section { runs: Frozen.of(replace(edit recipe.loose, [])) }
+      listed.push(section)
+      recipe.sections.push(section)
     }
   }
 
   recipe
+}
+
+// Only reads the next pair if it's a repeat.
+fn read_any_repeat(edit pairs: Cursor) -> Repeat? {
+  length = try pairs.rest.le32(0)
+  period = try pairs.rest.le32(4)
+  if not 0 < period < length { return none }
+  _ = pairs.bytes(pair_size)
+  Repeat { length, period }
 }

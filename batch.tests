@@ -9,8 +9,9 @@ test "a snapshot's size is known without encoding it" (
 ) {
   snapshot = Batch { placed, saved: Map.of_pairs([(name, recipe)]) }
   extra = placed.count(entry => entry.chunk.is_compressed()) * extra_if_compressed
+  sections = Set.of(recipe.sections).keys().sum(section_size)
   expect snapshot.encode().size
-    == empty_size + placed.size * entry_size + extra + file_size(name, recipe)
+    == empty_size + placed.size * entry_size + extra + file_size(name, recipe) + sections
 }
 
 test "a batch that's cut short or has bytes left over is refused" (batch: Batch) {
@@ -30,7 +31,7 @@ test "the format is the one that saved stores have" {
   expect Batch.decode(bytes) == Batch {
     placed: [Entry { id: 7, chunk }],
     deleted: Set.of(["a"]),
-    saved: Map.of_pairs([("b", Recipe { runs: [Run { first: 7, end: 8 }] })]),
+    saved: Map.of_pairs([("b", Recipe { loose: [Run { first: 7, end: 8 }] })]),
   }
 }
 
@@ -57,13 +58,15 @@ test form_from {
 }
 
 // Decodes a batch of one file, whose recipe is these pairs.
-fn runs_from(pairs: [u32]) -> List<Run>? {
+fn recipe_from(pairs: [u32]) -> Recipe? {
   var bytes = List<u8>()
   for n in [0, 0, 1, 0, u32(pairs.size / 2)] { bytes.put_le32(n) }
   for n in pairs { bytes.put_le32(n) }
   batch = try Batch.decode(bytes)
-  batch.saved[""].runs
+  batch.saved[""]
 }
+
+fn runs_from(pairs: [u32]) -> List<Run>? { recipe_from(pairs).map(recipe => recipe.run_list()) }
 
 test runs_from {
   [7, 9, 5, 2]       => [Run { first: 7, end: 9, repeat: Repeat { period: 2, length: 5 } }]
@@ -71,4 +74,29 @@ test runs_from {
   [7, 9, 2, 2]       => none
   [7, 9, 5, 0]       => none
   [7, 9, 5, 2, 5, 2] => none
+}
+
+test "a section ends at a marked run, and is then known by its position" {
+  runs = [
+    Run { first: 1, end: 2 },
+    Run { first: 7, end: 9, repeat: Repeat { period: 2, length: 5 } },
+  ]
+  section = Section { runs: Frozen.of(runs.list()) }
+  expect recipe_from([1, 2, 7, 0x8000_0009, 5, 2, 0, 0, 3, 4])
+    == Recipe { sections: [section, section], loose: [Run { first: 3, end: 4 }] }
+}
+
+test recipe_from {
+  [0, 0]                       => none
+  [7, 0x8000_0009, 1, 0]       => none
+  [7, 0x8000_0007]             => none
+  [7, 0x8000_0009, 0, 0, 5, 2] => none
+  [7, 0x8000_0009, 3, 4, 0, 0] => none
+}
+
+test "no file takes more room than it would without sections" (recipe: Recipe) {
+  sizes = [recipe, Recipe { loose: recipe.run_list() }].map(
+    listed => Batch { saved: Map.of_pairs([("", listed)]) }.encode().size
+  )
+  expect sizes[0] <= sizes[1]
 }

@@ -16,7 +16,7 @@ pub type Catalog {
 
   pub readonly references: References,
 
-  // The bytes that the files take in a snapshot.
+  // The bytes that the files take in a snapshot, apart from what their sections add.
   files_size: Int,
 }
   claim @files_size == listed_size(@references.files)
@@ -169,11 +169,11 @@ fn Catalog.remove_files(edit self, names: Set<Text>) -> List<Run> {
   }
 
   claim every name, recipe in old @references.files {
-    not names.has(name) or every run in recipe.runs { result.has(run) }
+    not names.has(name) or every run in recipe.runs() { result.has(run) }
   }
 
   claim every run in result {
-    any _, recipe in old @references.files { recipe.runs.has(run) }
+    any _, recipe in old @references.files { recipe.runs().has(run) }
   }
 
   claim @files_size == old @files_size - listed_size_of(old @references.files, names.keys())
@@ -187,16 +187,16 @@ fn Catalog.remove_files(edit self, names: Set<Text>) -> List<Run> {
     }
 
     invariant every other, recipe in before {
-      @references.files.has(other) or every run in recipe.runs { released.has(run) }
+      @references.files.has(other) or every run in recipe.runs() { released.has(run) }
     }
 
     invariant every run in released {
-      any _, recipe in before { recipe.runs.has(run) }
+      any _, recipe in before { recipe.runs().has(run) }
     }
 
     recipe = @references.remove(name) else panic("a batch only deletes files that exist")
     @files_size -= file_size(name, recipe)
-    released.extend(recipe.runs)
+    released.append(recipe.run_list())
   }
 
   released
@@ -301,8 +301,8 @@ pub spec fn Catalog.has_file(self, name: Text, recipe: Recipe?, chunks: ChunkTab
 
   expected = recipe else return not @references.files.has(name)
   @references.files.get(name) is some(found)
-    and found.runs.size == expected.runs.size
-    and every at, run in expected.runs { is_same_run(run, chunks, found.runs[at], @chunks) }
+    and found.runs().size == expected.runs().size
+    and every at, run in expected.runs() { is_same_run(run, chunks, found.runs()[at], @chunks) }
 }
 
 spec fn is_same_run(a: Run, a_chunks: ChunkTable, b: Run, b_chunks: ChunkTable) -> Bool {
@@ -349,7 +349,7 @@ pub fn Catalog.snapshot_size(self) -> Int {
   claim result == @encoded_size()
 
   entries_size = @chunks.count * entry_size + @chunks.compressed_count * extra_if_compressed
-  empty_size + entries_size + @files_size
+  empty_size + entries_size + @files_size + @references.sections.size
 }
 
 // Applies a batch from the journal. Returns false if it doesn't follow from the ones before it, and
@@ -392,7 +392,7 @@ fn Catalog.has_chunks_of(self, recipe: Recipe) -> Bool {
     every id: ChunkId { not recipe.uses(id) or @chunks.has(id) }
   }
 
-  for run in recipe.runs {
+  for run in recipe.run_list() {
     for id in run.first..run.end {
       if @chunks.get(id) is none { return false }
     }

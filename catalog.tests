@@ -1,5 +1,5 @@
 import ./chunk_table { Entry }
-import ./recipe { Repeat, Run }
+import ./recipe { Repeat, Run, Section }
 
 // Chunk 0 has 1 byte, chunk 1 has 10, and so on, so a total shows which were counted.
 fn entry(id: ChunkId) -> Entry {
@@ -7,7 +7,7 @@ fn entry(id: ChunkId) -> Entry {
 }
 
 fn file(name: Text, first: ChunkId, end: ChunkId) -> Map<Text, Recipe> {
-  Map.of_pairs([(name, Recipe { runs: [Run { first, end }] })])
+  Map.of_pairs([(name, Recipe { loose: [Run { first, end }] })])
 }
 
 // "a" has chunks 0 and 1, and "b" has 1 and 2.
@@ -58,6 +58,40 @@ test "a repeat may reach back to the start of its file or the repeat before it, 
   var catalog = sample()
   periods = [each(u32(2), 3), each(u32(2), 3)]
   runs = periods.map(period => Run { first: 0, end: 2, repeat: Repeat { period, length: 9 } })
-  batch = Batch { saved: Map.of_pairs([("c", Recipe { runs })]) }
+  batch = Batch { saved: Map.of_pairs([("c", Recipe { loose: runs })]) }
   expect catalog.replay(batch) == (periods == [2, 2])
+}
+
+type Name = a | b | c
+type SectionNumber = u32 where it < 4
+type Step = save(Name, List<SectionNumber>) | delete(Name) | renumber
+
+fn section(number: SectionNumber) -> Section {
+  run = Run { first: number, end: number + 2, repeat: Repeat { period: 1, length: 3 } }
+  Section { runs: Frozen.of(List.filled(1 + number, run)) }
+}
+
+test "however files share sections, a snapshot has its predicted size and only grows by saves" (
+  steps: List<Step>,
+) {
+  var catalog = Catalog()
+  for step in steps {
+    before = catalog.snapshot_size()
+    match step {
+      :save(name, numbers) => expect catalog.replay(Batch {
+        placed: numbers.flat_map(number => [entry(number), entry(number + 1)]),
+        deleted: Set.of(catalog.references.files.keys().filter(saved => saved == name.name)),
+        saved: Map.of_pairs([(name.name, Recipe { sections: numbers.map(section) })]),
+      })
+      :delete(name) => if catalog.references.files.has(name.name) {
+        _ = catalog.change_files(Set.of(["{name.name}"]), Map())
+      }
+      :renumber => catalog.renumber()
+    }
+
+    bytes = catalog.snapshot().encode()
+    expect bytes.size == catalog.snapshot_size() and Batch.decode(bytes) == catalog.snapshot()
+    expect step is :save(_, _) or bytes.size <= before
+    expect step is not :renumber or bytes.size == before
+  }
 }

@@ -3,38 +3,63 @@
 // New chunks get ascending ids, so a file that's like an earlier one is a few long runs of ids. Its
 // recipe takes room for each edit, and not for each chunk. A solid color is a few chunks that take
 // turns, so they're listed once, with a count.
+//
+// A pattern, or artwork that was stored a little at a time, has thousands of runs. Those are kept
+// in sections, which similar files share as they do chunks.
 
 pub type ChunkId = u32
 
 pub const id_count = 1 << 32
 
+// This leaves a batch one bit of a run's end. Even the largest journal's ids stay far below it.
+pub const max_run_end = (1 << 31) - 1
+
 // The chunks from `first` up to `end`, which isn't included, and then any that its repeat adds.
-pub data Run { first: ChunkId, end: ChunkId, repeat: Repeat? = none } where first < end
+pub data Run { first: ChunkId, end: ChunkId, repeat: Repeat? = none }
+  where first < end <= max_run_end
 
 // The last `period` chunks go on in a cycle, until there are `length` in all. The cycle may span
 // several runs, but not an earlier repeat. So it only has chunks that a run lists, and a repeat
 // needs no references of its own.
 pub data Repeat { period: u32, length: u32 } where 0 < period < length
 
-pub data Recipe { runs: List<Run> = [] }
+// Some runs in a row. Copies of a section share its memory.
+pub data Section { runs: Frozen<List<Run>> } where runs.size > 0
+
+// A file's runs are those of its sections, and then its loose ones.
+pub data Recipe { sections: List<Section> = [], loose: List<Run> = [] }
+
+pub spec fn Recipe.runs(self) -> [Run] {
+  @sections.flat_map(section => section.runs.value) + @loose
+}
+
+pub fn Recipe.run_list(self) -> List<Run> {
+  claim result == @runs()
+
+  var runs = List<Run>()
+  for section in @sections { runs.extend(section.runs.value) }
+  runs.extend(@loose)
+  runs
+}
 
 pub fn Recipe.push(edit self, id: ChunkId) {
   claim every other: ChunkId { @uses(other) == (other == id or (old self).uses(other)) }
 
-  if edit @runs.last() is some(run) and run.end == id and run.repeat is none {
+  if edit @loose.last() is some(run) and run.end == id and run.repeat is none {
     run.end += 1
   } else {
-    @runs.push(Run { first: id, end: id + 1 })
+    @loose.push(Run { first: id, end: id + 1 })
   }
 }
 
 // Visits the file's chunks in order, and stops if `visit` fails.
 pub fn Recipe.each_chunk<E>(self, visit: fn(ChunkId) fails E) fails E {
   var after_repeat = 0
-  for at, run in @runs {
+  runs = @run_list()
+  for at, run in runs {
     for id in run.first..run.end { visit(id) }
     repeat = run.repeat else continue
-    listed = ids_in(@runs[after_repeat..at + 1])
+    listed = ids_in(runs[after_repeat..at + 1])
     for n in repeat.period..repeat.length { visit(listed[repeat.position(n, listed.size)]) }
     after_repeat = at + 1
   }
@@ -50,7 +75,7 @@ fn Repeat.position(self, n: u32, listed: Size) -> Int { listed - @period + n % @
 // Returns false if a repeat reaches back further than it may.
 pub fn Recipe.is_well_formed(self) -> Bool {
   var listed = 0
-  for run in @runs {
+  for run in @run_list() {
     listed += run.end - run.first
     repeat = run.repeat else continue
     if repeat.period > listed { return false }
@@ -64,13 +89,24 @@ pub fn Recipe.is_well_formed(self) -> Bool {
 pub fn Recipe.renumbered(self, new_ids: [ChunkId]) -> Recipe {
   claim @becomes(result, new_ids)
 
-  Recipe { runs: @runs.map(run => run.moved_to(new_ids[run.first])) }
+  Recipe {
+    sections: @sections.map(section => section.renumbered(new_ids)),
+    loose: renumbered_runs(@loose, new_ids),
+  }
+}
+
+fn Section.renumbered(self, new_ids: [ChunkId]) -> Section {
+  Section { runs: Frozen.of(renumbered_runs(@runs.value, new_ids)) }
+}
+
+fn renumbered_runs(runs: [Run], new_ids: [ChunkId]) -> List<Run> {
+  runs.map(run => run.moved_to(new_ids[run.first]))
 }
 
 // Each run starts at its new id, and is otherwise the same.
 pub spec fn Recipe.becomes(self, other: Recipe, new_ids: [ChunkId]) -> Bool {
-  other.runs.size == @runs.size and every at, run in @runs {
-    new_ids.get(run.first) == other.runs[at].first and run.has_shape_of(other.runs[at])
+  other.runs().size == @runs().size and every at, run in @runs() {
+    new_ids.get(run.first) == other.runs()[at].first and run.has_shape_of(other.runs()[at])
   }
 }
 
@@ -82,9 +118,9 @@ fn Run.moved_to(self, first: ChunkId) -> Run { Run { ..self, first, end: first +
 
 // Returns a number that's above every id in the recipe.
 pub fn Recipe.id_limit(self) -> Size {
-  claim every run in @runs { run.end <= result }
+  claim every run in @runs() { run.end <= result }
 
-  Int(@runs.map(run => run.end).max() else 0)
+  Int(@run_list().map(run => run.end).max() else 0)
 }
 
 pub spec fn Run.covers(self, id: Int) -> Bool { @first <= id < @end }
@@ -93,7 +129,7 @@ pub spec fn Run.covers(self, id: Int) -> Bool { @first <= id < @end }
 pub spec fn appearances(runs: [Run], id: Int) -> Int { runs.count(run => run.covers(id)) }
 
 pub spec fn Recipe.uses(self, id: Int) -> Bool {
-  any run in @runs { run.covers(id) }
+  any run in @runs() { run.covers(id) }
 }
 
 // Makes a recipe from a file's chunks, and finds its repeats.
@@ -107,7 +143,7 @@ pub type RecipeBuilder {
   claim every id in @listed { @recipe.uses(id) }
 
 pub fn RecipeBuilder.new() -> RecipeBuilder {
-  claim result.recipe.runs.is_empty()
+  claim result.recipe.runs().is_empty()
 
   RecipeBuilder {}
 }
@@ -118,7 +154,7 @@ pub fn RecipeBuilder.push(edit self, id: ChunkId) {
     @recipe.uses(other) == (other == id or (old @recipe).uses(other))
   }
 
-  if @recipe.runs.last()?.repeat is some(repeat) {
+  if @recipe.loose.last()?.repeat is some(repeat) {
     if @next_in(repeat) == id and repeat.length.checked_add(1) is some(length) {
       return @recipe.end_with(Repeat { ..repeat, length })
     }
@@ -135,7 +171,7 @@ pub fn RecipeBuilder.push(edit self, id: ChunkId) {
 
 // Returns the chunk that would continue the last run, or its repeat.
 pub fn RecipeBuilder.likely_next(self) -> ChunkId? {
-  run = try @recipe.runs.last()
+  run = try @recipe.loose.last()
   if run.repeat is some(repeat) { @next_in(repeat) } else { run.end }
 }
 
@@ -146,6 +182,6 @@ fn RecipeBuilder.next_in(self, repeat: Repeat) -> ChunkId {
 fn Recipe.end_with(edit self, repeat: Repeat) {
   claim every id: ChunkId { @uses(id) == (old self).uses(id) }
 
-  edit run = @runs.last() else panic("a repeat follows the chunks of its cycle")
+  edit run = @loose.last() else panic("a repeat follows the chunks of its cycle")
   run.repeat = repeat
 }

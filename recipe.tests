@@ -8,7 +8,7 @@ test "a recipe gives back the ids that it was given" (ids: List<u8>) {
 test "consecutive ids take one run" {
   var recipe = Recipe {}
   for id in [u32(4), 5, 6, 9, 9] { recipe.push(id) }
-  expect recipe.runs.map(run => (run.first, run.end)) == [(4, 7), (9, 10), (9, 10)]
+  expect recipe.loose.map(run => (run.first, run.end)) == [(4, 7), (9, 10), (9, 10)]
 }
 
 fn built_from(ids: [ChunkId]) -> RecipeBuilder {
@@ -26,7 +26,7 @@ test "a recipe gives back its ids, however they repeat" (stretches: List<(List<S
   var visited = List<ChunkId>()
   recipe.each_chunk(id => visited.push(id))
   expect visited == ids and recipe.is_well_formed()
-  expect recipe.runs.size + recipe.runs.count(run => run.repeat is not none) <= ids.size
+  expect recipe.loose.size + recipe.loose.count(run => run.repeat is not none) <= ids.size
 }
 
 test "a repeat that can't count any higher is followed by another" {
@@ -34,7 +34,7 @@ test "a repeat that can't count any higher is followed by another" {
   longest = Repeat { period: 1, length: u32.max_value() }
   builder.recipe.end_with(longest)
   for _ in 0..3 { builder.push(7) }
-  expect builder.recipe.runs == [
+  expect builder.recipe.loose == [
     Run { first: 7, end: 8, repeat: longest },
     Run { first: 7, end: 8, repeat: Repeat { period: 1, length: 3 } },
   ]

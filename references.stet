@@ -1,10 +1,15 @@
-// The saved files, and how many references they hold to each chunk.
+// The saved files, and how many references they hold to each chunk and each section.
 
 import ./batch { file_size, listed_size }
 import ./recipe { ChunkId, Recipe, Run, appearances }
+import ./section_table { SectionTable }
 
-pub type References { pub readonly files: Map<Text, Recipe> = Map(), counts: List<u32> = [] }
-  claim every _, recipe in @files { is_within(recipe.runs, @counts.size) }
+pub type References {
+  pub readonly files: Map<Text, Recipe> = Map(),
+  pub readonly sections: SectionTable = SectionTable(),
+  counts: List<u32> = [],
+}
+  claim every _, recipe in @files { is_within(recipe.runs(), @counts.size) }
   // Each count is exactly the number of runs in the saved files that list that chunk.
   claim every id in 0..@counts.size { @counts[id] == total_appearances(@files, id) }
 
@@ -25,7 +30,8 @@ pub fn References.add(edit self, name: Str, take recipe: Recipe) {
   claim listed_size(@files) == listed_size(old @files) + file_size(name, old recipe)
 
   @counts.grow_to(recipe.id_limit(), 0)
-  increment(edit @counts, recipe.runs)
+  increment(edit @counts, recipe.run_list())
+  @sections.add(edit recipe.sections)
   @files[name] = recipe
 }
 
@@ -41,7 +47,8 @@ pub fn References.remove(edit self, name: Str) -> Recipe? {
   }
 
   recipe = try @files.swap_remove(name)
-  decrement(edit @counts, recipe.runs)
+  decrement(edit @counts, recipe.run_list())
+  @sections.remove(recipe.sections)
   recipe
 }
 
@@ -107,10 +114,10 @@ fn References.counts_without(self, names: Set<Text>) -> List<u32> {
     invariant every id in 0..left.size {
       left[id]
         == appearances_outside(files[..at], names, id)
-          + files[at..].sum(file => appearances(file.value.runs, id))
+          + files[at..].sum(file => appearances(file.value.runs(), id))
     }
 
-    if names.has(@files.key_at(at)) { decrement(edit left, @files.value_at(at).runs) }
+    if names.has(@files.key_at(at)) { decrement(edit left, @files.value_at(at).run_list()) }
   }
 
   left
@@ -143,11 +150,11 @@ pub spec fn is_only_used_by(files: Map<Text, Recipe>, names: Set<Text>, id: Int)
 }
 
 spec fn total_appearances(files: Map<Text, Recipe>, id: Int) -> Int {
-  files.values().sum(recipe => appearances(recipe.runs, id))
+  files.values().sum(recipe => appearances(recipe.runs(), id))
 }
 
 spec fn appearances_outside(files: [MapEntry<Text, Recipe>], names: Set<Text>, id: Int) -> Int {
-  files.sum(file => if names.has(file.key) { 0 } else { appearances(file.value.runs, id) })
+  files.sum(file => if names.has(file.key) { 0 } else { appearances(file.value.runs(), id) })
 }
 
 spec fn is_within(runs: [Run], size: Int) -> Bool {

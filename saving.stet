@@ -110,7 +110,7 @@ fn Store.take_back(edit self, draft: Draft, head: Head?) {
 fn Store.check_journal_room(self, batch: Batch) {
   claim succeeds == @has_journal_room_for(batch.saved)
 
-  var size = @catalog.snapshot_size()
+  var size = @catalog.snapshot_size() + @catalog.references.sections.size_of_new(batch.saved)
   for name, recipe in batch.saved { size += file_size(name, recipe) }
   if size > @journal.max_snapshot_size() { fail Error.journal_full }
 }

@@ -69,8 +69,8 @@ spec fn follows_ids(
   after: ChunkTable,
   new_ids: [ChunkId],
 ) -> Bool {
-  now.runs.size == was.runs.size
-    and (every at, run in was.runs { is_same_run(run, before, now.runs[at], after) })
+  now.runs().size == was.runs().size
+    and (every at, run in was.runs() { is_same_run(run, before, now.runs()[at], after) })
     and (every id in 0..new_ids.size {
       if was.uses(id) { now.uses(new_ids[id]) }
     })
@@ -93,16 +93,16 @@ proof fn recipe_follows_ids(
 
   claim follows_ids(was, before, now, after, new_ids)
 
-  prove every at, run in was.runs {
-    is_same_run(run, before, now.runs[at], after)
+  prove every at, run in was.runs() {
+    is_same_run(run, before, now.runs()[at], after)
       and (every id in 0..new_ids.size {
-        if run.covers(id) { now.runs[at].covers(new_ids[id]) }
+        if run.covers(id) { now.runs()[at].covers(new_ids[id]) }
       })
       and every new: ChunkId {
-        if now.runs[at].covers(new) { after.has(new) }
+        if now.runs()[at].covers(new) { after.has(new) }
       }
   } by {
-    run_follows_ids(run, before, now.runs[at], after, new_ids)
+    run_follows_ids(run, before, now.runs()[at], after, new_ids)
   }
 }
 
