@@ -356,7 +356,7 @@ fn Store.begin_change(edit self) {
 
   @check_not_stale()
   @check_is_current()
-  @journal.layout.mend()
+  Layout.mend()
   @journal.mend()
   @journal.count_attempt()
 }
@@ -405,12 +405,17 @@ fn Store.commit(edit self, batch: Batch, may_renumber: Bool = false) {
   claim before Journal.commit { Containers.flush returned _ }
   claim before Containers.release { Journal.commit returned _ }
 
-  // An old store is upgraded before its journal lists a chunk in a form that version 2 lacks.
+  // An old store is upgraded before its journal lists anything that its version lacks.
   claim before Journal.commit {
-    Layout.upgrade returned _ or every entry in batch.placed { entry.chunk.form is :untried }
+    (any Layout.upgrade(_, version) returned _ { version >= 3 })
+      or every entry in batch.placed { entry.chunk.form is :untried }
   }
 
-  if batch.placed.any(entry => entry.chunk.form is not :untried) { @journal.layout.upgrade() }
+  claim before Journal.commit {
+    Layout.upgrade(_, 4) returned _ or every _, recipe in batch.saved { recipe.sections.is_empty() }
+  }
+
+  if batch.version() > 2 { @journal.layout.upgrade(batch.version()) }
   @containers.flush()
   freed = @catalog.change_files(batch.deleted, batch.saved)
 

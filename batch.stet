@@ -2,6 +2,7 @@
 
 import cursor { Cursor }
 import ./chunk_table { Chunk, Entry, Form, max_chunk_size }
+import ./layout { Version }
 import ./recipe { ChunkId, Recipe, Repeat, Run, Section, max_run_end }
 
 pub data Batch {
@@ -18,6 +19,12 @@ pub data Batch {
 
 pub spec fn places(placed: [Entry], id: ChunkId) -> Bool {
   any entry in placed { entry.id == id }
+}
+
+// Returns the earliest version of the format that has all that's in this batch.
+pub fn Batch.version(self) -> Version {
+  if @saved.any((_, recipe) => not recipe.sections.is_empty()) { return 4 }
+  if @placed.any(entry => entry.chunk.form is not :untried) { 3 } else { 2 }
 }
 
 // Every number is a little-endian u32. Their width is fixed so that the size of a snapshot can be

@@ -7,12 +7,15 @@ import ./device { Device, block_size, has_never_failed, sector_size }
 import ./errors { Error }
 import ./header { Place }
 
-// "artstor3", where the last byte is the format's version. A later version has to begin a header in
-// the same place with its own, or this one would take its disk for an unused one.
-const magic: u64 = 0x3372_6f74_7374_7261
+// The versions of the format that this package reads. Version 3 is version 4 with no sections in
+// its recipes, and version 2 also has no form for a chunk other than :untried.
+pub type Version = Int where 2 <= it <= 4
 
-// Version 2 is the same format, but with no form for a chunk other than :untried.
-const version_2_magic: u64 = 0x3272_6f74_7374_7261
+// "artstor4", where the last byte is the format's version. A later version has to begin a header in
+// the same place with its own, or this one would take its disk for an unused one.
+const magic = magic_of(4)
+
+fn magic_of(version: Version) -> u64 { 0x3072_6f74_7374_7261 + (u64(version) << 56) }
 
 const place = Place { first: 0, second: block_size }
 
@@ -64,28 +67,32 @@ pub fn Layout.plan(disk_size: Size, options: Options) -> Layout fails Error {
   }
 }
 
-pub fn Layout.write(self) { header.write(place, @numbers()) }
+pub fn Layout.write(self) { header.write(place, @numbers(magic)) }
 
-fn Layout.numbers(self) -> List<u64> {
+fn Layout.numbers(self, format: u64) -> List<u64> {
   sizes = [u64(@average_chunk_size), u64(@container_size), u64(@journal_size)]
-  [magic] + sizes + [u64(@container_count)]
+  [format] + sizes + [u64(@container_count)]
 }
 
-// Gives a store this version's number, if it hasn't got it. A crash may tear a copy in one block,
-// and the other block may then go bad, so each of them gets a spare first.
-pub fn Layout.upgrade(self) {
+// Gives a store this version's number, if it has an earlier one. A crash may tear a copy in one
+// block, and the other block may then go bad, so each of them gets a spare first.
+pub fn Layout.upgrade(self, version: Version) {
   claim if succeeds { has_never_failed() }
 
-  @mend()
-  if header.read(place, 1) == [magic] { return }
-  header.write(spare_place, @numbers())
+  Layout.mend()
+  if header.read(place, 1) is some([format]) and format >= magic_of(version) { return }
+  numbers = @numbers(magic_of(version))
+  header.write(spare_place, numbers)
   Device.sync()
-  header.rewrite(place, @numbers())
+  header.rewrite(place, numbers)
 }
 
-pub fn Layout.mend(self) {
-  is_only_in_spare = header.read(place, 1) is none
-  if is_only_in_spare { header.rewrite(place, @numbers()) } else { header.mend(place) }
+pub fn Layout.mend() {
+  if header.read(place, 1) is none and header.read(spare_place, 5) is some(numbers) {
+    header.rewrite(place, numbers)
+  } else {
+    header.mend(place)
+  }
 }
 
 // Returns none if the disk has no store.
@@ -96,7 +103,7 @@ pub fn Layout.read() -> Layout? {
   numbers = header.read(place, 5) else header.read(spare_place, 5)
   [format, average, container_size, journal_size, count] = try numbers else return none
   if format.le_bytes()[..7] != magic.le_bytes()[..7] { return none }
-  if format != magic and format != version_2_magic { fail Error.other_version }
+  if not magic_of(2) <= format <= magic { fail Error.other_version }
   layout = Layout.checked(average, container_size, journal_size, count) else fail Error.damaged
   room = Device.size() - containers_start(layout.journal_size)
   if layout.container_count > room / layout.container_size { fail Error.damaged }

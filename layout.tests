@@ -60,7 +60,7 @@ test "whatever numbers a layout has, it's damage or it fits on the disk" {
 fn disk_of_version_2(layout: Layout) -> SimulatedDisk {
   var disk = SimulatedDisk(45_000)
   with Device = edit disk {
-    header.write(place, [version_2_magic] + layout.numbers()[1..])
+    header.write(place, layout.numbers(magic_of(2)))
     Device.sync()
   }
 
@@ -74,12 +74,12 @@ fn wipe_block(edit disk: SimulatedDisk, block: Size) {
   }
 }
 
-test "an upgrade changes only the version, and no bad block takes it back" {
+test "an upgrade only raises the version, and no bad block takes it back" {
   layout = Layout.plan(45_000, small)
   var disk = disk_of_version_2(layout)
   with Device = edit disk {
-    expect Layout.read() == layout and header.read(place, 1) == [version_2_magic]
-    layout.upgrade()
+    expect Layout.read() == layout and header.read(place, 1) == [magic_of(2)]
+    for version in each([4, 3], [3, 4]) { layout.upgrade(version) }
   }
 
   wipe_block(edit disk, each(0, 1))
@@ -98,7 +98,7 @@ test "a layout outlasts two crashes in its upgrade, and a block that goes bad at
       if crashes == goes_bad_after { wipe_block(edit disk, block) }
       disk.fail_after(calls.get(crashes) else break)
       with Device = edit disk {
-        layout.upgrade() catch DeviceFailed(_) {}
+        layout.upgrade(3 + crashes) catch DeviceFailed(_) {}
       }
 
       disk.cut_power(:scrambles(seed))
@@ -106,7 +106,7 @@ test "a layout outlasts two crashes in its upgrade, and a block that goes bad at
 
     with Device = edit disk {
       expect Layout.read() == layout
-      layout.mend()
+      Layout.mend()
     }
 
     // Once it's mended, it can lose the other block too.

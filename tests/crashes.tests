@@ -78,6 +78,7 @@ type World {
   disk: SimulatedDisk,
   store: Store,
   model: Model,
+  was_version_2: Bool = false,
 
   // The files from before a change that was interrupted and yet happened, until the next change.
   before_interruption: Map<Text, List<u8>>? = none,
@@ -114,7 +115,7 @@ fn World.of_version_2(shape: Shape, designs: Designs) -> World {
 
   model.old_chunks = model.chunks(model.files.keys())
   store = with Device = edit disk { Store.open() }
-  World { shape, disk, store, model }
+  World { shape, disk, store, model, was_version_2: true }
 }
 
 // One container is kept empty, one is being filled, and the rest are at least half alive.
@@ -481,7 +482,7 @@ fn World.spoil_each_block(edit self, harm: Harm) {
   with Device = edit @disk {
     each_spoiled_copy(harm, spoiled => {
       with Device = take spoiled {
-        expect is_all_old or version_on_disk() == '3'
+        expect is_all_old or version_on_disk() == if @was_version_2 { '3' } else { '4' }
         expect_create_to_refuse(@model.options)
         expect has_files_or_damage(@model.files)
           or (@before_interruption is some(files) and has_files_or_damage(files))
@@ -613,7 +614,7 @@ test "a save that the device fails before its commit leaves the Store as it was"
 
 test "a store whose commit failed refuses every call" {
   var world = World()
-  world.disk.fail_after(22)
+  world.disk.fail_after(26)
   expect world.make(save(:a, 0, 0)) fails DeviceFailed {}
   world.expect_every_call_refused()
 }

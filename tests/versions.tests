@@ -28,7 +28,7 @@ test "a store of an earlier or a later version is neither opened nor written ove
   with Device = SimulatedDisk(4 << 20) {
     var store = Store.create()
     store.save("shirt", "art")
-    set_version(each('0', '4'))
+    set_version(each('0', '5'))
     expect_other_version()
     expect store.save("mug", "art") fails Error.stale
     expect store.read("shirt") fails Error.stale
@@ -40,7 +40,7 @@ test "a store of any other version is left alone, whichever block is bad" {
   with Device = disk_with(2) {
     _ = Store.create(small)
     for version in u8(0)..=255 {
-      if version is '2' | '3' { continue }
+      if version is '2'..='4' { continue }
       set_version(version)
       each_spoiled_copy(harm, spoiled => {
         with Device = take spoiled { expect_other_version() }
