@@ -26,6 +26,7 @@ import ./layout
 import ./layout { Layout }
 import ./recipe { ChunkId, Recipe, RecipeBuilder }
 import ./references { is_used }
+import ./sectioning { in_sections }
 
 pub type Error = errors.Error
 pub type Options = layout.Options

@@ -151,7 +151,7 @@ fn Store.add_file(edit self, name: Str, contents: [u8], edit draft: Draft) {
 
   var builder = RecipeBuilder()
   _ = @add_chunks(contents, 1, edit builder, edit draft)
-  draft.batch.saved[name] = builder.recipe
+  draft.batch.saved[name] = in_sections(builder.recipe, @catalog.chunks)
 }
 
 fn Store.add_pieces<E>(
@@ -185,7 +185,7 @@ fn Store.add_pieces<E>(
 
   @check_is_undisturbed(attempt)
   _ = @add_chunks(uncut, 1, edit builder, edit draft)
-  draft.batch.saved[name] = builder.recipe
+  draft.batch.saved[name] = in_sections(builder.recipe, @catalog.chunks)
 }
 
 // While the caller's code ran, another Store may have taken a draft's room for free, and written
