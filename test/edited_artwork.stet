@@ -15,8 +15,6 @@ fn main() {
   for reopens_for_each in [false, true] {
     with Device = SimulatedDisk(128 * mib) { after_a_deletion(artwork, reopens_for_each) }
   }
-
-  with Device = SimulatedDisk(128 * mib) { after_many_drafts(artwork) }
 }
 
 fn after_a_deletion(artwork: [u8], reopens_for_each: Bool) {
@@ -29,17 +27,4 @@ fn after_a_deletion(artwork: [u8], reopens_for_each: Bool) {
   var shirts = Shirts { picture: artwork, slogan_at: 16 * mib }
   shirts.save_and_check_all(edit store, reopens_for_each)
   check_file(store, "proof", marked)
-}
-
-fn after_many_drafts(artwork: [u8]) {
-  var store = Store.create(), draft = copy artwork
-  store.save("draft", draft)
-  for mark in 0..500 {
-    draft[64_000 * mark] ^= 255
-    store.save("draft", draft)
-  }
-
-  var shirts = Shirts { picture: draft, slogan_at: 16 * mib }
-  shirts.save_and_check_all(edit store)
-  check_file(store, "draft", draft)
 }

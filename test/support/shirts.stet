@@ -1,6 +1,7 @@
 // 500 shirts that differ only in a slogan, for the scripts that run at full size.
 
 import artstore { Store }
+import random
 
 pub const shirt_count = 500
 
@@ -44,4 +45,39 @@ pub fn check_file(store: Store, name: Str, contents: [u8]) {
   })
 
   if at != contents.size { panic("{name} came back short") }
+}
+
+pub fn delete_as_predicted(edit store: Store, names: [Text]) {
+  before = store.stats().stored_bytes
+  predicted = store.freed_by_deleting(names)
+  if store.delete(names) != predicted or store.stats().stored_bytes != before - predicted {
+    panic("the prediction was wrong")
+  }
+}
+
+const rows = 3600
+const row_size = 4 * 3000
+const slogan_at = 21_600_000
+
+pub fn tiled(side: Size) -> Shirts {
+  var rng = random.new(1), tile = rng.bytes(4 * side * side), picture = List<u8>()
+  for at in 3..tile.size by 4 { tile[at] = 255 }
+  for y in 0..rows {
+    picture.extend(tile.chunk(y % side, 4 * side).repeat(row_size.ceil_div(4 * side))[..row_size])
+  }
+
+  Shirts { picture, slogan_at }
+}
+
+pub fn striped() -> Shirts {
+  colors = [[u8(0xc0), 0x10, 0x20, 0xff], [0xff, 0xff, 0xff, 0xff]]
+  var picture = List<u8>()
+  for y in 0..rows { picture.extend(colors[y / 20 % 2].repeat(row_size / 4)) }
+  Shirts { picture, slogan_at }
+}
+
+pub fn store_of(take shirts: Shirts) -> Store {
+  var store = Store.create()
+  shirts.save_and_check_all(edit store)
+  store
 }
