@@ -1,7 +1,7 @@
 import artstore { Error, Options, Store }
 import ../device { Device, DeviceFailed }
 import ../simulated_disk { SimulatedDisk }
-import ./model { Model }
+import ./model { Model, mosaic }
 import ./samples { design, disk_with, drawing, files_in, noise, overhead, small }
 import ./spoiling {
   Harm, ScratchCopy, each_spoiled_copy, expect_create_to_refuse, expect_files_or_damage,
@@ -34,8 +34,9 @@ table Name | spelling: Str | repeats: Size {
 
 fn Name.spelled(self) -> Text { @spelling.repeat(@repeats) }
 
-// The last three are a solid color, whose chunks repeat, an empty file, and a drawing.
-type Artwork = Int where 0 <= it < 9
+// The last four are a solid color, whose chunks repeat, an empty file, a drawing, and a mosaic,
+// whose recipe has sections.
+type Artwork = Int where 0 <= it < 10
 data Design { artwork: Artwork, slogan: u8 }
 type Designs = List<(Name, Design)> where it.size <= 3
 type PieceSize = Int where 1 <= it <= 3000
@@ -64,6 +65,7 @@ fn Design.bytes(self) -> List<u8> {
     6 => concat([List.filled(6000, u8(255)), "NO. {@slogan}"])
     7 => []
     8 => concat([drawing(60), "NO. {@slogan}", drawing(60, first: 60)])
+    9 => mosaic("NO. {@slogan}")
     else => design(@artwork, "NO. {@slogan}", 700 + 1100 * @artwork)
   }
 }
@@ -416,6 +418,22 @@ test "a crash at any call in a rename leaves one of the names, and a bad block d
   }
 }
 
+test "a crash at any call in a change to files that share sections loses no chunk and leaks none" {
+  set_time_limit(120s)
+  change = each(save(:c, 9, 3), save(:a, 9, 3), Change.delete([:a]), Change.rename(:a, :c))
+  var calls = 0, is_interrupted = true
+  while is_interrupted {
+    for crash in [Crash.of_program, :loses_all, :scrambles(calls)] {
+      var world = World()
+      for earlier in [save(:a, 9, 1), save(:b, 9, 2)] { world.make(earlier) }
+      is_interrupted = world.crash_during(change, calls, crash)
+      world.delete_one_by_one()
+    }
+
+    calls += 1
+  }
+}
+
 // Only the program crashes at first, so the opening finds a change that's partly in the cache.
 test "a crash at any call while a store is being opened loses no chunk and leaks none" {
   set_time_limit(120s)
@@ -482,7 +500,8 @@ fn World.spoil_each_block(edit self, harm: Harm) {
   with Device = edit @disk {
     each_spoiled_copy(harm, spoiled => {
       with Device = take spoiled {
-        expect is_all_old or version_on_disk() == if @was_version_2 { '3' } else { '4' }
+        expect version_on_disk() == '4'
+          or (@was_version_2 and (is_all_old or version_on_disk() == '3'))
         expect_create_to_refuse(@model.options)
         expect has_files_or_damage(@model.files)
           or (@before_interruption is some(files) and has_files_or_damage(files))

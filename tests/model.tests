@@ -2,9 +2,10 @@
 // chunks there should be by cutting them all up again.
 
 import artstore { Options, Store, stored_size }
+import random
 import splitmix
 import xxh
-import ./samples { files_in, small }
+import ./samples { files_in, noise, small }
 
 pub data Model {
   options: Options = small,
@@ -96,4 +97,12 @@ pub fn colliding_chunks(chunk: [u8]) -> (List<u8>, List<u8>) {
       return (first, second)
     }
   }
+}
+
+// Six small chunks in a random order, which makes about a hundred runs in 10 KB.
+pub fn mosaic(slogan: Str) -> List<u8> {
+  var rng = random.new(2)
+  tiles = Model {}.cut(noise(1, 8000)).filter(chunk => chunk.size < 128)
+  picture = List.filled_by(120, _ => copy tiles[rng.below(6)]).flatten()
+  concat([picture[..picture.size / 2], slogan, picture[picture.size / 2..]])
 }
