@@ -12,7 +12,7 @@ pub module
 part repacking, saving
 
 import xxh
-import ./batch { Batch, entry_size, extra_if_compressed, file_size, listed_size, places }
+import ./batch { Batch, entry_size, extra_if_compressed, places }
 import ./catalog { Catalog, changed_file, has_changed }
 import ./chunk_table { Chunk, Entry, same_chunks_same_counts }
 import ./chunker { Chunker }
@@ -48,7 +48,7 @@ pub unique type Store {
   // However a call ends, every chunk that a file uses is stored, and no other chunk is.
   claim @is_stale or @catalog.has_just_used_chunks()
   // The journal always has room for a snapshot, and so for any deletion.
-  claim @is_stale or @has_journal_room_for(Map())
+  claim @is_stale or @fits_in_journal()
   // These only cover the methods that edit a Store, so the others have claims of their own.
   // No method hides a failure of the device.
   claim every pub method {
@@ -67,8 +67,12 @@ pub unique type Store {
     before Containers.append { Journal.count_attempt returned _ }
   }
 
+spec fn Store.fits_in_journal(self) -> Bool {
+  @catalog.encoded_size() <= @journal.max_snapshot_size()
+}
+
 spec fn Store.has_journal_room_for(self, saved: Map<Text, Recipe>) -> Bool {
-  @catalog.encoded_size() + listed_size(saved) <= @journal.max_snapshot_size()
+  @catalog.encoded_size() + @catalog.growth_by(saved) <= @journal.max_snapshot_size()
 }
 
 // It may have mended the journal's headers, but nothing else is different.
@@ -351,6 +355,8 @@ fn Store.check_not_stale(self) {
 // Only the writer may mend a header, since a reader can't know that its place is still a header's.
 fn Store.begin_change(edit self) {
   claim @is_unchanged_from(old self)
+  claim not fails Error.disk_full and not fails Error.journal_full
+  claim before Journal.count_attempt { Layout.mend returned _ and Journal.mend returned _ }
   claim if succeeds {
     not @is_stale and has_never_failed() and Journal.count_attempt returned _
   }
@@ -371,7 +377,7 @@ fn Store.check_is_current(self) {
 fn Store.commit(edit self, batch: Batch, may_renumber: Bool = false) {
   proved require @is_stale and @catalog.is_ready_for(batch.saved)
   proved require @catalog.size_after(batch.deleted, batch.saved) <= @journal.max_snapshot_size()
-  claim if succeeds { @has_journal_room_for(Map()) }
+  claim if succeeds { @fits_in_journal() }
   claim @is_stale
   claim if succeeds { @catalog.has_just_used_chunks() }
 
@@ -392,6 +398,14 @@ fn Store.commit(edit self, batch: Batch, may_renumber: Bool = false) {
         changed_file(old @catalog.references.files, name, batch.deleted, batch.saved),
         old @catalog.chunks,
       )
+    }
+  }
+
+  claim if succeeds {
+    every name: Text {
+      @catalog.references.files.has(name)
+        == (batch.saved.has(name)
+          or ((old @catalog).references.files.has(name) and not batch.deleted.has(name)))
     }
   }
 

@@ -1,5 +1,7 @@
 // The changes that one call makes, which the journal stores together or not at all.
 
+part proofs/batch
+
 import cursor { Cursor }
 import ./chunk_table { Chunk, Entry, Form, max_chunk_size }
 import ./layout { Version }
@@ -54,7 +56,11 @@ pub fn file_size(name: Str, recipe: Recipe) -> Int {
 }
 
 // The bytes that a section adds to a batch, however many of its files have it.
-pub fn section_size(section: Section) -> Int { pair_size * (pair_count(section.runs.value) - 1) }
+pub fn section_size(section: Section) -> Int {
+  claim result == listed_section_size(section)
+
+  pair_size * (pair_count(section.runs.value) - 1)
+}
 
 fn pair_count(runs: [Run]) -> Int { runs.size + runs.count(run => run.repeat is not none) }
 
@@ -65,6 +71,54 @@ pub spec fn listed_size(files: Map<Text, Recipe>) -> Int {
 
 pub spec fn listed_file_size(name: Str, recipe: Recipe) -> Int {
   8 + name.size + 8 * recipe.sections.size + size_of_runs(recipe.loose)
+}
+
+// The bytes that these files' sections add, counting each distinct one once.
+pub spec fn shared_size(files: Map<Text, Recipe>) -> Int {
+  opaque
+
+  size_of_sections(distinct_sections(files))
+}
+
+pub spec fn distinct_sections(files: Map<Text, Recipe>) -> [Section] {
+  opaque
+
+  claim result.all_distinct(section => section)
+  claim every section: Section { result.has(section) == has_section(files, section) }
+
+  without_repeats(all_sections(files.values()))
+}
+
+spec fn all_sections(recipes: [Recipe]) -> [Section] {
+  claim every section: Section {
+    result.has(section) == any recipe in recipes { recipe.sections.has(section) }
+  }
+
+  last = recipes.last() else return []
+  all_sections(recipes[..recipes.size - 1]) + last.sections
+}
+
+spec fn without_repeats(sections: [Section]) -> [Section] {
+  claim result.all_distinct(section => section)
+  claim every section: Section { result.has(section) == sections.has(section) }
+
+  last = sections.last() else return []
+  earlier = without_repeats(sections[..sections.size - 1])
+  if earlier.has(last) { earlier } else { earlier + [last] }
+}
+
+pub spec fn has_section(files: Map<Text, Recipe>, section: Section) -> Bool {
+  any _, recipe in files { recipe.sections.has(section) }
+}
+
+pub spec fn size_of_sections(sections: [Section]) -> Int { sections.sum(listed_section_size) }
+
+pub spec fn listed_section_size(section: Section) -> Int {
+  opaque
+
+  claim result >= 0
+
+  size_of_runs(section.runs.value) - 8
 }
 
 spec fn size_of_runs(runs: [Run]) -> Int {
@@ -78,6 +132,7 @@ pub fn Batch.encode(self) -> List<u8> {
         + 20 * @placed.size
         + 4 * @placed.count(entry => entry.chunk.is_compressed())
         + listed_size(@saved)
+        + shared_size(@saved)
   }
 
   var out = List<u8>()
@@ -88,13 +143,29 @@ pub fn Batch.encode(self) -> List<u8> {
   for name in @deleted { put_name(edit out, name) }
 
   out.put_le32(u32(@saved.size))
+  put_files(edit out, @saved)
+  out
+}
+
+fn put_files(edit out: List<u8>, files: Map<Text, Recipe>) {
+  claim out.size == old out.size + listed_size(files) + shared_size(files)
+
   var listed = Set<Section>()
-  for name, recipe in @saved {
-    put_name(edit out, name)
-    put_recipe(edit out, recipe, edit listed)
+  spec entries = files.entry_list()
+  for at in 0..files.size {
+    invariant every section in listed { has_section(files, section) }
+    invariant every file in entries[..at] {
+      every section in file.value.sections { listed.has(section) }
+    }
+
+    invariant unshared_size(out, listed)
+      == old out.size + entries[..at].sum(file => listed_file_size(file.key, file.value))
+
+    put_name(edit out, files.key_at(at))
+    put_recipe(edit out, files.value_at(at), edit listed)
   }
 
-  out
+  proof shared_size_is(files, listed.keys())
 }
 
 fn put_entry(edit out: List<u8>, entry: Entry) {
@@ -116,20 +187,51 @@ fn put_entry(edit out: List<u8>, entry: Entry) {
 }
 
 fn put_recipe(edit out: List<u8>, recipe: Recipe, edit listed: Set<Section>) {
+  claim every section: Section {
+    listed.has(section) == ((old listed).has(section) or recipe.sections.has(section))
+  }
+
+  claim unshared_size(out, listed)
+    == unshared_size(old out, old listed)
+      + 4
+      + 8 * recipe.sections.size
+      + size_of_runs(recipe.loose)
+
   count_at = out.size
   out.put_le32(0)
-  for section in recipe.sections { put_section(edit out, section, edit listed) }
+  for at, section in recipe.sections {
+    invariant every other: Section {
+      listed.has(other) == ((old listed).has(other) or recipe.sections[..at].has(other))
+    }
+
+    invariant unshared_size(out, listed) == unshared_size(old out, old listed) + 4 + 8 * at
+
+    put_section(edit out, section, edit listed)
+  }
+
   put_runs(edit out, recipe.loose, is_section: false)
   out.store_le32(count_at, u32((out.size - count_at - 4) / pair_size))
 }
 
 fn put_section(edit out: List<u8>, section: Section, edit listed: Set<Section>) {
+  claim every other: Section {
+    listed.has(other) == ((old listed).has(other) or other == section)
+  }
+
+  claim unshared_size(out, listed) == unshared_size(old out, old listed) + 8
+
   if listed.position(section) is some(position) { return put_pair(edit out, u32(position), 0) }
   put_runs(edit out, section.runs.value, is_section: true)
   listed.add(section)
 }
 
+spec fn unshared_size(out: [u8], listed: Set<Section>) -> Int {
+  out.size - size_of_sections(listed.keys())
+}
+
 fn put_runs(edit out: List<u8>, runs: [Run], is_section: Bool) {
+  claim out.size == old out.size + size_of_runs(runs)
+
   for at, run in runs {
     ends_section = is_section and at == runs.size - 1
     put_pair(edit out, run.first, if ends_section { run.end + end_of_section } else { run.end })

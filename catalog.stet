@@ -3,12 +3,13 @@
 part proofs/catalog
 
 import ./batch {
-  Batch, empty_size, entry_size, extra_if_compressed, file_size, listed_file_size, listed_size,
-  places,
+  Batch, empty_size, entry_size, extra_if_compressed, file_size, has_section, listed_file_size,
+  listed_size, places,
 }
 import ./chunk_table { Chunk, ChunkTable, Entry, stored_size_by_ids }
-import ./recipe { ChunkId, Recipe, Run, id_count }
+import ./recipe { ChunkId, Recipe, Run, Section, id_count }
 import ./references { References, are_renumbered, is_only_used_by, is_used }
+import ./section_table { grows_by_new_sections, renumbering_keeps_size, size_is_shared_size }
 
 pub type Catalog {
   // While a save is under way, this also has its new chunks, which nothing refers to yet.
@@ -23,12 +24,21 @@ pub type Catalog {
 
 // The bytes that a snapshot takes.
 pub spec fn Catalog.encoded_size(self) -> Int {
-  12 + 20 * @chunks.count + 4 * @chunks.compressed_count + listed_size(@references.files)
+  12
+    + 20 * @chunks.count
+    + 4 * @chunks.compressed_count
+    + listed_size(@references.files)
+    + @references.sections.size
 }
 
 // The most that it takes once these files have been deleted, and those saved.
 pub spec fn Catalog.size_after(self, deleted: Set<Text>, saved: Map<Text, Recipe>) -> Int {
-  @encoded_size() - listed_size_of(@references.files, deleted.keys()) + listed_size(saved)
+  @encoded_size() - listed_size_of(@references.files, deleted.keys()) + @growth_by(saved)
+}
+
+// The bytes that these files would add to it.
+pub spec fn Catalog.growth_by(self, saved: Map<Text, Recipe>) -> Int {
+  listed_size(saved) + @references.sections.growth_by(saved)
 }
 
 spec fn listed_size_of(files: Map<Text, Recipe>, names: [Text]) -> Int {
@@ -130,6 +140,7 @@ pub fn Catalog.change_files(
   // A new version may share chunks with the one it replaces, so none is freed until it's in.
   released = @remove_files(deleted)
   @add_files(saved)
+  proof grows_by_new_sections(old @references.sections, @references.sections, saved)
   free_unreferenced(edit @chunks, @references, released)
 }
 
@@ -163,6 +174,7 @@ pub spec fn changed_file(
 // Returns the chunks that have lost a reference.
 fn Catalog.remove_files(edit self, names: Set<Text>) -> List<Run> {
   claim identical(@chunks, old @chunks)
+  claim if names.is_empty() { identical(self, old self) }
   claim every name: Text {
     @references.files.get(name)
       == if names.has(name) { none } else { (old @references.files).get(name) }
@@ -204,6 +216,7 @@ fn Catalog.remove_files(edit self, names: Set<Text>) -> List<Run> {
 
 fn Catalog.add_files(edit self, files: Map<Text, Recipe>) {
   claim identical(@chunks, old @chunks)
+  claim if files.is_empty() { identical(self, old self) }
   claim every name: Text {
     @references.files.get(name)
       == if files.has(name) { files.get(name) } else { (old @references.files).get(name) }
@@ -265,6 +278,11 @@ pub fn Catalog.move(edit self, entry: Entry) {
     @chunks.has_same_stored_sizes(old @chunks)
   }
 
+  claim every id: ChunkId {
+    @chunks.stored_size_of(id)
+      == if id == entry.id { entry.chunk.stored_size() } else { (old @chunks).stored_size_of(id) }
+  }
+
   // The snapshot only grows if the chunk has been compressed.
   claim @encoded_size()
     <= (old self).encoded_size()
@@ -292,6 +310,7 @@ pub fn Catalog.renumber(edit self) {
   new_ids = @chunks.close_gaps()
   @references = @references.renumbered(new_ids)
   proof renumbering_keeps_files(before, self, new_ids)
+  proof renumbering_keeps_sections(before, self, new_ids)
 }
 
 // The file is the same chunks that this recipe is in another table, whatever their ids are now. If
@@ -342,6 +361,7 @@ pub fn Catalog.content_size(self, recipe: Recipe) -> Int {
 pub fn Catalog.snapshot(self) -> Batch {
   claim if result.encode() returns bytes { bytes.size == @encoded_size() }
 
+  proof size_is_shared_size(@references.sections, @references.files)
   Batch { placed: @chunks.entries(), saved: @references.files }
 }
 
@@ -350,6 +370,15 @@ pub fn Catalog.snapshot_size(self) -> Int {
 
   entries_size = @chunks.count * entry_size + @chunks.compressed_count * extra_if_compressed
   empty_size + entries_size + @files_size + @references.sections.size
+}
+
+// Returns how much larger these files would make a snapshot.
+pub fn Catalog.size_of_adding(self, saved: Map<Text, Recipe>) -> Int {
+  claim result == @growth_by(saved)
+
+  var size = 0
+  for name, recipe in saved { size += file_size(name, recipe) }
+  size + @references.sections.size_of_new(saved)
 }
 
 // Applies a batch from the journal. Returns false if it doesn't follow from the ones before it, and

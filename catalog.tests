@@ -1,5 +1,5 @@
 import ./chunk_table { Entry }
-import ./recipe { Repeat, Run, Section }
+import ./recipe { Repeat, Run }
 
 // Chunk 0 has 1 byte, chunk 1 has 10, and so on, so a total shows which were counted.
 fn entry(id: ChunkId) -> Entry {

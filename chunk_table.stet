@@ -136,6 +136,7 @@ pub fn ChunkTable.remove(edit self, id: ChunkId) -> Chunk? {
 // Gives the chunks the lowest ids, in the same order. Returns each one's new id, by its old one.
 pub fn ChunkTable.close_gaps(edit self) -> List<ChunkId> {
   claim (old self).becomes(self, result) and @gaps() == 0
+  claim (old self).are_kept_apart_by(result)
 
   var new_ids = List<ChunkId>(), kept = List<Chunk>()
   for at, chunk in @slots {
@@ -145,6 +146,10 @@ pub fn ChunkTable.close_gaps(edit self) -> List<ChunkId> {
         kept.get(new_ids[id]) == @slots[id]
           and new_ids[id] + 1 == if id + 1 < at { Int(new_ids[id + 1]) } else { kept.size }
       }
+    }
+
+    invariant every later in 0..at {
+      every id in 0..later { @slots[id].size == 0 or new_ids[id] < new_ids[later] }
     }
 
     new_ids.push(u32(kept.size))
@@ -168,6 +173,13 @@ pub spec fn ChunkTable.becomes(self, other: ChunkTable, new_ids: [ChunkId]) -> B
         any id in 0..new_ids.size { @size_of(id) > 0 and new_ids[id] == new }
       }
     }
+}
+
+// No two chunks get the same new id.
+pub spec fn ChunkTable.are_kept_apart_by(self, new_ids: [ChunkId]) -> Bool {
+  every later in 0..new_ids.size {
+    every id in 0..later { @size_of(id) == 0 or new_ids[id] < new_ids[later] }
+  }
 }
 
 // Visits the stored chunks in the order of their ids.

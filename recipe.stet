@@ -29,9 +29,9 @@ pub data Section { runs: Frozen<List<Run>> } where runs.size > 0
 // A file's runs are those of its sections, and then its loose ones.
 pub data Recipe { sections: List<Section> = [], loose: List<Run> = [] }
 
-pub spec fn Recipe.runs(self) -> [Run] {
-  @sections.flat_map(section => section.runs.value) + @loose
-}
+pub spec fn Recipe.runs(self) -> [Run] { runs_of(@sections) + @loose }
+
+spec fn runs_of(sections: [Section]) -> [Run] { sections.flat_map(section => section.runs.value) }
 
 pub fn Recipe.run_list(self) -> List<Run> {
   claim result == @runs()
@@ -87,7 +87,7 @@ pub fn Recipe.is_well_formed(self) -> Bool {
 
 // The new ids have to keep each run's chunks together.
 pub fn Recipe.renumbered(self, new_ids: [ChunkId]) -> Recipe {
-  claim @becomes(result, new_ids)
+  claim @becomes(result, new_ids) by { sections_become(@sections, result.sections, new_ids) }
 
   Recipe {
     sections: @sections.map(section => section.renumbered(new_ids)),
@@ -96,17 +96,42 @@ pub fn Recipe.renumbered(self, new_ids: [ChunkId]) -> Recipe {
 }
 
 fn Section.renumbered(self, new_ids: [ChunkId]) -> Section {
+  claim @becomes(result, new_ids)
+
   Section { runs: Frozen.of(renumbered_runs(@runs.value, new_ids)) }
 }
 
 fn renumbered_runs(runs: [Run], new_ids: [ChunkId]) -> List<Run> {
+  claim runs_become(runs, result, new_ids)
+
   runs.map(run => run.moved_to(new_ids[run.first]))
 }
 
-// Each run starts at its new id, and is otherwise the same.
 pub spec fn Recipe.becomes(self, other: Recipe, new_ids: [ChunkId]) -> Bool {
-  other.runs().size == @runs().size and every at, run in @runs() {
-    new_ids.get(run.first) == other.runs()[at].first and run.has_shape_of(other.runs()[at])
+  runs_become(@runs(), other.runs(), new_ids)
+    and runs_become(@loose, other.loose, new_ids)
+    and other.sections.size == @sections.size
+    and every at, section in @sections { section.becomes(other.sections[at], new_ids) }
+}
+
+pub spec fn Section.becomes(self, other: Section, new_ids: [ChunkId]) -> Bool {
+  runs_become(@runs.value, other.runs.value, new_ids)
+}
+
+// Each run starts at its new id, and is otherwise the same.
+spec fn runs_become(before: [Run], after: [Run], new_ids: [ChunkId]) -> Bool {
+  after.size == before.size and every at, run in before {
+    new_ids.get(run.first) == after[at].first and run.has_shape_of(after[at])
+  }
+}
+
+proof fn sections_become(before: [Section], after: [Section], new_ids: [ChunkId]) {
+  require after.size == before.size
+    and every at, section in before { section.becomes(after[at], new_ids) }
+  claim runs_become(runs_of(before), runs_of(after), new_ids)
+
+  if before.size > 0 {
+    sections_become(before[..before.size - 1], after[..after.size - 1], new_ids)
   }
 }
 

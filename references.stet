@@ -1,7 +1,7 @@
 // The saved files, and how many references they hold to each chunk and each section.
 
-import ./batch { file_size, listed_size }
-import ./recipe { ChunkId, Recipe, Run, appearances }
+import ./batch { file_size, listed_size, same_shapes_same_size }
+import ./recipe { ChunkId, Recipe, Run, Section, appearances }
 import ./section_table { SectionTable }
 
 pub type References {
@@ -12,6 +12,11 @@ pub type References {
   claim every _, recipe in @files { is_within(recipe.runs(), @counts.size) }
   // Each count is exactly the number of runs in the saved files that list that chunk.
   claim every id in 0..@counts.size { @counts[id] == total_appearances(@files, id) }
+  // A section is counted each time that a file has it, so it stays just as long as one does.
+  claim every section: Section {
+    @sections.uses_of(section) == @files.values().sum(recipe => recipe.sections.count_of(section))
+  }
+  claim @sections.is_of(@files)
 
 pub fn References.new() -> References {
   claim result.files.size == 0
@@ -31,7 +36,7 @@ pub fn References.add(edit self, name: Str, take recipe: Recipe) {
 
   @counts.grow_to(recipe.id_limit(), 0)
   increment(edit @counts, recipe.run_list())
-  @sections.add(edit recipe.sections)
+  recipe.sections = @sections.add(recipe.sections)
   @files[name] = recipe
 }
 
@@ -57,7 +62,12 @@ pub fn References.renumbered(self, new_ids: [ChunkId]) -> References {
   claim listed_size(result.files) == listed_size(@files)
 
   var renumbered = References()
-  for name, recipe in @files { renumbered.add(name, recipe.renumbered(new_ids)) }
+  for name, recipe in @files {
+    moved = recipe.renumbered(new_ids)
+    proof same_shapes_same_size(recipe.loose, moved.loose)
+    renumbered.add(name, moved)
+  }
+
   renumbered
 }
 

@@ -28,7 +28,7 @@ fn Store.try_old_chunks(edit self) -> Set<u32> {
   @is_stale = true
   var worthwhile = Set<u32>(), placed = List<Entry>(), room = @journal_room()
   for entry in @catalog.chunks.entries_where(chunk => chunk.form is :untried) {
-    invariant @has_journal_room_for(Map())
+    invariant @fits_in_journal()
     invariant @catalog.has_just_used_chunks() and @catalog.has_same_contents(old @catalog)
 
     if room < extra_if_compressed { break }
@@ -83,7 +83,7 @@ fn Store.repack(edit self, wasteful: Set<u32>, compresses: Bool = false) {
   @containers.close(wasteful)
   live = @catalog.chunks.entries_where(chunk => wasteful.has(chunk.container))
   for _, entries in live.group_by(entry => entry.chunk.container) {
-    invariant @has_journal_room_for(Map())
+    invariant @fits_in_journal()
     invariant @is_stale and @catalog.has_just_used_chunks()
     invariant @catalog.is_repacked_from(old @catalog, compresses)
 
@@ -91,13 +91,14 @@ fn Store.repack(edit self, wasteful: Set<u32>, compresses: Bool = false) {
     prove every entry in entries { (old @catalog).chunks.get(entry.id) == some(entry.chunk) }
     var placed = List<Entry>()
     for entry in entries {
-      invariant @has_journal_room_for(Map())
+      invariant @fits_in_journal()
       invariant @catalog.has_just_used_chunks()
       invariant @catalog.is_repacked_from(old @catalog, compresses)
 
       may_compress = compresses and @journal_room() >= extra_if_compressed
       moved = Entry { id: entry.id, chunk: @containers.relocate(entry.chunk, may_compress) }
       prove may_compress or moved.chunk.stored_size() >= @catalog.chunks.stored_size_of(entry.id)
+      prove moved.chunk.stored_size() <= (old @catalog).chunks.stored_size_of(entry.id)
       @catalog.move(moved)
       placed.push(moved)
     }

@@ -71,6 +71,8 @@ fn Store.save_batch<E>(edit self, fill: fn(edit Store, edit Draft) fails E) {
   } catch e {
     @take_back(draft, head)
     proof same_chunks_same_counts(before, @catalog.chunks)
+    prove identical(@catalog.references, old @catalog.references)
+    prove @fits_in_journal()
     @is_stale = false
     fail e
   }
@@ -81,7 +83,12 @@ fn Store.save_batch<E>(edit self, fill: fn(edit Store, edit Draft) fails E) {
     if @catalog.references.files.has(name) { draft.batch.deleted.add(name) }
   }
 
+  prove identical(@catalog.references, old @catalog.references)
   @commit(draft.batch, may_renumber: true)
+  prove every name: Text {
+    not (old @catalog).references.files.has(name) or @catalog.references.files.has(name)
+  }
+
   @is_stale = false
   @repack_mostly_dead()
 }
@@ -110,9 +117,7 @@ fn Store.take_back(edit self, draft: Draft, head: Head?) {
 fn Store.check_journal_room(self, batch: Batch) {
   claim succeeds == @has_journal_room_for(batch.saved)
 
-  var size = @catalog.snapshot_size() + @catalog.references.sections.size_of_new(batch.saved)
-  for name, recipe in batch.saved { size += file_size(name, recipe) }
-  if size > @journal.max_snapshot_size() { fail Error.journal_full }
+  if @catalog.size_of_adding(batch.saved) > @journal_room() { fail Error.journal_full }
 }
 
 fn Store.add_files(edit self, files: Map<Text, List<u8>>, edit draft: Draft) {

@@ -1,7 +1,13 @@
 // The distinct sections of the saved files' recipes, which memory and a snapshot each hold once.
 
-import ./batch { section_size }
-import ./recipe { Recipe, Section }
+part proofs/section_table
+
+import ./batch {
+  distinct_sections, has_section, section_size, shared_size, fewer_sections_take_less,
+  listed_section_size, same_sections_same_size, same_shapes_same_size, shared_size_is,
+  size_of_sections,
+}
+import ./recipe { ChunkId, Recipe, Section }
 
 pub type SectionTable {
   // How often the files have each section.
@@ -10,26 +16,70 @@ pub type SectionTable {
   // The bytes that they add to a snapshot.
   pub readonly size: Int = 0,
 }
+  claim every _, count in @uses { count > 0 }
+  claim @size == size_of_sections(@uses.keys())
+
+pub spec fn SectionTable.uses_of(self, section: Section) -> Int { @uses.get(section) else 0 }
+
+pub spec fn SectionTable.sections(self) -> [Section] { @uses.keys() }
 
 pub fn SectionTable.new() -> SectionTable { SectionTable {} }
 
-// Counts a use of each section, and has it share the memory of any that's equal to it.
-pub fn SectionTable.add(edit self, edit sections: [Section]) {
-  for edit section in sections { section = @add_one(section) }
+// Counts a use of each section, and returns equal ones that share the table's memory.
+pub fn SectionTable.add(edit self, sections: [Section]) -> List<Section> {
+  claim result == sections
+  claim every section: Section {
+    @uses_of(section) == (old self).uses_of(section) + sections.count_of(section)
+  }
+
+  var kept = List<Section>()
+  for at, section in sections {
+    invariant kept == sections[..at]
+    invariant every other: Section {
+      @uses_of(other) == (old self).uses_of(other) + sections[..at].count_of(other)
+    }
+
+    kept.push(@add_one(section))
+  }
+
+  kept
 }
 
 fn SectionTable.add_one(edit self, section: Section) -> Section {
-  at = @uses.position_or_insert(section, 0)
-  if @uses.value_at(at) == 0 { @size += section_size(section) }
-  @uses.value_at(at) += 1
-  @uses.key_at(at)
+  claim result == section
+  claim every other: Section {
+    @uses_of(other) == (old self).uses_of(other) + Int(other == section)
+  }
+
+  if @uses.position(section) is some(at) {
+    @uses.value_at(at) += 1
+    return @uses.key_at(at)
+  }
+
+  @uses[section] = 1
+  @size += section_size(section)
+  section
 }
 
 pub fn SectionTable.remove(edit self, sections: [Section]) {
-  for section in sections { @remove_one(section) }
+  claim every section: Section {
+    @uses_of(section) == (old self).uses_of(section) - sections.count_of(section)
+  }
+
+  for at, section in sections {
+    invariant every other: Section {
+      @uses_of(other) == (old self).uses_of(other) - sections[..at].count_of(other)
+    }
+
+    @remove_one(section)
+  }
 }
 
 fn SectionTable.remove_one(edit self, section: Section) {
+  claim every other: Section {
+    @uses_of(other) == (old self).uses_of(other) - Int(other == section)
+  }
+
   edit uses = @uses.get(section) else panic("a file's sections were counted when it was added")
   uses -= 1
   if uses > 0 { return }
@@ -39,7 +89,45 @@ fn SectionTable.remove_one(edit self, section: Section) {
 
 // Returns how much these files' sections would add to `size`.
 pub fn SectionTable.size_of_new(self, files: Map<Text, Recipe>) -> Int {
-  var distinct = Set<Section>()
-  for _, recipe in files { distinct.extend(recipe.sections) }
-  distinct.keys().filter(section => not @uses.has(section)).sum(section_size)
+  claim result == @growth_by(files)
+
+  var new = Set<Section>()
+  for _, recipe in files {
+    invariant every section in new { has_section(files, section) and not @uses.has(section) }
+    invariant every other, done in files {
+      _rest.has(other) or every section in done.sections { new.has(section) or @uses.has(section) }
+    }
+
+    new.extend(recipe.sections.filter(section => not @uses.has(section)))
+  }
+
+  proof same_sections_same_size(new.keys(), @new_in(files))
+  new.keys().sum(section_size)
+}
+
+pub spec fn SectionTable.growth_by(self, files: Map<Text, Recipe>) -> Int {
+  opaque
+
+  claim result >= 0
+  claim if every _, recipe in files {
+    every section in recipe.sections { @uses_of(section) > 0 }
+  } {
+    result == 0
+  }
+
+  size_of_sections(@new_in(files))
+}
+
+spec fn SectionTable.new_in(self, files: Map<Text, Recipe>) -> [Section] {
+  claim result.all_distinct(section => section)
+  claim every section: Section {
+    result.has(section) == (has_section(files, section) and not @uses.has(section))
+  }
+
+  distinct_sections(files).filter(section => not @uses.has(section))
+}
+
+// It has these files' sections, and no others.
+pub spec fn SectionTable.is_of(self, files: Map<Text, Recipe>) -> Bool {
+  every section: Section { (@uses_of(section) > 0) == has_section(files, section) }
 }

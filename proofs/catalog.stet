@@ -142,3 +142,90 @@ proof fn counts_up(ids: [ChunkId], first: Int, end: Int) {
 
   if first + 1 < end { counts_up(ids, first, end - 1) }
 }
+
+proof fn renumbering_keeps_sections(before: Catalog, after: Catalog, new_ids: [ChunkId]) {
+  require before.has_just_used_chunks() and before.chunks.are_kept_apart_by(new_ids)
+  require are_renumbered(before.references.files, after.references.files, new_ids)
+  claim after.references.sections.size == before.references.sections.size
+
+  prove every section in before.references.sections.sections() {
+    every run in section.runs.value { before.chunks.has(run.first) }
+  }
+
+  sections_follow_ids(before.references.files, after.references.files, new_ids)
+  spec old_sections = before.references.sections.sections()
+  spec new_sections = after.references.sections.sections()
+  prove every section: Section {
+    old_sections.has(section) == has_section(before.references.files, section)
+  }
+
+  prove every section: Section {
+    new_sections.has(section) == has_section(after.references.files, section)
+  }
+
+  prove every was in old_sections {
+    any now in new_sections { was.becomes(now, new_ids) }
+  } by {
+    prove has_section(before.references.files, was)
+  }
+
+  prove every now in new_sections {
+    any was in old_sections { was.becomes(now, new_ids) }
+  } by {
+    prove has_section(after.references.files, now)
+  }
+
+  prove every a in old_sections {
+    every b in old_sections {
+      every now in new_sections {
+        if a.becomes(now, new_ids) and b.becomes(now, new_ids) { a == b }
+      }
+    }
+  } by {
+    sections_stay_apart(a, b, now, before.chunks, new_ids)
+  }
+
+  renumbering_keeps_size(before.references.sections, after.references.sections, new_ids)
+}
+
+proof fn sections_follow_ids(
+  before: Map<Text, Recipe>,
+  after: Map<Text, Recipe>,
+  new_ids: [ChunkId],
+) {
+  require are_renumbered(before, after, new_ids)
+  claim every was: Section {
+    if has_section(before, was) {
+      any now: Section { has_section(after, now) and was.becomes(now, new_ids) }
+    }
+  }
+
+  claim every now: Section {
+    if has_section(after, now) {
+      any was: Section { has_section(before, was) and was.becomes(now, new_ids) }
+    }
+  }
+
+  prove every name, recipe in before {
+    after.get(name) is some(other)
+      and recipe.becomes(other, new_ids)
+      and every at, was in recipe.sections {
+        has_section(after, other.sections[at]) and was.becomes(other.sections[at], new_ids)
+      }
+  }
+}
+
+proof fn sections_stay_apart(
+  a: Section,
+  b: Section,
+  now: Section,
+  chunks: ChunkTable,
+  new_ids: [ChunkId],
+) {
+  require chunks.are_kept_apart_by(new_ids) and a.becomes(now, new_ids) and b.becomes(now, new_ids)
+  require every run in a.runs.value { chunks.has(run.first) }
+  require every run in b.runs.value { chunks.has(run.first) }
+  claim a == b
+
+  prove every at, run in a.runs.value { run == b.runs.value[at] }
+}

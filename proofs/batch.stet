@@ -1,0 +1,58 @@
+// Lemmas about the room that shared sections take.
+
+part of batch
+
+// A list that has just the files' sections, once each, takes what they share.
+pub proof fn shared_size_is(files: Map<Text, Recipe>, sections: [Section]) {
+  require sections.all_distinct(section => section)
+  require every section: Section { sections.has(section) == has_section(files, section) }
+  claim shared_size(files) == size_of_sections(sections)
+
+  same_sections_same_size(distinct_sections(files), sections)
+}
+
+pub proof fn same_sections_same_size(these: [Section], those: [Section]) {
+  require these.all_distinct(section => section) and those.all_distinct(section => section)
+  require every section: Section { these.has(section) == those.has(section) }
+  claim size_of_sections(these) == size_of_sections(those)
+
+  fewer_sections_take_less(these, those, (a, b) => a == b)
+  fewer_sections_take_less(those, these, (a, b) => a == b)
+}
+
+// Each of the first sections has a partner of its own among the others, of the same size.
+pub proof fn fewer_sections_take_less(
+  fewer: [Section],
+  more: [Section],
+  are_partners: fn(Section, Section) -> Bool,
+) {
+  require fewer.all_distinct(section => section)
+  require every a in fewer {
+    any b in more {
+      are_partners(a, b) and listed_section_size(a) == listed_section_size(b)
+    }
+  }
+
+  require every a in fewer {
+    every other in fewer {
+      every b in more {
+        a == other or not are_partners(a, b) or not are_partners(other, b)
+      }
+    }
+  }
+
+  claim size_of_sections(fewer) <= size_of_sections(more)
+
+  if fewer.last() is some(last)
+      and more.find_where(b => {
+        are_partners(last, b) and listed_section_size(last) == listed_section_size(b)
+      }) is some(at) {
+    sum_without(more, at, listed_section_size)
+    fewer_sections_take_less(fewer[..fewer.size - 1], more.without(at), are_partners)
+  }
+}
+
+pub proof fn same_shapes_same_size(a: [Run], b: [Run]) {
+  require a.size == b.size and every at, run in a { run.has_shape_of(b[at]) }
+  claim size_of_runs(a) == size_of_runs(b)
+}
