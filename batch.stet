@@ -200,10 +200,6 @@ fn put_recipe(edit out: List<u8>, recipe: Recipe, edit listed: Set<Section>) {
   count_at = out.size
   out.put_le32(0)
   for at, section in recipe.sections {
-    invariant every other: Section {
-      listed.has(other) == ((old listed).has(other) or recipe.sections[..at].has(other))
-    }
-
     invariant unshared_size(out, listed) == unshared_size(old out, old listed) + 4 + 8 * at
 
     put_section(edit out, section, edit listed)

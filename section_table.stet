@@ -33,15 +33,7 @@ pub fn SectionTable.add(edit self, sections: [Section]) -> List<Section> {
   }
 
   var kept = List<Section>()
-  for at, section in sections {
-    invariant kept == sections[..at]
-    invariant every other: Section {
-      @uses_of(other) == (old self).uses_of(other) + sections[..at].count_of(other)
-    }
-
-    kept.push(@add_one(section))
-  }
-
+  for section in sections { kept.push(@add_one(section)) }
   kept
 }
 
@@ -66,13 +58,7 @@ pub fn SectionTable.remove(edit self, sections: [Section]) {
     @uses_of(section) == (old self).uses_of(section) - sections.count_of(section)
   }
 
-  for at, section in sections {
-    invariant every other: Section {
-      @uses_of(other) == (old self).uses_of(other) - sections[..at].count_of(other)
-    }
-
-    @remove_one(section)
-  }
+  for section in sections { @remove_one(section) }
 }
 
 fn SectionTable.remove_one(edit self, section: Section) {

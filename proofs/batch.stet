@@ -47,7 +47,6 @@ pub proof fn fewer_sections_take_less(
       and more.find_where(b => {
         are_partners(last, b) and listed_section_size(last) == listed_section_size(b)
       }) is some(at) {
-    sum_without(more, at, listed_section_size)
     fewer_sections_take_less(fewer[..fewer.size - 1], more.without(at), are_partners)
   }
 }

@@ -226,6 +226,4 @@ proof fn sections_stay_apart(
   require every run in a.runs.value { chunks.has(run.first) }
   require every run in b.runs.value { chunks.has(run.first) }
   claim a == b
-
-  prove every at, run in a.runs.value { run == b.runs.value[at] }
 }
