@@ -15,6 +15,7 @@ None.
 5. The saving that's predicted for a deletion is the stored size of the chunks that only those files
    use. It's what the deletion then frees, and `stored_bytes` falls by that much.
 6. I can always delete a file, however full the disk or the journal is, and even if it's damaged.
+   That never harms another file, however alike the two are.
 7. One bad block, an aligned 4 KiB, never silently takes back a change whose call returned. `open`
    shows them all or fails with `:damaged`, which a crash alone never causes. An interrupted change
    that `open` has shown is as safe from the next change on.
@@ -24,8 +25,8 @@ None.
    as in version 2, on the disk and in the journal.
 10. No call panics, hangs or takes unbounded memory over a chunk's damaged bytes, and neither
     repacking nor `compact` makes them pass for whole.
-11. A store of version 2 opens with all its files, however full it is, and every call works on it.
-    It becomes version 3 before it holds anything that version 2's package would misread.
+11. A store of version 2 or 3 opens with all its files, however full it is, and every call works on
+    it. Its version is raised before it holds anything that an older package would misread.
 12. Only `compact` changes a chunk's stored size, and it never fails with `:disk_full` or
     `:journal_full`. If it's interrupted, the next one finishes the job.
 13. A rename never loses a file, overwrites one, or changes what one holds. It never fails with
@@ -35,14 +36,15 @@ None.
     whatever the one writer is doing. `open` fails with `:stale`, or shows the store as some change
     left it, with every change that had returned before it began.
 16. However a save fails, repeating it doesn't make memory grow without limit.
+17. Hundreds of designs that differ in a slogan fit in the default journal, whatever their pattern,
+    and whatever was saved or deleted before them. README.md says which files take more.
 
 ## Other rules
 - A batch is all that one call changes, so there's no `flush` to forget.
 - A new chunk is stored compressed if LZ4 makes it smaller, even by a byte. It then takes 24 bytes of
   the journal's list, where any other takes 20.
-- A new store is version 3. An old one stays version 2 until a save commits a new chunk, or `compact`
-  has tried an old one. Opening, reading, renaming, deleting and a refused save leave its version
-  alone.
+- A new store is version 4. An old one is only raised as far as a save or a `compact` needs. Opening,
+  reading, renaming, deleting and a refused save leave its version alone.
 - `compact` compresses old chunks until the journal's list is full, so a save may then fail with
   `:journal_full`. Once deletions have made room, the next `compact` carries on. A chunk that it has
   found not to compress isn't tried again.

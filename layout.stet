@@ -43,7 +43,8 @@ pub data Options {
 
   // The default is 1/32 of the disk. Half of it has to hold 20 bytes for each chunk, or 24 if it's
   // compressed, and for each file its name, 8 bytes, and 8 more for each run of chunks that were
-  // stored together and for each stretch that repeats. Flat artwork wants a quarter of the disk.
+  // stored together and for each stretch that repeats. Similar files share most of a long list of
+  // runs. Flat artwork wants a quarter of the disk.
   journal_size: JournalSize? = none,
 } where container_size >= 16 * average_chunk_size
 
