@@ -111,3 +111,15 @@ test "a record's header that has lost a copy is mended by the next change" {
   for record in 0..11 { Device.flip_bit(8192 + 1024 * record) }
   expect files_in(Store.open()) == shirts(11)
 }
+
+// These saves reach the journal's third generation, which reuses the first one's half. Losing a
+// copy of its newest or its oldest header makes the Store go through all the places that it has
+// listed.
+test "mending only touches the headers of the current generation" {
+  var store = Store.create(), files = shirts(120)
+  for name, slogan in files { store.save(name, slogan) }
+  spoil(each(14, 18), :zeros)
+  files["next"] = "NEXT".bytes
+  store.save("next", "NEXT")
+  expect files_in(Store.open()) == files
+}

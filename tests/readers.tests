@@ -5,7 +5,7 @@ import artstore { Error, Options, Store }
 import random
 import ../device { Device }
 import ../simulated_disk { SimulatedDisk }
-import ./samples { disk_with, files_in, noise, save_the_ten, shirts, small }
+import ./samples { disk_with, files_in, noise, overhead, save_the_ten, shirts, small }
 import ./version_2 { OldStore }
 
 // Acts as a copy of the disk around it, and remembers all that each sector has held. Time is
@@ -182,23 +182,38 @@ test "whatever the writer does between a reader's calls, the reader sees a recen
 }
 
 // It takes one leap to reuse the file's room, and another in the middle of the check for changes.
+fn expect_a_read_to_outlast_two_leaps(second_leaps: [Int]) {
+  history = History.of([:delete(:a), :save(:b, 100), :delete(:b)])
+  reader = Store.open()
+  reused = history.states[2].time
+  for first in 0..24 {
+    for second in first + 1..24 {
+      for leap in second_leaps {
+        leaps = Map.of_pairs([(first, reused), (second, leap)])
+        var playback = Playback { recording: history.recording, now: 0, leaps }
+        with Device = edit playback { expect_contents_or_stale(reader, "a", "art") }
+        expect playback.calls <= 24  // Otherwise some call had no leap before it.
+      }
+    }
+  }
+}
+
 test "a read isn't fooled by a writer that takes the journal round between any two of its calls" {
   set_time_limit(120s)
   with Device = disk_with(4) {
     var writer = Store.create(small)
     for _ in 0..each(1..=4) { writer.save("a", "art") }
-    history = History.of([:delete(:a), :save(:b, 100), :delete(:b)])
-    reader = Store.open()
-    reused = history.states[2].time
-    for first in 0..16 {
-      for second in first + 1..24 {
-        for leap in 1..100 by 7 {
-          leaps = Map.of_pairs([(first, reused), (second, leap)])
-          with Device = Playback { recording: history.recording, now: 0, leaps } {
-            expect_contents_or_stale(reader, "a", "art")
-          }
-        }
-      }
-    }
+    expect_a_read_to_outlast_two_leaps(List.filled_by(15, n => 1 + 7 * n))
+  }
+}
+
+// With the smallest journal, the writer soon erases the next generation's snapshot too. So this
+// fails unless `Journal.is_current` reads its own generation's last.
+test "a read isn't fooled by a writer that reuses both halves of the journal between two calls" {
+  set_time_limit(120s)
+  with Device = SimulatedDisk(overhead + 8192 + 4 * 4096) {
+    var writer = Store.create(Options { ..small, journal_size: 8192 })
+    writer.save("a", "art")
+    expect_a_read_to_outlast_two_leaps(List.filled_by(59, n => 1 + n))
   }
 }
