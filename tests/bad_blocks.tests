@@ -1,8 +1,8 @@
 import artstore { Store }
 import ../device { Device, DeviceFailed }
 import ../simulated_disk { SimulatedDisk }
-import ./samples { files_in, save_the_ten, shirts }
-import ./spoiling {
+import ./support/samples { files_in, save_the_ten, shirts }
+import ./support/spoiling {
   Harm, ScratchCopy, each_spoiled_copy, expect_create_to_refuse, expect_files_or_damage,
   has_files_or_damage, spoil,
 }

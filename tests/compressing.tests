@@ -1,7 +1,9 @@
 import artstore { Error, Store }
 import ../device { Device }
 import ../simulated_disk { SimulatedDisk }
-import ./samples { containers_start_on_4_mib, disk_with, drawing, files_in, noise, small, zeros }
+import ./support/samples {
+  containers_start_on_4_mib, disk_with, drawing, files_in, noise, small, zeros,
+}
 
 with Device = SimulatedDisk(4 << 20)
 

@@ -1,13 +1,13 @@
 import artstore { Error, Options, Store }
 import ../device { Device, DeviceFailed }
 import ../simulated_disk { SimulatedDisk }
-import ./model { Model, mosaic }
-import ./samples { design, disk_with, drawing, files_in, noise, overhead, small }
-import ./spoiling {
+import ./support/model { Model, mosaic }
+import ./support/old_store { OldStore, version_on_disk }
+import ./support/samples { design, disk_with, drawing, files_in, noise, overhead, small }
+import ./support/spoiling {
   Harm, ScratchCopy, each_spoiled_copy, expect_create_to_refuse, expect_files_or_damage,
   has_files_or_damage, have_a_change_refused, spoil,
 }
-import ./version_2 { OldStore, version_on_disk }
 
 // Each of these disks is small enough to fill.
 table Shape | average_chunk_size: Size | container_size: Size | journal_size: Size

@@ -1,11 +1,11 @@
 import artstore { Error, Store }
 import ../device { Device }
 import ../simulated_disk { SimulatedDisk }
-import ./model { Model }
-import ./samples {
+import ./support/model { Model }
+import ./support/samples {
   containers_start_on_4_mib, disk_with, drawing, noise, small, small_containers_start, zeros,
 }
-import ./spoiling { ScratchCopy, change_bytes }
+import ./support/spoiling { ScratchCopy, change_bytes }
 
 // The file "a" is one chunk, which may be damaged, and is all that the store has.
 fn expect_to_cope(edit store: Store, contents: [u8]) {

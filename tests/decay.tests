@@ -1,8 +1,10 @@
 import artstore { Error, Options, Store }
 import ../device { Device, DeviceFailed }
 import ../simulated_disk { SimulatedDisk }
-import ./samples { design, disk_with, files_in, noise, overhead, small, small_containers_start }
-import ./spoiling { have_a_change_refused }
+import ./support/samples {
+  design, disk_with, files_in, noise, overhead, small, small_containers_start,
+}
+import ./support/spoiling { have_a_change_refused }
 
 // Where the two copies of each header are, in a small store that has one batch.
 const layout_copies = [0, 4096]

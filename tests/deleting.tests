@@ -1,7 +1,7 @@
 import artstore { Error, Store }
 import ../device { Device }
 import ../simulated_disk { SimulatedDisk }
-import ./samples { design, disk_with, noise, small }
+import ./support/samples { design, disk_with, noise, small }
 
 with Device = disk_with(8)
 

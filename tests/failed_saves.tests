@@ -3,8 +3,8 @@
 
 import artstore { Store }
 import ../device { Device, DeviceFailed }
-import ./samples { disk_with, files_in, noise, small }
-import ./spoiling { have_a_change_refused }
+import ./support/samples { disk_with, files_in, noise, small }
+import ./support/spoiling { have_a_change_refused }
 
 // Counts the bytes that were written since the last sync, and fails every call after the first few.
 // A write that fails has still reached the disk.

@@ -1,14 +1,22 @@
 import artstore { Error, Store }
 import ../device { Device, DeviceFailed }
 import ../simulated_disk { PowerCut }
-import ./samples {
+import ./support/old_store { OldStore, hash_of_disk, the_old_store, version_on_disk }
+import ./support/samples {
   containers_start_on_4_mib, disk_with, drawing, files_in, noise, small, small_containers_start,
   zeros,
 }
-import ./spoiling { Harm, each_spoiled_copy, expect_create_to_refuse }
-import ./version_2 { OldStore, hash_of_disk, the_old_store, version_on_disk }
+import ./support/spoiling { Harm, each_spoiled_copy, expect_create_to_refuse }
 
 fn old_files() -> Map<Text, List<u8>> { Map.of_pairs([("a", zeros(1 << 20)), ("b", drawing())]) }
+
+// The hashes are of disks that the real package wrote.
+test "the old stores are byte for byte what version 2 wrote" {
+  with Device = the_old_store() { expect hash_of_disk() == 0x73b6_106a_a3a8_9dd1 }
+  with Device = the_old_store(is_journal_full: true) {
+    expect hash_of_disk() == 0x2737_b1e2_9426_7f10
+  }
+}
 
 test "an old store opens with its files, and no byte of it changes" {
   with Device = the_old_store() {

@@ -5,8 +5,8 @@ import artstore { Error, Options, Store }
 import random
 import ../device { Device }
 import ../simulated_disk { SimulatedDisk }
-import ./samples { disk_with, files_in, noise, overhead, save_the_ten, shirts, small }
-import ./version_2 { OldStore }
+import ./support/old_store { OldStore }
+import ./support/samples { disk_with, files_in, noise, overhead, save_the_ten, shirts, small }
 
 // Acts as a copy of the disk around it, and remembers all that each sector has held. Time is
 // counted in sectors written.

@@ -1,8 +1,10 @@
 import artstore { Error, Store }
 import ../device { Device, DeviceFailed }
 import ../simulated_disk { PowerCut, SimulatedDisk }
-import ./samples { containers_start_on_4_mib, disk_with, drawing, files_in, noise, small, zeros }
-import ./spoiling { change_bytes }
+import ./support/samples {
+  containers_start_on_4_mib, disk_with, drawing, files_in, noise, small, zeros,
+}
+import ./support/spoiling { change_bytes }
 
 with Device = SimulatedDisk(4 << 20)
 

@@ -1,6 +1,6 @@
 import artstore { Error, Store }
 import ../device { Device, DeviceFailed }
-import ./samples { disk_with, files_in, noise, small, small_containers_start }
+import ./support/samples { disk_with, files_in, noise, small, small_containers_start }
 
 with Device = disk_with(8)
 

@@ -1,7 +1,7 @@
 import artstore { Error, Options, Store }
 import ../device { Device }
-import ./model { Model, colliding_chunks }
-import ./samples {
+import ./support/model { Model, colliding_chunks }
+import ./support/samples {
   colliding_slogans, design, disk_with, files_in, noise, small, small_containers_start,
 }
 

@@ -3,10 +3,10 @@
 import artstore { Error, Store }
 import ../device { Device, DeviceFailed }
 import ../simulated_disk { PowerCut, SimulatedDisk }
-import ./model { Model, mosaic }
-import ./samples { disk_with, files_in, small, zeros }
-import ./spoiling { Harm, each_spoiled_copy, expect_create_to_refuse }
-import ./version_2 { OldStore, version_on_disk }
+import ./support/model { Model, mosaic }
+import ./support/old_store { OldStore, version_on_disk }
+import ./support/samples { disk_with, files_in, small, zeros }
+import ./support/spoiling { Harm, each_spoiled_copy, expect_create_to_refuse }
 
 // The package of version 3 wrote this disk. It saved `old_files`, and then refused the next shirt,
 // and even an empty file, with :journal_full.

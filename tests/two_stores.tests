@@ -1,8 +1,8 @@
 import artstore { Error, Options, Store }
 import ../device { Device, DeviceFailed }
 import ../simulated_disk { SimulatedDisk }
-import ./model { colliding_chunks }
-import ./samples { colliding_slogans, disk_with, files_in, noise, small }
+import ./support/model { colliding_chunks }
+import ./support/samples { colliding_slogans, disk_with, files_in, noise, small }
 
 with Device = disk_with(8)
 

@@ -2,8 +2,8 @@ import artstore { Error, Store }
 import xxh
 import ../device { Device }
 import ../simulated_disk { SimulatedDisk }
-import ./samples { disk_with, small }
-import ./spoiling { Harm, ScratchCopy, each_spoiled_copy, expect_create_to_refuse }
+import ./support/samples { disk_with, small }
+import ./support/spoiling { Harm, ScratchCopy, each_spoiled_copy, expect_create_to_refuse }
 
 // Changes the format's version in each copy of the layout, and keeps its checksum right.
 fn set_version(version: u8) {

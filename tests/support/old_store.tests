@@ -3,8 +3,8 @@
 
 import artstore { Error, Options }
 import xxh
-import ../device { Device }
-import ../simulated_disk { SimulatedDisk }
+import ../../device { Device }
+import ../../simulated_disk { SimulatedDisk }
 import ./model { Model }
 import ./samples { drawing, zeros }
 
@@ -162,12 +162,4 @@ pub fn hash_of_disk() -> u64 {
   var bytes = zeros(Device.size())
   Device.read(0, edit bytes)
   xxh.xxh64(bytes)
-}
-
-// The hashes are of disks that the real package wrote.
-test "the old stores are byte for byte what version 2 wrote" {
-  with Device = the_old_store() { expect hash_of_disk() == 0x73b6_106a_a3a8_9dd1 }
-  with Device = the_old_store(is_journal_full: true) {
-    expect hash_of_disk() == 0x2737_b1e2_9426_7f10
-  }
 }

@@ -4,7 +4,7 @@
 import artstore { Options, Store }
 import random
 import xxh
-import ../simulated_disk { SimulatedDisk }
+import ../../simulated_disk { SimulatedDisk }
 
 pub const small = Options { average_chunk_size: 256, container_size: 4096, journal_size: 16_384 }
 

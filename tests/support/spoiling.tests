@@ -1,7 +1,7 @@
 // Spoils each 4 KiB block of a disk in turn, as a real disk fails.
 
 import artstore { Error, Options, Store }
-import ../device { Device }
+import ../../device { Device }
 import ./samples { noise }
 
 pub type Harm = flipped_bits | zeros | noise
