@@ -1,4 +1,4 @@
-import random
+import ./tests/support/samples { noise }
 
 fn Chunker.split(self, bytes: [u8]) -> List<List<u8>> {
   var chunks = List<List<u8>>(), at = 0
@@ -9,11 +9,6 @@ fn Chunker.split(self, bytes: [u8]) -> List<List<u8>> {
   }
 
   chunks
-}
-
-fn noise(seed: Int, size: Size) -> List<u8> {
-  var rng = random.new(seed)
-  rng.bytes(size)
 }
 
 // The plain version, for an average of 256, works out each window's checksum from nothing.

@@ -1,6 +1,6 @@
-import random
 import ./layout { Options }
 import ./simulated_disk { SimulatedDisk }
+import ./tests/support/samples { noise }
 
 const disk_size = 16_384 + 8192 + 3 * 4096
 
@@ -13,17 +13,11 @@ fn containers_of(chunks: [Chunk]) -> Containers {
   Containers.of(Layout.plan(disk_size, options), table)
 }
 
-// These bytes don't compress.
-fn noise(size: Size, seed: u8) -> List<u8> {
-  var rng = random.new(seed)
-  rng.bytes(size)
-}
-
-fn Containers.add_filled(edit self, size: Size, seed: u8) -> Chunk { @add(noise(size, seed), 0) }
+fn Containers.add_filled(edit self, size: Size, seed: u8) -> Chunk { @add(noise(seed, size), 0) }
 
 fn Containers.is_filled(self, chunk: Chunk, seed: u8) -> Bool {
   var bytes = List.filled(chunk.size, u8(0))
-  @read(chunk, edit bytes) and bytes == noise(chunk.size, seed)
+  @read(chunk, edit bytes) and bytes == noise(seed, chunk.size)
 }
 
 test "chunks read back before and after they're written" {

@@ -3,6 +3,7 @@
 import artstore { Stats, Store }
 import ../device { Device }
 import ../simulated_disk { SimulatedDisk }
+import ./support/shirts { check_file, name_of }
 
 const mib = 1 << 20
 
@@ -22,19 +23,13 @@ fn save_and_read(color: [u8]) -> Stats {
     var store = Store.create()
     for number in 0..1000 {
       make_design(background, number, edit design)
-      store.save("shirt {number}", design) catch e { panic("design {number} was refused: {e}") }
+      store.save(name_of(number), design) catch e { panic("design {number} was refused: {e}") }
     }
 
     store = Store.open()
     for number in 0..1000 {
       make_design(background, number, edit design)
-      var at = 0
-      store.read_with("shirt {number}", piece => {
-        if not design[at..].starts_with(piece) { panic("design {number} came back wrong") }
-        at += piece.size
-      })
-
-      if at != design.size { panic("design {number} came back short") }
+      check_file(store, name_of(number), design)
     }
 
     store.stats()

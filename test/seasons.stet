@@ -4,6 +4,7 @@ import artstore { Store }
 import random
 import ../device { Device }
 import ../simulated_disk { SimulatedDisk }
+import ./support/shirts { check_file, delete_as_predicted }
 
 const mib = 1 << 20
 
@@ -21,17 +22,14 @@ fn four_seasons() {
       store.save(name, design(artwork, number)) catch e { panic("{name} was refused: {e}") }
     }
 
-    odd = List.filled_by(500, n => name_of(season, 2 * n + 1))
-    predicted = store.freed_by_deleting(odd)
-    if store.delete(odd) != predicted { panic("the prediction was wrong") }
+    delete_as_predicted(edit store, List.filled_by(500, n => name_of(season, 2 * n + 1)))
   }
 
   store = Store.open()
   if store.stats().files != 2000 { panic("the wrong files are left") }
   for season, artwork in artworks {
     for number in 0..1000 by 2 {
-      name = name_of(season, number)
-      if store.read(name) != design(artwork, number) { panic("{name} came back wrong") }
+      check_file(store, name_of(season, number), design(artwork, number))
     }
   }
 }

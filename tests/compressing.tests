@@ -4,6 +4,7 @@ import ../simulated_disk { SimulatedDisk }
 import ./support/samples {
   containers_start_on_4_mib, disk_with, drawing, files_in, noise, small, zeros,
 }
+import ./support/saves { Way, save_by }
 
 with Device = SimulatedDisk(4 << 20)
 
@@ -15,19 +16,12 @@ test "artwork that doesn't compress is stored as it is" {
   expect store.freed_by_deleting(["shirt"]) == contents.size and store.read("shirt") == contents
 }
 
-type Way = save | save_all | save_from
-
 test "every kind of save compresses alike" {
   contents = drawing()
   stats = Way.all.map(way => {
     with Device = SimulatedDisk(4 << 20) {
-      var store = Store.create(), pieces = contents.chunks(1000)
-      match way {
-        :save => store.save("shirt", contents)
-        :save_all => store.save_all(Map.of_pairs([("shirt", contents)]))
-        :save_from => store.save_from("shirt", () => pieces.next().map(piece => copy piece))
-      }
-
+      var store = Store.create()
+      save_by(way, edit store, Map.of_pairs([("shirt", contents)]))
       expect Store.open().read("shirt") == contents and store.size_of("shirt") == 1_882_964
       store.stats()
     }

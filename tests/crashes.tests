@@ -4,6 +4,7 @@ import ../simulated_disk { SimulatedDisk }
 import ./support/model { Model, mosaic }
 import ./support/old_store { OldStore, version_on_disk }
 import ./support/samples { design, disk_with, drawing, files_in, noise, overhead, small }
+import ./support/saves { save_in_pieces }
 import ./support/spoiling {
   Harm, ScratchCopy, each_spoiled_copy, expect_create_to_refuse, expect_files_or_damage,
   has_files_or_damage, have_a_change_refused, spoil,
@@ -200,11 +201,8 @@ fn World.send(edit self, change: Change) {
   with Device = edit @disk {
     match change {
       :save(name, contents) => @store.save(name.spelled(), contents.bytes())
-      :save_from(name, contents, piece_size) => {
-        bytes = contents.bytes()
-        var pieces = bytes.chunks(piece_size)
-        @store.save_from(name.spelled(), () => pieces.next().map(piece => copy piece))
-      }
+      :save_from(name, contents, piece_size) =>
+        save_in_pieces(edit @store, name.spelled(), contents.bytes(), piece_size)
       :save_all(designs) => @store.save_all(files_of(designs))
       :delete(names) => {
         selection = @model.saved_among(names)

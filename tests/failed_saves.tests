@@ -4,6 +4,7 @@
 import artstore { Store }
 import ../device { Device, DeviceFailed }
 import ./support/samples { disk_with, files_in, noise, small }
+import ./support/saves { save_from_failing_source }
 import ./support/spoiling { have_a_change_refused }
 
 // Counts the bytes that were written since the last sync, and fails every call after the first few.
@@ -46,7 +47,6 @@ type Failure =
 
 type Calls = Int where 0 <= it < 40
 type Failures = List<(Failure, Calls?)> where it.size <= 4
-data SourceFailed {}
 
 fn attempt(edit store: Store, failure: Failure) {
   var count = 0
@@ -54,11 +54,7 @@ fn attempt(edit store: Store, failure: Failure) {
     :disk_full => store.save("new", noise(1, 10_000))
     :disk_full_together => store.save_all(Map.of([1, 2], n => ("{n}", noise(n, 5000))))
     :journal_full => store.save("x".repeat(7000), noise(1, 5000))
-    :source_fails => store.save_from("new", () => {
-      count += 1
-      if count > 1 { fail SourceFailed {} }
-      noise(1, 7000)
-    })
+    :source_fails => save_from_failing_source(edit store, "new", [noise(1, 7000)])
     :disturbed => store.save_from("new", () => {
       count += 1
       if count == 1 { return noise(1, 7000) }

@@ -4,6 +4,7 @@ import ./support/model { Model, colliding_chunks }
 import ./support/samples {
   colliding_slogans, design, disk_with, files_in, noise, small, small_containers_start,
 }
+import ./support/saves { SourceFailed, Way, save_by, save_from_failing_source, save_in_pieces }
 
 with Device = disk_with(8)
 
@@ -72,12 +73,7 @@ test "a chunk that's where one with its fingerprint was expected isn't shared, w
   ])
 
   var store = Store.create(small)
-  if each(false, true) {
-    store.save_all(files)
-  } else {
-    for name, contents in files { store.save(name, contents) }
-  }
-
+  save_by(each(Way.all), edit store, files)
   Model { files }.expect_matches(store)
 }
 
@@ -182,34 +178,30 @@ test "files that are saved together share chunks, and fail together" {
 
 test "a file is cut in the same places whatever pieces it comes in" {
   contents = concat([noise(1, 4000), List.filled(3000, u8(255)), noise(2, 1500)])
-  var store = Store.create(small), pieces = contents.chunks(each(1, 100, 1023, 1024, 1025, 9000))
-  store.save_from("streamed", () => pieces.next().map(piece => copy piece))
+  var store = Store.create(small)
+  save_in_pieces(edit store, "streamed", contents, each(1, 100, 1023, 1024, 1025, 9000))
   store.save("whole", contents)
   expect store.read("streamed") == contents
   expect store.freed_by_deleting(["streamed"]) == 0 and store.freed_by_deleting(["whole"]) == 0
 }
 
-data Interrupted {}
-
 test "a source that fails leaves nothing behind, not even dead bytes" {
-  var store = Store.create(small), count = 0
+  var store = Store.create(small)
   store.save("shirt", "art")
   before = store.stats()
-  expect store.save_from("shirt", () => {
-    count += 1
-    if count > 5 { fail Interrupted {} }
-    noise(count, 2000)
-  }) fails Interrupted {}
-
+  pieces = List.filled_by(5, n => noise(1 + n, 2000))
+  expect save_from_failing_source(edit store, "shirt", pieces) fails SourceFailed {}
   expect store.stats() == before and store.read("shirt") == "art".bytes
   store.save("next", noise(1, 3500))
   expect store.stats().containers == 1
 }
 
+data ConsumerFailed {}
+
 test "a read stops when its consumer fails" {
   var store = Store.create(small)
   store.save("shirt", noise(1, 5000))
-  expect store.read_with("shirt", _ => fail Interrupted {}) fails Interrupted {}
+  expect store.read_with("shirt", _ => fail ConsumerFailed {}) fails ConsumerFailed {}
 }
 
 test "a file that goes on past the end of a saved one is cut as it would be alone" {

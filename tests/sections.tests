@@ -6,6 +6,7 @@ import ../simulated_disk { PowerCut, SimulatedDisk }
 import ./support/model { Model, mosaic }
 import ./support/old_store { OldStore, version_on_disk }
 import ./support/samples { disk_with, files_in, small, zeros }
+import ./support/saves { Way, save_by }
 import ./support/spoiling { Harm, each_spoiled_copy, expect_create_to_refuse }
 
 // The package of version 3 wrote this disk. It saved `old_files`, and then refused the next shirt,
@@ -32,23 +33,13 @@ fn old_files() -> Map<Text, List<u8>> {
   files
 }
 
-type Way = save | save_all | save_from
-
 // Only seven of these fit in the journal without sharing.
 test "every kind of save shares sections, and the files can be deleted from either end" {
   way = each(Way.all)
   var model = Model { files: mosaics(8) }
   with Device = disk_with(4) {
     var store = Store.create(small)
-    for name, contents in model.files {
-      var pieces = contents.chunks(1000)
-      match way {
-        :save => store.save(name, contents)
-        :save_all => if store.names().is_empty() { store.save_all(model.files) }
-        :save_from => store.save_from(name, () => pieces.next().map(piece => copy piece))
-      }
-    }
-
+    save_by(way, edit store, model.files)
     for name in each(store.names(), store.names().reversed()) {
       model.expect_saving([name], store.delete([name]))
       model.files.swap_remove(name)

@@ -3,6 +3,7 @@ import ../device { Device, DeviceFailed }
 import ../simulated_disk { SimulatedDisk }
 import ./support/model { colliding_chunks }
 import ./support/samples { colliding_slogans, disk_with, files_in, noise, small }
+import ./support/saves { save_from_failing_source }
 
 with Device = disk_with(8)
 
@@ -137,19 +138,14 @@ test "a Store that saves in pieces doesn't commit what another's refused save ha
 }
 
 type Attempt = save | save_too_much | save_from_a_source_that_fails | delete | rename | compact
-data SourceFailed {}
 
 // However it ends, this leaves the file "kept" alone.
 fn attempt(edit store: Store, kind: Attempt) {
-  var count = 0
   match kind {
     :save => store.save("other", noise(99, 9000))
     :save_too_much => store.save("other", noise(99, 50_000))
-    :save_from_a_source_that_fails => store.save_from("other", () => {
-      count += 1
-      if count > 5 { fail SourceFailed {} }
-      noise(-count, 2000)
-    })
+    :save_from_a_source_that_fails =>
+      save_from_failing_source(edit store, "other", List.filled_by(5, n => noise(-1 - n, 2000)))
     :delete => _ = store.delete(store.names().filter(name => name == "spare"))
     :rename => store.rename("spare", "renamed")
     :compact => store.compact()

@@ -1,4 +1,5 @@
-// 500 shirts that differ only in a slogan, for the scripts that run at full size.
+// What the scripts that run at full size share: 500 shirts that differ only in a slogan, and the
+// checks of a read and of a deletion.
 
 import artstore { Store }
 import random

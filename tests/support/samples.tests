@@ -17,6 +17,7 @@ pub fn disk_with(containers: Size) -> SimulatedDisk {
   SimulatedDisk(small_containers_start + containers * 4096)
 }
 
+// These bytes don't compress.
 pub fn noise(seed: Int, size: Size) -> List<u8> {
   var rng = random.new(seed)
   rng.bytes(size)
