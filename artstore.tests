@@ -1,6 +1,7 @@
 import random
 import ./header
 import ./simulated_disk { SimulatedDisk }
+import ./tests/support/interrupting { at_each_call, device_fails, power_cut }
 
 fn entry_at(id: u32, container: u32, offset: u32) -> Entry {
   Entry { id, chunk: Chunk { container, offset, size: 100, fingerprint: 0 } }
@@ -237,10 +238,10 @@ test "a store that's filled and emptied over and over doesn't use ever higher id
 
 test "a crash in a save that renumbers the chunks loses none and leaks none" {
   seed = each(0..20)
-  var rng = random.new(seed), calls = 0, is_interrupted = true
+  var rng = random.new(seed)
   kept = concat([rng.bytes(1000), [u8(1), 2, 3].repeat(3000), rng.bytes(1000)])
   (gone, new) = (rng.bytes(15_000), kept + rng.bytes(500))
-  while is_interrupted {
+  at_each_call(calls => {
     var disk = SimulatedDisk(120_000)
     var store = with Device = edit disk { Store.create(roomy) }
     with Device = edit disk {
@@ -250,14 +251,8 @@ test "a crash in a save that renumbers the chunks loses none and leaks none" {
 
     kept_bytes = store.stats().stored_bytes
     disk.fail_after(calls)
-    is_interrupted = with Device = edit disk {
-      store.save("new", new)
-      false
-    } catch DeviceFailed(_) {
-      true
-    }
-
-    disk.cut_power(if seed == 0 { :loses_all } else { :scrambles(100 * seed + calls) })
+    is_interrupted = with Device = edit disk { device_fails(() => store.save("new", new)) }
+    disk.cut_power(power_cut(seed, calls))
     with Device = edit disk {
       if is_interrupted or seed % 2 == 0 { store = Store.open() }
       if store.names() != ["kept"] or not is_interrupted {
@@ -270,8 +265,8 @@ test "a crash in a save that renumbers the chunks loses none and leaks none" {
       expect store.delete(["copy"]) == kept_bytes and store.stats().containers == 0
     }
 
-    calls += 1
-  }
+    is_interrupted
+  })
 }
 
 // A snapshot can list 1,125 chunks.

@@ -1,6 +1,7 @@
 import ./device { DeviceFailed }
 import ./layout { Options }
 import ./simulated_disk { PowerCut, SimulatedDisk }
+import ./tests/support/interrupting { device_fails }
 
 // The state in these tests is a list of bytes, and a batch is more bytes for it. Each half of the
 // journal has room for a snapshot and one batch.
@@ -46,13 +47,7 @@ test "batches read back in order, through many generations" {
 fn append_through_crash(edit disk: SimulatedDisk, batch: [u8], calls: Size, cut: PowerCut) -> Bool {
   before = state_on(edit disk)
   disk.fail_after(calls)
-  is_interrupted = {
-    append(edit disk, batch)
-    false
-  } catch DeviceFailed(_) {
-    true
-  }
-
+  is_interrupted = device_fails(() => append(edit disk, batch))
   disk.cut_power(cut)
   after = state_on(edit disk)
   expect after == concat([before, batch]) or (is_interrupted and after == before)

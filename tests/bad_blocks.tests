@@ -1,6 +1,7 @@
 import artstore { Store }
-import ../device { Device, DeviceFailed }
+import ../device { Device }
 import ../simulated_disk { SimulatedDisk }
+import ./support/interrupting { at_each_call, device_fails, power_cut }
 import ./support/samples { files_in, save_the_ten, shirts }
 import ./support/spoiling {
   Harm, ScratchCopy, each_spoiled_copy, expect_create_to_refuse, expect_files_or_damage,
@@ -37,21 +38,18 @@ test "a bad block doesn't let a store be made over another" {
 
 test "a bad block can only take back an interrupted save, and only until the next change" {
   set_time_limit(120s)
-  var ten = SimulatedDisk(4 << 20), calls = 0, is_interrupted = true
+  var ten = SimulatedDisk(4 << 20)
   with Device = edit ten { _ = save_the_ten() }
   seed = each(0..4)
-  while is_interrupted {
+  at_each_call(calls => {
     var disk = copy ten
     var store = with Device = edit disk { Store.open() }
     disk.fail_after(calls)
     is_interrupted = with Device = edit disk {
-      store.save("shirt 10", "SLOGAN 10")
-      false
-    } catch DeviceFailed(_) {
-      true
+      device_fails(() => store.save("shirt 10", "SLOGAN 10"))
     }
 
-    disk.cut_power(if seed == 0 { :loses_all } else { :scrambles(100 * seed + calls) })
+    disk.cut_power(power_cut(seed, calls))
     with Device = edit disk {
       var shown = read_without_writing()
       expect shown == shirts(11) or (is_interrupted and shown == shirts(10))
@@ -70,8 +68,8 @@ test "a bad block can only take back an interrupted save, and only until the nex
       })
     }
 
-    calls += 1
-  }
+    is_interrupted
+  })
 }
 
 test "a Store that's open when a block goes bad can still delete and save, and that stays done" {

@@ -1,6 +1,7 @@
 import artstore { Error, Options, Store }
 import ../device { Device, DeviceFailed }
 import ../simulated_disk { SimulatedDisk }
+import ./support/interrupting { at_each_call, device_fails }
 import ./support/model { Model, mosaic }
 import ./support/old_store { OldStore, version_on_disk }
 import ./support/samples { design, disk_with, drawing, files_in, noise, overhead, small }
@@ -103,6 +104,12 @@ fn World.new(shape: Shape = :usual) -> World {
   var disk = shape.blank_disk()
   store = with Device = edit disk { Store.create(shape.options()) }
   World { shape, disk, store, model: Model { options: shape.options() } }
+}
+
+fn World.after(changes: [Change], shape: Shape = :usual) -> World {
+  var world = World(shape)
+  for change in changes { world.make(change) }
+  world
 }
 
 // Starts from a store of version 2, which has as many of these designs as fit.
@@ -254,6 +261,26 @@ fn World.crash_during(
   is_interrupted
 }
 
+// Crashes at each of a change's calls to the disk, in four ways, and each time in a new world. Then
+// it passes that world to `check`, with the number of calls that succeeded, and empties it.
+fn crash_at_each_call<E>(
+  new_world: fn() -> World fails E,
+  change: Change,
+  recovery: Recovery,
+  check: fn(edit World, Size) fails E,
+) {
+  for way in 0..4 {
+    at_each_call(calls => {
+      crashes = [Crash.of_program, :loses_all, :scrambles(calls), :scrambles(-1 - calls)]
+      var world = new_world()
+      is_interrupted = world.crash_during(change, calls, crashes[way], recovery)
+      check(edit world, calls)
+      world.delete_one_by_one()
+      is_interrupted
+    })
+  }
+}
+
 // Returns whether the opening was interrupted.
 fn World.crash_in_open(edit self, calls: Size, crash: Crash) -> Bool {
   @disk.fail_after(calls)
@@ -271,11 +298,6 @@ fn World.restart(edit self, crash: Crash) {
     :loses_all => @disk.cut_power(:loses_all)
     :scrambles(seed) => @disk.cut_power(:scrambles(seed))
   }
-}
-
-fn device_fails<E>(work: fn() fails DeviceFailed | E) -> Bool fails E {
-  work() catch DeviceFailed(_) { return true }
-  false
 }
 
 fn is_stale(store: Store) -> Bool {
@@ -340,9 +362,7 @@ fn story() -> List<Change> {
 }
 
 fn World.before_step(step: Size, shape: Shape = :usual) -> World {
-  var world = World(shape)
-  for change in story()[..step] { world.make(change) }
-  world
+  World.after(story()[..step], shape)
 }
 
 test "the story fills a disk and a journal, and all of it fits on the roomy disk" {
@@ -365,24 +385,14 @@ test "a crash at any call to the disk loses no chunk and leaks none" {
   set_time_limit(120s)
   shape = each(Shape.all)
   step = each(0..story().size)
-  var calls = 0, is_interrupted = true
-  while is_interrupted {
-    for crash in [Crash.of_program, :loses_all, :scrambles(calls), :scrambles(-1 - calls)] {
-      var world = World.before_step(step, shape)
-      is_interrupted = world.crash_during(story()[step], calls, crash)
-      world.delete_one_by_one()
-    }
-
-    calls += 1
-  }
+  crash_at_each_call(() => World.before_step(step, shape), story()[step], :reopens, (_, _) => {})
 }
 
 test "a Store that outlives a failure at any call can be trusted, unless it says that it's stale" {
   set_time_limit(120s)
   shape = each(Shape.all)
   step = each(0..story().size)
-  var calls = 0, is_interrupted = true
-  while is_interrupted {
+  at_each_call(calls => {
     var world = World.before_step(step, shape)
     is_interrupted = world.crash_during(story()[step], calls, :of_program, :carries_on)
 
@@ -391,65 +401,44 @@ test "a Store that outlives a failure at any call can be trusted, unless it says
     world.make(story()[step])
     world.check()
     world.delete_one_by_one()
-    calls += 1
-  }
+    is_interrupted
+  })
 }
 
 // The earlier renames take the journal round, so that some of these are committed by a snapshot.
 test "a crash at any call in a rename leaves one of the names, and a bad block doesn't swap it" {
   set_time_limit(120s)
-  earlier = each(0..8)
-  var calls = 0, is_interrupted = true
-  while is_interrupted {
-    for crash in [Crash.of_program, :loses_all, :scrambles(calls), :scrambles(-1 - calls)] {
-      var world = World.before_step(2)
-      for _ in 0..earlier {
-        world.make(if world.model.files.has("b") { :rename(:b, :c) } else { :rename(:c, :b) })
-      }
-
-      is_interrupted = world.crash_during(:rename(:a, :d), calls, crash)
-      world.spoil_each_block(Harm.all[calls % 3])
-      world.delete_one_by_one()
-    }
-
-    calls += 1
-  }
+  renames = [Change.rename(:b, :c), :rename(:c, :b)].repeat(4)
+  earlier = story()[..2] + renames[..each(0..8)]
+  crash_at_each_call(() => World.after(earlier), :rename(:a, :d), :reopens, (edit world, calls) => {
+    world.spoil_each_block(Harm.all[calls % 3])
+  })
 }
 
 test "a crash at any call in a change to files that share sections loses no chunk and leaks none" {
   set_time_limit(120s)
   change = each(save(:c, 9, 3), save(:a, 9, 3), Change.delete([:a]), Change.rename(:a, :c))
-  var calls = 0, is_interrupted = true
-  while is_interrupted {
-    for crash in [Crash.of_program, :loses_all, :scrambles(calls)] {
-      var world = World()
-      for earlier in [save(:a, 9, 1), save(:b, 9, 2)] { world.make(earlier) }
-      is_interrupted = world.crash_during(change, calls, crash)
-      world.delete_one_by_one()
-    }
-
-    calls += 1
-  }
+  earlier = [save(:a, 9, 1), save(:b, 9, 2)]
+  crash_at_each_call(() => World.after(earlier), change, :reopens, (_, _) => {})
 }
 
 // Only the program crashes at first, so the opening finds a change that's partly in the cache.
 test "a crash at any call while a store is being opened loses no chunk and leaks none" {
   set_time_limit(120s)
   step = each(5, 7)
-  var calls = 0, is_interrupted = true
-  while is_interrupted {
-    var open_calls = 0, is_open_interrupted = true
-    while is_open_interrupted {
+  at_each_call(calls => {
+    var is_interrupted = false
+    at_each_call(open_calls => {
       var world = World.before_step(step)
       recovery = Recovery.crashes_in_open(open_calls, :scrambles(calls + open_calls))
       is_interrupted = world.crash_during(story()[step], calls, :of_program, recovery)
       is_open_interrupted = world.crash_in_open(open_calls, :loses_all)
       world.delete_one_by_one()
-      open_calls += 1
-    }
+      is_open_interrupted
+    })
 
-    calls += 1
-  }
+    is_interrupted
+  })
 }
 
 type Step = make(Change) | crash_during(Change, Calls, Crash, Recovery)
@@ -550,19 +539,11 @@ test "a crash at any call while an old store is converted loses no chunk and lea
   set_time_limit(120s)
   change = each(Change.compact, save(:d, 8, 2), save(:d, 0, 1))
   recovery = each(Recovery.reopens, Recovery.carries_on)
-  var calls = 0, is_interrupted = true
-  while is_interrupted {
-    for crash in [Crash.of_program, :loses_all, :scrambles(calls), :scrambles(-1 - calls)] {
-      var world = full_old_world()
-      is_interrupted = world.crash_during(change, calls, crash, recovery)
-      world.spoil_each_block(Harm.all[calls % 3])
-      world.make(:compact)
-      expect world.model.old_chunks.is_empty()
-      world.delete_one_by_one()
-    }
-
-    calls += 1
-  }
+  crash_at_each_call(full_old_world, change, recovery, (edit world, calls) => {
+    world.spoil_each_block(Harm.all[calls % 3])
+    world.make(:compact)
+    expect world.model.old_chunks.is_empty()
+  })
 }
 
 // The upgrade is in the first hundred calls, and nothing has mended what its crash tore.

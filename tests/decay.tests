@@ -1,6 +1,7 @@
 import artstore { Error, Options, Store }
-import ../device { Device, DeviceFailed }
+import ../device { Device }
 import ../simulated_disk { SimulatedDisk }
+import ./support/interrupting { at_each_call, device_fails }
 import ./support/samples {
   design, disk_with, files_in, noise, overhead, small, small_containers_start,
 }
@@ -94,26 +95,20 @@ fn expect_after_a_flipped_bit(disk: SimulatedDisk, allowed: [Map<Text, List<u8>>
 test "after a crash, a flipped bit can only take back what was interrupted, until the next change" {
   set_time_limit(120s)
   seed = each(0..24)
-  var calls = 0, is_interrupted = true
-  while is_interrupted {
+  at_each_call(calls => {
     var disk = SimulatedDisk(overhead + 8192 + 2 * 4096), returned: Map<Text, List<u8>>? = none
     disk.fail_after(calls)
-    is_interrupted = with Device = edit disk {
-      create_and_save(edit returned)
-      false
-    } catch DeviceFailed(_) {
-      true
-    }
+    is_interrupted = with Device = edit disk { device_fails(() => create_and_save(edit returned)) }
 
     disk.cut_power(:scrambles(1000 * seed + calls))
-    calls += 1
-    seen = files_on(edit disk) else continue
+    seen = files_on(edit disk) else return is_interrupted
     disk.cut_power(:loses_all)
     expect files_on(edit disk) == seen
     expect_after_a_flipped_bit(disk, [returned, seen])
     with Device = edit disk { have_a_change_refused() }
     expect_after_a_flipped_bit(disk, [seen])
-  }
+    is_interrupted
+  })
 }
 
 test "opening a store writes nothing, and a crash while a change mends a header loses nothing" {
@@ -130,23 +125,16 @@ test "opening a store writes nothing, and a crash while a change mends a header 
     expect Device.write.calls.size == writes
   }
 
-  var calls = 0, is_interrupted = true
-  while is_interrupted {
-    for seed in 0..100 {
+  for seed in 0..100 {
+    at_each_call(calls => {
       var crashed = copy disk
       crashed.fail_after(calls)
-      is_interrupted = with Device = edit crashed {
-        have_a_change_refused()
-        false
-      } catch DeviceFailed(_) {
-        true
-      }
+      is_interrupted = with Device = edit crashed { device_fails(() => have_a_change_refused()) }
 
       crashed.cut_power(:scrambles(seed))
       expect files_on(edit crashed) == Map.of_pairs([("shirt", "art".bytes)])
-    }
-
-    calls += 1
+      is_interrupted
+    })
   }
 }
 

@@ -1,6 +1,6 @@
 import artstore { Error, Store }
-import ../device { Device, DeviceFailed }
-import ../simulated_disk { PowerCut }
+import ../device { Device }
+import ./support/interrupting { at_each_call, device_fails }
 import ./support/old_store { OldStore, hash_of_disk, the_old_store, version_on_disk }
 import ./support/samples {
   containers_start_on_4_mib, disk_with, drawing, files_in, noise, small, small_containers_start,
@@ -80,21 +80,16 @@ test "compacting an old store compresses its chunks, and gives back their room" 
 test "the next compaction finishes a conversion that was interrupted, and hides no damage" {
   set_time_limit(120s)
   (is_damaged, scrambles) = (each(false, true), each(false, true))
-  var old = the_old_store(), calls = 0, is_interrupted = true
+  var old = the_old_store()
   if is_damaged { old.flip_bit(containers_start_on_4_mib + 1000) }
   files = old_files()
-  while is_interrupted {
+  at_each_call(calls => {
     var disk = copy old
     var store = with Device = edit disk { Store.open() }
     disk.fail_after(calls)
-    is_interrupted = with Device = edit disk {
-      store.compact()
-      false
-    } catch DeviceFailed(_) {
-      true
-    }
+    is_interrupted = with Device = edit disk { device_fails(() => store.compact()) }
 
-    disk.cut_power(if scrambles { PowerCut.scrambles(calls) } else { :loses_all })
+    disk.cut_power(if scrambles { :scrambles(calls) } else { :loses_all })
     with Device = edit disk {
       expect_create_to_refuse()
       store = Store.open()
@@ -104,8 +99,8 @@ test "the next compaction finishes a conversion that was interrupted, and hides 
       expect_old_files(Store.open(), files, is_damaged)
     }
 
-    calls += 1
-  }
+    is_interrupted
+  })
 }
 
 fn expect_old_files(store: Store, files: Map<Text, List<u8>>, is_damaged: Bool) {

@@ -1,6 +1,7 @@
 import artstore { Error, Store }
-import ../device { Device, DeviceFailed }
-import ../simulated_disk { PowerCut, SimulatedDisk }
+import ../device { Device }
+import ../simulated_disk { SimulatedDisk }
+import ./support/interrupting { at_each_call, device_fails, power_cut }
 import ./support/samples {
   containers_start_on_4_mib, disk_with, drawing, files_in, noise, small, zeros,
 }
@@ -113,25 +114,22 @@ test "a damaged file can be renamed, and is just as damaged" {
 test "a rename that's interrupted at any call leaves the file with exactly one of its names" {
   set_time_limit(120s)
   contents = drawing()
-  var saved = SimulatedDisk(4 << 20), calls = 0, is_interrupted = true, seen = Set<Text>()
+  var saved = SimulatedDisk(4 << 20), seen = Set<Text>()
   with Device = edit saved {
     var store = Store.create()
     store.save("draft", contents)
   }
 
-  while is_interrupted {
-    for seed in 0..10 {
+  for seed in 0..10 {
+    at_each_call(calls => {
       var disk = copy saved
       var store = with Device = edit disk { Store.open() }
       disk.fail_after(calls)
       is_interrupted = with Device = edit disk {
-        store.rename("draft", "final")
-        false
-      } catch DeviceFailed(_) {
-        true
+        device_fails(() => store.rename("draft", "final"))
       }
 
-      disk.cut_power(if seed == 0 { PowerCut.loses_all } else { :scrambles(100 * seed + calls) })
+      disk.cut_power(power_cut(seed, calls))
       with Device = edit disk {
         store = Store.open()
         names = store.names()
@@ -141,9 +139,9 @@ test "a rename that's interrupted at any call leaves the file with exactly one o
         expect store.stats().chunks == 0
         if is_interrupted { seen.add(names[0]) }
       }
-    }
 
-    calls += 1
+      is_interrupted
+    })
   }
 
   expect seen.size == 2

@@ -1,8 +1,9 @@
 // Files that have enough runs of chunks to share sections of their recipes.
 
 import artstore { Error, Store }
-import ../device { Device, DeviceFailed }
-import ../simulated_disk { PowerCut, SimulatedDisk }
+import ../device { Device }
+import ../simulated_disk { SimulatedDisk }
+import ./support/interrupting { at_each_call, device_fails, power_cut }
 import ./support/model { Model, mosaic }
 import ./support/old_store { OldStore, version_on_disk }
 import ./support/samples { disk_with, files_in, small, zeros }
@@ -105,23 +106,18 @@ test "a store of version 2 is upgraded by a file with sections, even one that ha
 test "neither a crash in an upgrade nor a bad block leaves sections in a store of version 3" {
   set_time_limit(120s)
   seed = each(0..4)
-  var before = old_files(), calls = 0, is_interrupted = true
+  var before = old_files()
   for name in ["shirt 0", "shirt 1"] { before.swap_remove(name) }
   var after = copy before
   after["new"] = mosaic("NEW")
-  while is_interrupted {
+  at_each_call(calls => {
     var disk = full_store_of_version_3()
     var store = with Device = edit disk { Store.open() }
     with Device = edit disk { _ = store.delete(["shirt 0", "shirt 1"]) }
     disk.fail_after(calls)
-    is_interrupted = with Device = edit disk {
-      store.save("new", after["new"])
-      false
-    } catch DeviceFailed(_) {
-      true
-    }
+    is_interrupted = with Device = edit disk { device_fails(() => store.save("new", after["new"])) }
 
-    disk.cut_power(if seed == 0 { PowerCut.loses_all } else { :scrambles(100 * seed + calls) })
+    disk.cut_power(power_cut(seed, calls))
     with Device = edit disk {
       store = Store.open()
       is_saved = not is_interrupted or store.names().has("new")
@@ -134,6 +130,6 @@ test "neither a crash in an upgrade nor a bad block leaves sections in a store o
       })
     }
 
-    calls += 1
-  }
+    is_interrupted
+  })
 }
