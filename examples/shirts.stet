@@ -2,7 +2,7 @@
 
 import artstore { Store }
 import random
-import ../device { Device, DeviceFailed }
+import ../device { Device, DeviceFailed, sector_size }
 import ../simulated_disk { SimulatedDisk }
 
 fn shirt(artwork: [u8], slogan: Str) -> List<u8> {
@@ -14,6 +14,19 @@ fn describe(store: Store) {
   Console.print(
     "{stats.files.with_noun("file", "files")} in {stats.chunk_bytes.with_commas()} bytes of chunks"
   )
+}
+
+// Passes calls on to the disk, and fails in the first write of artwork. A store's other writes
+// before that are single sectors.
+data FailingPower {}
+
+FailingPower is Device {
+  forward size, read, sync
+
+  fn write(self, at: Size, bytes: [u8]) {
+    Device.write(at, bytes)
+    if bytes.size > sector_size { fail DeviceFailed {} }
+  }
 }
 
 fn main() {
@@ -30,11 +43,11 @@ fn main() {
 
   describe(store)
 
-  // The disk dies while the owl's chunks are being written.
-  disk.fail_after(17)
   with Device = edit disk {
-    store.save("owl", shirt(owl, "NIGHT OWL")) catch DeviceFailed(_) {
-      Console.print("The power failed during a save")
+    with Device = FailingPower {} {
+      store.save("owl", shirt(owl, "NIGHT OWL")) catch DeviceFailed(_) {
+        Console.print("The power failed during a save")
+      }
     }
   }
 

@@ -1,10 +1,12 @@
 import artstore { Error, Options, Store }
 import ../device { Device, DeviceFailed }
 import ../simulated_disk { SimulatedDisk }
-import ./support/interrupting { at_each_call, device_fails }
+import ./support/interrupting { Cable, at_each_call, device_fails }
 import ./support/model { Model, mosaic }
 import ./support/old_store { OldStore, version_on_disk }
-import ./support/samples { design, disk_with, drawing, files_in, noise, overhead, small }
+import ./support/samples {
+  design, disk_with, drawing, files_in, noise, overhead, small, small_containers_start,
+}
 import ./support/saves { save_in_pieces }
 import ./support/spoiling {
   Harm, ScratchCopy, each_spoiled_copy, expect_create_to_refuse, expect_files_or_damage,
@@ -570,67 +572,100 @@ test "a block that goes bad between a crash in a conversion and the next opening
 }
 
 test "a crash while a store is being made leaves an empty store or none" {
-  var disk = disk_with(2)
+  var unused = disk_with(2)
   if each(false, true) {
-    with Device = edit disk {
+    with Device = edit unused {
       Device.write(0, noise(1, Device.size()))
       Device.sync()
     }
   }
 
-  disk.fail_after(each(0..18))
-  is_made = with Device = edit disk {
-    not device_fails(() => { _ = Store.create(small) })
-  }
-
-  disk.cut_power(:scrambles(each(0..8)))
-  with Device = edit disk {
-    var store = Store.open() catch Error(e) {
-      expect e == :not_a_store and not is_made
-      Store.create(small)
+  seed = each(0..8)
+  at_each_call(calls => {
+    var disk = copy unused
+    disk.fail_after(calls)
+    is_interrupted = with Device = edit disk {
+      device_fails(() => { _ = Store.create(small) })
     }
 
-    store.save("shirt", "art")
-    expect Store.open().names() == ["shirt"]
-  }
+    disk.cut_power(:scrambles(seed))
+    with Device = edit disk {
+      var store = Store.open() catch Error(e) {
+        expect e == :not_a_store and is_interrupted
+        Store.create(small)
+      }
+
+      store.save("shirt", "art")
+      expect Store.open().names() == ["shirt"]
+    }
+
+    is_interrupted
+  })
 }
 
-// A save of this size makes 16 calls to begin, and then writes a whole container.
+// Returns how many calls a save makes before it first writes to a container.
+fn calls_before_storing(take world: World, contents: Design) -> Size {
+  var cable = Cable {}
+  with Device = edit world.disk {
+    with Device = edit cable { world.store.save("a", contents.bytes()) }
+  }
+
+  cable.calls.find_where(call => call is :write(at) and at >= small_containers_start)
+    else panic("the design is new")
+}
+
+// Returns how many calls a change makes to begin, which are all that a refused one makes.
+fn calls_to_begin(take world: World) -> Size {
+  var cable = Cable {}
+  with Device = edit world.disk {
+    with Device = edit cable {
+      expect world.store.delete(["missing"]) fails Error.no_such_file(_)
+    }
+  }
+
+  cable.calls.size
+}
+
+// A design of this size fills a container, which is written long before the commit.
 test "a save that the device fails before its commit leaves the Store as it was" {
-  var world = World()
-  world.make(save(:a, 0, 0))
+  (earlier, large) = ([save(:a, 0, 0)], Design { artwork: 5, slogan: 0 })
+  calls = each(0..=calls_before_storing(World.after(earlier), large))
+  var world = World.after(earlier)
   before = world.store.stats()
-  world.disk.fail_after(16)
-  expect world.send(save(:a, 5, 0)) fails DeviceFailed {}
+  world.disk.fail_after(calls)
+  expect world.send(:save(:a, large)) fails DeviceFailed {}
   world.disk.restart()
   expect world.store.stats() == before
-  world.send(save(:b, 5, 0))
-  world.model = world.model.after(save(:b, 5, 0))
+  world.send(:save(:b, large))
+  world.model = world.model.after(:save(:b, large))
   world.check()
   world.delete_one_by_one()
 }
 
-test "a store whose commit failed refuses every call" {
-  var world = World()
-  world.disk.fail_after(26)
-  expect world.make(save(:a, 0, 0)) fails DeviceFailed {}
-  world.expect_every_call_refused()
+// A design of this size is only written by the commit.
+test "a store whose commit failed at any call refuses every call" {
+  tiny = Design { artwork: 0, slogan: 0 }
+  expect_stale_after_failures([], :save(:a, tiny), calls_before_storing(World(), tiny))
 }
 
-// The first 15 calls only read the headers and count the attempt.
 test "a store whose deletion or repacking failed at any later call refuses every call" {
   (step, change) =
     each((6, Change.delete([:a])), (7, Change.delete([:b, :d])), (11, Change.compact))
-  var calls = 15
-  loop {
-    var world = World.before_step(step)
-    world.disk.fail_after(calls)
-    if not device_fails(() => world.make(change)) { break }
-    world.expect_every_call_refused()
-    calls += 1
-  }
+  expect_stale_after_failures(story()[..step], change, calls_to_begin(World.before_step(step)))
+}
 
-  expect calls >= 22
+// Fails a change at each of its calls but the first few.
+fn expect_stale_after_failures(earlier: [Change], change: Change, spared: Size) {
+  at_each_call(calls => {
+    var world = World.after(earlier)
+    world.disk.fail_after(spared + calls)
+    is_interrupted = device_fails(() => world.make(change))
+    if is_interrupted { world.expect_every_call_refused() }
+
+    // No commit takes fewer than the seven calls that write a record.
+    expect is_interrupted or calls >= 7
+    is_interrupted
+  })
 }
 
 fn World.expect_every_call_refused(edit self) {

@@ -2,40 +2,11 @@
 // memory.
 
 import artstore { Store }
-import ../device { Device, DeviceFailed }
+import ../device { Device }
+import ./support/interrupting { Cable }
 import ./support/samples { disk_with, files_in, noise, small }
 import ./support/saves { save_from_failing_source }
 import ./support/spoiling { have_a_change_refused }
-
-// Counts the bytes that were written since the last sync, and fails every call after the first few.
-// A write that fails has still reached the disk.
-data Meter { unsynced: Int = 0, calls_left: Int = 0 }
-
-Meter is Device {
-  fn size(self) -> Size { Device.size() }
-
-  fn read(edit self, at: Size, edit into: [u8]) {
-    @count_call()
-    Device.read(at, edit into)
-  }
-
-  fn write(edit self, at: Size, bytes: [u8]) {
-    Device.write(at, bytes)
-    @unsynced += bytes.size
-    @count_call()
-  }
-
-  fn sync(edit self) {
-    @count_call()
-    Device.sync()
-    @unsynced = 0
-  }
-}
-
-fn Meter.count_call(edit self) {
-  if @calls_left == 0 { fail DeviceFailed {} }
-  @calls_left -= 1
-}
 
 type Failure =
   | disk_full
@@ -70,15 +41,15 @@ test "however changes fail, and however often, only one try's writes are left un
   failures: Failures,
 ) {
   with Device = disk_with(3) {
-    var store = Store.create(small), meter = Meter {}
+    var store = Store.create(small), cable = Cable {}
     store.save("kept", "art")
     for (failure, calls) in failures.repeat(20) {
-      meter.calls_left = calls else 1000
-      with Device = edit meter {
+      cable.calls_left = calls
+      with Device = edit cable {
         attempt(edit store, failure) catch _ {}
       }
 
-      expect meter.unsynced <= 2 * 4096 + 2 * 512
+      expect cable.unsynced <= 2 * 4096 + 2 * 512
     }
 
     expect files_in(store) == Map.of_pairs([("kept", "art".bytes)])

@@ -5,6 +5,7 @@ import artstore { Error, Options, Store }
 import random
 import ../device { Device }
 import ../simulated_disk { SimulatedDisk }
+import ./support/interrupting { at_each_call }
 import ./support/old_store { OldStore }
 import ./support/samples { disk_with, files_in, noise, overhead, save_the_ten, shirts, small }
 
@@ -186,15 +187,20 @@ fn expect_a_read_to_outlast_two_leaps(second_leaps: [Int]) {
   history = History.of([:delete(:a), :save(:b, 100), :delete(:b)])
   reader = Store.open()
   reused = history.states[2].time
-  for first in 0..24 {
-    for second in first + 1..24 {
-      for leap in second_leaps {
+  for leap in second_leaps {
+    at_each_call(first => {
+      var calls = 0
+      at_each_call(between => {
+        second = first + 1 + between
         leaps = Map.of_pairs([(first, reused), (second, leap)])
         var playback = Playback { recording: history.recording, now: 0, leaps }
         with Device = edit playback { expect_contents_or_stale(reader, "a", "art") }
-        expect playback.calls <= 24  // Otherwise some call had no leap before it.
-      }
-    }
+        calls = playback.calls
+        second < calls
+      })
+
+      first < calls
+    })
   }
 }
 

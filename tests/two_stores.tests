@@ -1,6 +1,7 @@
 import artstore { Error, Options, Store }
-import ../device { Device, DeviceFailed }
+import ../device { Device }
 import ../simulated_disk { SimulatedDisk }
+import ./support/interrupting { Cable }
 import ./support/model { colliding_chunks }
 import ./support/samples { colliding_slogans, disk_with, files_in, noise, small }
 import ./support/saves { save_from_failing_source }
@@ -154,35 +155,9 @@ fn attempt(edit store: Store, kind: Attempt) {
 
 fn attempt_in_another_store(kind: Attempt, calls: Size?) {
   var store = Store.open() catch e { panic("{e}") }
-  with Device = FailingCable { calls_left: calls else 1000 } {
+  with Device = Cable { calls_left: calls } {
     attempt(edit store, kind) catch _ {}
   }
-}
-
-// Passes some calls on to the disk, and fails the rest.
-type FailingCable { calls_left: Size }
-
-FailingCable is Device {
-  fn size(self) -> Size { Device.size() }
-
-  fn read(edit self, at: Size, edit into: [u8]) {
-    @count_call()
-    Device.read(at, edit into)
-  }
-
-  fn write(edit self, at: Size, bytes: [u8]) {
-    @count_call()
-    Device.write(at, bytes)
-  }
-
-  fn sync(edit self) {
-    @count_call()
-    Device.sync()
-  }
-}
-
-fn FailingCable.count_call(edit self) {
-  @calls_left = Size.of(@calls_left - 1) else fail DeviceFailed {}
 }
 
 type Attempts = List<(Attempt, Calls?)> where it.size <= 3
