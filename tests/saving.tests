@@ -1,4 +1,4 @@
-import artstore { Error, Options, Store }
+import artstore { Error, Store }
 import ../device { Device }
 import ./support/model { Model, colliding_chunks }
 import ./support/samples {
