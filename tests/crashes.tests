@@ -1,13 +1,10 @@
 import artstore { Error, Store }
 import ../device { Device, DeviceFailed }
 import ./support/interrupting { Cable, at_each_call, device_fails }
-import ./support/old_store { version_on_disk }
-import ./support/samples { disk_with, files_in, noise, small, small_containers_start }
-import ./support/spoiling { Harm, ScratchCopy, expect_create_to_refuse, spoil }
+import ./support/samples { disk_with, noise, small, small_containers_start }
+import ./support/spoiling { Harm }
 import ./support/story { story, world_before_step }
-import ./support/world {
-  Change, Design, Designs, Recovery, Shape, Steps, World, crash_at_each_call, save,
-}
+import ./support/world { Change, Design, Recovery, Shape, Steps, World, crash_at_each_call, save }
 
 test "the story fills a disk and a journal, and all of it fits on the roomy disk" {
   expect refusals_in_story(:usual).has(:disk_full)
@@ -109,70 +106,6 @@ test "after any history, one bad block is harmless or reported, and leaves a sto
   for step in steps {
     world.take_step(step)
     world.spoil_each_block(harm)
-  }
-}
-
-test "an old store agrees with the model and outlasts a bad block, after any history" (
-  shape: Shape,
-  designs: Designs,
-  steps: Steps,
-  harm: Harm,
-) {
-  set_time_limit(120s)
-  var world = World.of_version_2(shape, designs)
-  for step in steps {
-    world.take_step(step)
-    world.check()
-  }
-
-  world.spoil_each_block(harm)
-  world.make(:compact)
-  world.delete_one_by_one()
-}
-
-// These take all the containers that they can, and some of their chunks don't compress.
-fn full_old_world() -> World {
-  world = World.of_version_2(:usual, [
-    (:a, Design { artwork: 8, slogan: 1 }),
-    (:b, Design { artwork: 5, slogan: 1 }),
-    (:c, Design { artwork: 6, slogan: 1 }),
-  ])
-
-  expect world.store.stats().files == 3 and world.store.stats().containers == 4
-  world
-}
-
-test "a crash at any call while an old store is converted loses no chunk and leaks none" {
-  set_time_limit(120s)
-  change = each(Change.compact, save(:d, 8, 2), save(:d, 0, 1))
-  recovery = each(Recovery.reopens, Recovery.carries_on)
-  crash_at_each_call(full_old_world, change, recovery, (edit world, calls) => {
-    world.spoil_each_block(Harm.all[calls % 3])
-    world.make(:compact)
-    expect world.model.old_chunks.is_empty()
-  })
-}
-
-// The upgrade is in the first hundred calls, and nothing has mended what its crash tore.
-test "a block that goes bad between a crash in a conversion and the next opening leaves a store" {
-  set_time_limit(120s)
-  calls = each(0..100)
-  var world = full_old_world()
-  world.disk.fail_after(calls)
-  expect world.send(:compact) fails DeviceFailed {}
-  for seed in 0..20 {
-    var disk = copy world.disk
-    disk.cut_power(:scrambles(seed))
-    with Device = edit disk {
-      expect calls < 99 or version_on_disk() == '3'
-      for block in 0..2 {
-        with Device = ScratchCopy {} {
-          spoil(block, Harm.all[seed % 3])
-          expect_create_to_refuse()
-          expect files_in(Store.open()) == world.model.files
-        }
-      }
-    }
   }
 }
 

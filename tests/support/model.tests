@@ -106,3 +106,7 @@ pub fn mosaic(slogan: Str) -> List<u8> {
   picture = List.filled_by(120, _ => copy tiles[rng.below(6)]).flatten()
   concat([picture[..picture.size / 2], slogan, picture[picture.size / 2..]])
 }
+
+pub fn mosaics(count: Size) -> Map<Text, List<u8>> {
+  Map.of_pairs(List.filled_by(count, n => ("shirt {n}", mosaic("SLOGAN {n}"))))
+}

@@ -1,3 +1,5 @@
+// Stores of the versions that this package can't read.
+
 import artstore { Error, Store }
 import xxh
 import ../device { Device }

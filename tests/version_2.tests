@@ -1,12 +1,18 @@
+// Stores that version 2 wrote: using them as they are, upgrading them and compressing their chunks.
+
 import artstore { Error, Store }
-import ../device { Device }
+import ../device { Device, DeviceFailed }
 import ./support/interrupting { at_each_call, device_fails }
+import ./support/model { mosaic }
 import ./support/old_store { OldStore, hash_of_disk, the_old_store, version_on_disk }
 import ./support/samples {
   containers_start_on_4_mib, disk_with, drawing, files_in, noise, small, small_containers_start,
   zeros,
 }
-import ./support/spoiling { Harm, each_spoiled_copy, expect_create_to_refuse }
+import ./support/spoiling { Harm, ScratchCopy, each_spoiled_copy, expect_create_to_refuse, spoil }
+import ./support/world {
+  Change, Design, Designs, Recovery, Shape, Steps, World, crash_at_each_call, save,
+}
 
 fn old_files() -> Map<Text, List<u8>> { Map.of_pairs([("a", zeros(1 << 20)), ("b", drawing())]) }
 
@@ -175,5 +181,80 @@ test "the repacking after a deletion leaves old chunks as they are" {
     expect store.delete(["dead"]) == 3000 and version_on_disk() == '2'
     store.save("new", noise(2, 3000))
     expect Store.open().stats().stored_bytes == 1024 + 3000
+  }
+}
+
+test "a store of version 2 is upgraded by a file with sections, even one that has no new chunk" {
+  with Device = disk_with(4) {
+    var old = OldStore.create(small)
+    old.save("old", mosaic("SLOGAN"))
+    var store = Store.open()
+    store.save("copy", mosaic("SLOGAN"))
+    expect version_on_disk() == '4' and store.delete(["old"]) == 0
+    expect Store.open().read("copy") == mosaic("SLOGAN")
+  }
+}
+
+test "an old store agrees with the model and outlasts a bad block, after any history" (
+  shape: Shape,
+  designs: Designs,
+  steps: Steps,
+  harm: Harm,
+) {
+  set_time_limit(120s)
+  var world = World.of_version_2(shape, designs)
+  for step in steps {
+    world.take_step(step)
+    world.check()
+  }
+
+  world.spoil_each_block(harm)
+  world.make(:compact)
+  world.delete_one_by_one()
+}
+
+// These take all the containers that they can, and some of their chunks don't compress.
+fn full_old_world() -> World {
+  world = World.of_version_2(:usual, [
+    (:a, Design { artwork: 8, slogan: 1 }),
+    (:b, Design { artwork: 5, slogan: 1 }),
+    (:c, Design { artwork: 6, slogan: 1 }),
+  ])
+
+  expect world.store.stats().files == 3 and world.store.stats().containers == 4
+  world
+}
+
+test "a crash at any call while an old store is converted loses no chunk and leaks none" {
+  set_time_limit(120s)
+  change = each(Change.compact, save(:d, 8, 2), save(:d, 0, 1))
+  recovery = each(Recovery.reopens, Recovery.carries_on)
+  crash_at_each_call(full_old_world, change, recovery, (edit world, calls) => {
+    world.spoil_each_block(Harm.all[calls % 3])
+    world.make(:compact)
+    expect world.model.old_chunks.is_empty()
+  })
+}
+
+// The upgrade is in the first hundred calls, and nothing has mended what its crash tore.
+test "a block that goes bad between a crash in a conversion and the next opening leaves a store" {
+  set_time_limit(120s)
+  calls = each(0..100)
+  var world = full_old_world()
+  world.disk.fail_after(calls)
+  expect world.send(:compact) fails DeviceFailed {}
+  for seed in 0..20 {
+    var disk = copy world.disk
+    disk.cut_power(:scrambles(seed))
+    with Device = edit disk {
+      expect calls < 99 or version_on_disk() == '3'
+      for block in 0..2 {
+        with Device = ScratchCopy {} {
+          spoil(block, Harm.all[seed % 3])
+          expect_create_to_refuse()
+          expect files_in(Store.open()) == world.model.files
+        }
+      }
+    }
   }
 }
