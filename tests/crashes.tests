@@ -96,19 +96,6 @@ test "the store agrees with the model, however many crashes there are" (
   world.delete_one_by_one()
 }
 
-test "after any history, one bad block is harmless or reported, and leaves a store" (
-  shape: Shape,
-  steps: Steps,
-  harm: Harm,
-) {
-  set_time_limit(120s)
-  var world = World(shape)
-  for step in steps {
-    world.take_step(step)
-    world.spoil_each_block(harm)
-  }
-}
-
 test "a crash while a store is being made leaves an empty store or none" {
   var unused = disk_with(2)
   if each(false, true) {

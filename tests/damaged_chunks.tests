@@ -1,3 +1,5 @@
+// A chunk whose bytes have decayed is reported, isn't shared, and can be deleted.
+
 import artstore { Error, Store }
 import ../device { Device }
 import ../simulated_disk { SimulatedDisk }
@@ -6,6 +8,22 @@ import ./support/samples {
   containers_start_on_4_mib, disk_with, drawing, noise, small, small_containers_start, zeros,
 }
 import ./support/spoiling { ScratchCopy, change_bytes }
+
+test "a decayed chunk is reported, and isn't shared with a new file" {
+  var disk = disk_with(8)
+  with Device = edit disk {
+    var store = Store.create(small)
+    store.save("old", noise(1, 3000))
+  }
+
+  disk.flip_bit(small_containers_start + 1500)
+  with Device = edit disk {
+    var store = Store.open()
+    store.save("new", noise(1, 3000))
+    expect store.read("old") fails Error.damaged
+    expect store.read("new") == noise(1, 3000)
+  }
+}
 
 // The file "a" is one chunk, which may be damaged, and is all that the store has.
 fn expect_to_cope(edit store: Store, contents: [u8]) {

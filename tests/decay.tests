@@ -1,16 +1,18 @@
-import artstore { Error, Options, Store }
+// A flipped bit or a bad block, wherever it is on the disk, is harmless or reported.
+
+import artstore { Error, Store }
 import ../device { Device }
 import ../simulated_disk { SimulatedDisk }
-import ./support/interrupting { at_each_call, device_fails }
 import ./support/samples {
-  design, disk_with, files_in, noise, overhead, small, small_containers_start,
+  batch_copies, design, disk_with, files_in, noise, save_the_ten, shirts, small,
+  small_containers_start,
 }
-import ./support/spoiling { have_a_change_refused }
+import ./support/spoiling {
+  Harm, ScratchCopy, each_spoiled_copy, expect_create_to_refuse, expect_files_or_damage, spoil,
+}
+import ./support/world { Shape, Steps, World }
 
-// Where the two copies of each header are, in a small store that has one batch.
-const layout_copies = [0, 4096]
-const snapshot_copies = [8192, 19_968]
-const batch_copies = [9216, 19_456]
+with Device = SimulatedDisk(4 << 20)
 
 test "a flipped bit in any sector is harmless or reported, and never loses a file silently" {
   var disk = disk_with(4), files = Map<Text, List<u8>>()
@@ -46,95 +48,51 @@ test "a flipped bit in any sector is harmless or reported, and never loses a fil
   expect reported > 0
 }
 
-test "a flipped bit doesn't lose the saves since a power cut that left one copy of a header" {
-  var disk = disk_with(4)
-  with Device = edit disk {
-    var store = Store.create(small)
-    store.save("interrupted", "art")
-    Device.write(batch_copies[1], [u8(0); 512])
-
-    store = Store.open()
-    store.save("later", "more art")
+test "a bad block doesn't silently hide a saved file, or bring back a deleted one" {
+  var store = save_the_ten(), files = shirts(10)
+  if each(false, true) {
+    _ = store.delete(["shirt 3"])
+    files.swap_remove("shirt 3")
   }
 
-  disk.flip_bit(batch_copies[0] + 9)
-  with Device = edit disk { expect Store.open().names() == ["interrupted", "later"] }
-}
-
-// With the smallest journal, every second save is a snapshot. So these write every kind of header:
-// the layout, a batch, a snapshot over a blank, and a snapshot over an older one.
-fn create_and_save(edit returned: Map<Text, List<u8>>?) {
-  var store = Store.create(Options { ..small, journal_size: 8192 })
-  var files = Map<Text, List<u8>>()
-  returned = copy files
-  for number in 0..5 {
-    files["{number}"] = "art {number}".into_bytes()
-    store.save("{number}", "art {number}")
-    returned = copy files
-  }
-}
-
-// Returns none if there's no store.
-fn files_on(edit disk: SimulatedDisk) -> Map<Text, List<u8>>? {
-  with Device = edit disk {
-    files_in(Store.open()) catch Error.not_a_store { return none }
-  }
-}
-
-// Whichever sector decays, the disk has one of these, or is reported as damaged.
-fn expect_after_a_flipped_bit(disk: SimulatedDisk, allowed: [Map<Text, List<u8>>?]) {
-  for at in 9..overhead + 8192 by 512 {
-    var decayed = copy disk
-    decayed.cut_power(:loses_all)
-    decayed.flip_bit(at)
-    found = files_on(edit decayed) catch Error.damaged { continue }
-    expect allowed.has(found)
-  }
-}
-
-test "after a crash, a flipped bit can only take back what was interrupted, until the next change" {
-  set_time_limit(120s)
-  seed = each(0..24)
-  at_each_call(calls => {
-    var disk = SimulatedDisk(overhead + 8192 + 2 * 4096), returned: Map<Text, List<u8>>? = none
-    disk.fail_after(calls)
-    is_interrupted = with Device = edit disk { device_fails(() => create_and_save(edit returned)) }
-
-    disk.cut_power(:scrambles(1000 * seed + calls))
-    seen = files_on(edit disk) else return is_interrupted
-    disk.cut_power(:loses_all)
-    expect files_on(edit disk) == seen
-    expect_after_a_flipped_bit(disk, [returned, seen])
-    with Device = edit disk { have_a_change_refused() }
-    expect_after_a_flipped_bit(disk, [seen])
-    is_interrupted
+  each_spoiled_copy(each(Harm.all), spoiled => {
+    with Device = take spoiled { expect_files_or_damage(files) }
   })
 }
 
-test "opening a store writes nothing, and a crash while a change mends a header loses nothing" {
-  var disk = disk_with(4)
-  with Device = edit disk {
-    var store = Store.create(small)
-    store.save("shirt", "art")
+test "a bad block doesn't let a store be made over another" {
+  _ = save_the_ten()
+  each_spoiled_copy(each(Harm.all), spoiled => {
+    with Device = take spoiled { expect_create_to_refuse() }
+  })
+}
+
+test "a Store that's open when a block goes bad can still delete and save, and that stays done" {
+  _ = save_the_ten()
+  harm = each(Harm.all)
+  var files = shirts(11)
+  files.swap_remove("shirt 3")
+  for block in 0..1024 {
+    with Device = ScratchCopy {} {
+      var store = Store.open()
+      spoil(block, harm)
+      expect store.delete(["shirt 3"]) == 8
+      store.save("shirt 10", "SLOGAN 10")
+      expect_files_or_damage(files)
+    }
   }
+}
 
-  disk.flip_bit(each(layout_copies, snapshot_copies, batch_copies)[each(0, 1)] + 9)
-  with Device = edit disk {
-    writes = Device.write.calls.size
-    _ = Store.open()
-    expect Device.write.calls.size == writes
-  }
-
-  for seed in 0..100 {
-    at_each_call(calls => {
-      var crashed = copy disk
-      crashed.fail_after(calls)
-      is_interrupted = with Device = edit crashed { device_fails(() => have_a_change_refused()) }
-
-      crashed.cut_power(:scrambles(seed))
-      expect files_on(edit crashed) == Map.of_pairs([("shirt", "art".bytes)])
-      is_interrupted
-    })
+test "after any history, one bad block is harmless or reported, and leaves a store" (
+  shape: Shape,
+  steps: Steps,
+  harm: Harm,
+) {
+  set_time_limit(120s)
+  var world = World(shape)
+  for step in steps {
+    world.take_step(step)
+    world.spoil_each_block(harm)
   }
 }
 

@@ -1,9 +1,7 @@
 import artstore { Error, Store }
 import ../device { Device }
 import ./support/model { Model, colliding_chunks }
-import ./support/samples {
-  colliding_slogans, design, disk_with, files_in, noise, small, small_containers_start,
-}
+import ./support/samples { colliding_slogans, design, disk_with, files_in, noise, small }
 import ./support/saves { SourceFailed, Way, save_by, save_from_failing_source, save_in_pieces }
 
 with Device = disk_with(8)
@@ -75,22 +73,6 @@ test "a chunk that's where one with its fingerprint was expected isn't shared, w
   var store = Store.create(small)
   save_by(each(Way.all), edit store, files)
   Model { files }.expect_matches(store)
-}
-
-test "a decayed chunk is reported, and isn't shared with a new file" {
-  var disk = disk_with(8)
-  with Device = edit disk {
-    var store = Store.create(small)
-    store.save("old", noise(1, 3000))
-  }
-
-  disk.flip_bit(small_containers_start + 1500)
-  with Device = edit disk {
-    var store = Store.open()
-    store.save("new", noise(1, 3000))
-    expect store.read("old") fails Error.damaged
-    expect store.read("new") == noise(1, 3000)
-  }
 }
 
 test "a save that doesn't fit changes nothing, and gives back its room" {

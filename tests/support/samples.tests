@@ -13,6 +13,11 @@ pub const overhead = 4 * 4096
 pub const small_containers_start = overhead + 16_384
 pub const containers_start_on_4_mib = overhead + (128 << 10)
 
+// Where the two copies of each header are, in a small store that has one batch.
+pub const layout_copies = [0, 4096]
+pub const snapshot_copies = [8192, 19_968]
+pub const batch_copies = [9216, 19_456]
+
 pub fn disk_with(containers: Size) -> SimulatedDisk {
   SimulatedDisk(small_containers_start + containers * 4096)
 }
