@@ -5,7 +5,9 @@ import ./support/interrupting { at_each_call, device_fails, power_cut }
 import ./support/samples {
   containers_start_on_4_mib, disk_with, drawing, files_in, noise, small, zeros,
 }
-import ./support/spoiling { change_bytes }
+import ./support/spoiling { Harm, change_bytes }
+import ./support/story { story }
+import ./support/world { Change, World, crash_at_each_call }
 
 with Device = SimulatedDisk(4 << 20)
 
@@ -145,6 +147,16 @@ test "a rename that's interrupted at any call leaves the file with exactly one o
   }
 
   expect seen.size == 2
+}
+
+// The earlier renames take the journal round, so that some of these are committed by a snapshot.
+test "a crash at any call in a rename leaves one of the names, and a bad block doesn't swap it" {
+  set_time_limit(120s)
+  renames = [Change.rename(:b, :c), :rename(:c, :b)].repeat(4)
+  earlier = story()[..2] + renames[..each(0..8)]
+  crash_at_each_call(() => World.after(earlier), :rename(:a, :d), :reopens, (edit world, calls) => {
+    world.spoil_each_block(Harm.all[calls % 3])
+  })
 }
 
 test "a stale Store refuses a rename before it looks at the names" {

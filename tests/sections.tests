@@ -5,6 +5,7 @@ import ../device { Device }
 import ./support/model { Model, mosaics }
 import ./support/samples { disk_with, small }
 import ./support/saves { Way, save_by }
+import ./support/world { Change, World, crash_at_each_call, save }
 
 // Only seven of these fit in the journal without sharing.
 test "every kind of save shares sections, and the files can be deleted from either end" {
@@ -43,4 +44,11 @@ test "on a journal that's full to the byte, a file with sections can be renamed 
     _ = store.delete(["renamed"])
     Model { files }.expect_matches(Store.open())
   }
+}
+
+test "a crash at any call in a change to files that share sections loses no chunk and leaks none" {
+  set_time_limit(120s)
+  change = each(save(:c, 9, 3), save(:a, 9, 3), Change.delete([:a]), Change.rename(:a, :c))
+  earlier = [save(:a, 9, 1), save(:b, 9, 2)]
+  crash_at_each_call(() => World.after(earlier), change, :reopens, (_, _) => {})
 }

@@ -1,3 +1,5 @@
+// A Store whose disk another Store has changed, or that's given the wrong disk.
+
 import artstore { Error, Options, Store }
 import ../device { Device }
 import ../simulated_disk { SimulatedDisk }
