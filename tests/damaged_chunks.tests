@@ -25,6 +25,23 @@ test "a decayed chunk is reported, and isn't shared with a new file" {
   }
 }
 
+test "saving a damaged file again mends that file, and not another that shared the chunk" {
+  contents = noise(1, 1000)
+  with Device = SimulatedDisk(4 << 20) {
+    var store = Store.create()
+    for name in ["a", "b"] { store.save(name, contents) }
+    expect store.stats().chunks == 1
+    Device.flip_bit(containers_start_on_4_mib + 500)
+    for name in ["a", "c"] { store.save(name, contents) }
+
+    store = Store.open()
+    expect store.read("a") == contents and store.read("c") == contents
+    expect store.read("b") fails Error.damaged
+    expect store.stats().chunks == 2
+    expect store.delete(["a"]) == 0 and store.delete(["b"]) == 1000 and store.stats().chunks == 1
+  }
+}
+
 // The file "a" is one chunk, which may be damaged, and is all that the store has.
 fn expect_to_cope(edit store: Store, contents: [u8]) {
   stored_bytes = store.stats().stored_bytes

@@ -1,7 +1,7 @@
-// A flipped bit or a bad block, wherever it is on the disk, is harmless or reported.
+// A flipped bit, a bad block or an unreadable sector is harmless or reported.
 
 import artstore { Error, Store }
-import ../device { Device }
+import ../device { Device, DeviceFailed }
 import ../simulated_disk { SimulatedDisk }
 import ./support/samples {
   batch_copies, design, disk_with, files_in, noise, save_the_ten, shirts, small,
@@ -104,4 +104,29 @@ test "if both copies of a batch's header are destroyed, the store opens as it wa
     for at in [batch_copies[0] + 1024, batch_copies[1] - 512] { Device.write(at, noise(1, 512)) }
     expect files_in(Store.open()) == Map.of_pairs([("first", "first".bytes)])
   }
+}
+
+// Passes calls on to the disk, but fails every read of sector 0.
+data UnreadableSector {}
+
+UnreadableSector is Device {
+  forward size, write, sync
+
+  fn read(self, at: Size, edit into: [u8]) {
+    if at < 512 { fail DeviceFailed {} }
+    Device.read(at, edit into)
+  }
+}
+
+test "a sector that can't be read fails the call, even though it has a second copy" {
+  var store = Store.create()
+  store.save("a", "art")
+  writes = Device.write.calls.size
+  with Device = UnreadableSector {} {
+    expect Store.open() fails DeviceFailed {}
+    expect Store.create() fails DeviceFailed {}
+  }
+
+  expect Device.write.calls.size == writes
+  expect Store.open().read("a") == "art".bytes
 }

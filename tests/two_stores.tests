@@ -88,6 +88,30 @@ test "a Store that's out of date lists the files that it knew, and has to be ope
   expect Store.open().read("shirt") == noise(1, 100)
 }
 
+test "a Store that's out of date predicts from the files that it knew, but can't delete" {
+  with Device = SimulatedDisk(4 << 20) {
+    var first = Store.create()
+    first.save("shirt", "SLOGAN 0")
+    var second = Store.open()
+    second.save("twin", "SLOGAN 0")
+    expect first.freed_by_deleting(["shirt"]) == 8 and first.stats().files == 1
+    expect first.delete(["shirt"]) fails Error.stale
+    expect Store.open().freed_by_deleting(["shirt"]) == 0
+  }
+}
+
+test "a save of no files changes none, but still puts another Store out of date" {
+  with Device = SimulatedDisk(4 << 20) {
+    var first = Store.create()
+    first.save("a", "art")
+    (second, before) = (Store.open(), first.stats())
+    first.save_all(Map())
+    expect first.stats() == before
+    expect second.read("a") fails Error.stale
+    expect files_in(Store.open()) == Map.of_pairs([("a", "art".bytes)])
+  }
+}
+
 test "a Store doesn't write to a disk that has the same journal but another layout" {
   var store = Store.create(small)
   with Device = disk_with(8) {

@@ -2,12 +2,13 @@
 
 import artstore { Error, Store }
 import ../device { Device, DeviceFailed }
+import ../simulated_disk { SimulatedDisk }
 import ./support/interrupting { at_each_call, device_fails }
 import ./support/model { mosaic }
 import ./support/old_store { OldStore, hash_of_disk, the_old_store, version_on_disk }
 import ./support/samples {
-  containers_start_on_4_mib, disk_with, drawing, files_in, noise, small, small_containers_start,
-  zeros,
+  bands, containers_start_on_4_mib, disk_with, drawing, files_in, noise, small,
+  small_containers_start, zeros,
 }
 import ./support/spoiling { Harm, ScratchCopy, each_spoiled_copy, expect_create_to_refuse, spoil }
 import ./support/world {
@@ -192,6 +193,22 @@ test "a store of version 2 is upgraded by a file with sections, even one that ha
     store.save("copy", mosaic("SLOGAN"))
     expect version_on_disk() == '4' and store.delete(["old"]) == 0
     expect Store.open().read("copy") == mosaic("SLOGAN")
+  }
+}
+
+test "a file of 31 runs leaves a store at version 2, and one of 32 makes it version 4" {
+  with Device = SimulatedDisk(4 << 20) {
+    var old = OldStore.create()
+    old.save("up", bands(32))
+    var store = Store.open(), files = copy old.model.files
+    for (name, count, version) in [("most", 31, u8('2')), ("down", 32, '4')] {
+      files[name] = bands(count).reversed()
+      store.save(name, files[name])
+      expect version_on_disk() == version
+      store = Store.open()
+      expect files_in(store) == files
+      expect store.stats().chunks == 32 and store.stats().stored_bytes == 1_048_576
+    }
   }
 }
 

@@ -36,6 +36,12 @@ pub fn design(artwork: Int, slogan: Str, size: Size = 6000) -> List<u8> {
 
 pub fn zeros(size: Size) -> List<u8> { List.filled(size, u8(0)) }
 
+// Each band is 32 KiB of one byte, from 0 up, and is one chunk with the default options. So the
+// same bands in reverse have a run for each.
+pub fn bands(count: Size) -> List<u8> {
+  List.filled_by(count, n => List.filled(32 << 10, u8(n))).flatten()
+}
+
 // A vector drawing, which compresses to about a quarter.
 pub fn drawing(lines: Size = 50_000, first: Size = 0) -> List<u8> {
   var text = ""
