@@ -23,7 +23,7 @@ import ./errors
 import ./fingerprint_index { FingerprintIndex }
 import ./journal { Journal }
 import ./layout
-import ./layout { Layout }
+import ./layout { Layout, oldest_version, version_with_forms, version_with_sections }
 import ./recipe { ChunkId, Recipe, RecipeBuilder }
 import ./references { is_used }
 import ./sectioning { in_sections }
@@ -422,15 +422,16 @@ fn Store.commit(edit self, batch: Batch, may_renumber: Bool = false) {
 
   // An old store is upgraded before its journal lists anything that its version lacks.
   claim before Journal.commit {
-    (any Layout.upgrade(_, version) returned _ { version >= 3 })
+    (any Layout.upgrade(_, version) returned _ { version >= version_with_forms })
       or every entry in batch.placed { entry.chunk.form is :untried }
   }
 
   claim before Journal.commit {
-    Layout.upgrade(_, 4) returned _ or every _, recipe in batch.saved { recipe.sections.is_empty() }
+    Layout.upgrade(_, version_with_sections) returned _
+      or every _, recipe in batch.saved { recipe.sections.is_empty() }
   }
 
-  if batch.version() > 2 { @journal.layout.upgrade(batch.version()) }
+  if batch.version() > oldest_version { @journal.layout.upgrade(batch.version()) }
   @containers.flush()
   freed = @catalog.change_files(batch.deleted, batch.saved)
 

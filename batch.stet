@@ -4,7 +4,7 @@ part proofs/batch
 
 import cursor { Cursor }
 import ./chunk_table { Chunk, Entry, Form, max_chunk_size }
-import ./layout { Version }
+import ./layout { Version, oldest_version, version_with_forms, version_with_sections }
 import ./recipe { ChunkId, Recipe, Repeat, Run, Section, max_run_end }
 
 pub data Batch {
@@ -25,8 +25,9 @@ pub spec fn places(placed: [Entry], id: ChunkId) -> Bool {
 
 // Returns the earliest version of the format that has all that's in this batch.
 pub fn Batch.version(self) -> Version {
-  if @saved.any((_, recipe) => not recipe.sections.is_empty()) { return 4 }
-  if @placed.any(entry => entry.chunk.form is not :untried) { 3 } else { 2 }
+  if @saved.any((_, recipe) => not recipe.sections.is_empty()) { return version_with_sections }
+  if @placed.any(entry => entry.chunk.form is not :untried) { return version_with_forms }
+  oldest_version
 }
 
 // Every number is a little-endian u32. Their width is fixed so that the size of a snapshot can be

@@ -7,13 +7,18 @@ import ./device { Device, block_size, has_never_failed, sector_size }
 import ./errors { Error }
 import ./header { Place }
 
-// The versions of the format that this package reads. Version 3 is version 4 with no sections in
-// its recipes, and version 2 also has no form for a chunk other than :untried.
-pub type Version = Int where 2 <= it <= 4
+// The versions of the format that this package reads. Each is the one before it and something more:
+// first a form for a chunk other than :untried, and then sections in a recipe.
+pub const oldest_version = 2
+pub const version_with_forms = 3
+pub const version_with_sections = 4
+const newest_version = version_with_sections
+
+pub type Version = Int where oldest_version <= it <= newest_version
 
 // "artstor4", where the last byte is the format's version. A later version has to begin a header in
 // the same place with its own, or this one would take its disk for an unused one.
-const magic = magic_of(4)
+const magic = magic_of(newest_version)
 
 fn magic_of(version: Version) -> u64 { 0x3072_6f74_7374_7261 + (u64(version) << 56) }
 
@@ -80,6 +85,8 @@ fn Layout.numbers(self, format: u64) -> List<u64> {
 pub fn Layout.upgrade(self, version: Version) {
   claim if succeeds { has_never_failed() }
 
+  // The spares can't be written while they may be the only whole copies. A change has mended the
+  // layout as it began, but a `save_from` may have waited, and the disk decayed, ever since.
   Layout.mend()
   if header.read(place, 1) is some([format]) and format >= magic_of(version) { return }
   numbers = @numbers(magic_of(version))
@@ -88,6 +95,8 @@ pub fn Layout.upgrade(self, version: Version) {
   header.rewrite(place, numbers)
 }
 
+// Durably gives the layout both its copies, so that it outlasts the next bad block. If a crash in
+// an upgrade has torn one and decay has taken the other, they're written again from the spares.
 pub fn Layout.mend() {
   if header.read(place, 1) is none and header.read(spare_place, 5) is some(numbers) {
     header.rewrite(place, numbers)
@@ -104,7 +113,7 @@ pub fn Layout.read() -> Layout? {
   numbers = header.read(place, 5) else header.read(spare_place, 5)
   [format, average, container_size, journal_size, count] = try numbers else return none
   if format.le_bytes()[..7] != magic.le_bytes()[..7] { return none }
-  if not magic_of(2) <= format <= magic { fail Error.other_version }
+  if not magic_of(oldest_version) <= format <= magic { fail Error.other_version }
   layout = Layout.checked(average, container_size, journal_size, count) else fail Error.damaged
   room = Device.size() - containers_start(layout.journal_size)
   if layout.container_count > room / layout.container_size { fail Error.damaged }
