@@ -9,7 +9,7 @@
 
 pub module
 
-part repacking, saving
+part committing, repacking, saving
 
 import xxh
 import ./batch { Batch, entry_size, extra_if_compressed, places }
@@ -60,7 +60,7 @@ pub unique type Store {
   }
   // A commit or a repacking that fails leaves the Store stale.
   claim every pub method {
-    if Store.commit failed _ or Store.repack failed _ { @is_stale }
+    if Store.commit failed _ or Store.commit_save failed _ or Store.repack failed _ { @is_stale }
   }
   // No chunk is placed before the attempt has been counted, where another Store can see it.
   claim every pub method {
@@ -371,94 +371,6 @@ fn Store.begin_change(edit self) {
 // Once another Store has changed the disk, any chunk's room may hold something else.
 fn Store.check_is_current(self) {
   if not @journal.is_current() { fail Error.stale }
-}
-
-// Applies a batch whose chunks are already placed, and makes it durable.
-fn Store.commit(edit self, batch: Batch, may_renumber: Bool = false) {
-  proved require @is_stale and @catalog.is_ready_for(batch.saved)
-  proved require @catalog.size_after(batch.deleted, batch.saved) <= @journal.max_snapshot_size()
-  claim if succeeds { @fits_in_journal() }
-  claim @is_stale
-  claim if succeeds { @catalog.has_just_used_chunks() }
-
-  // Each file is the chunks that it should be, and they keep their ids unless they're renumbered.
-  claim if succeeds and Catalog.renumber never called {
-    has_changed(
-      old @catalog.references.files,
-      @catalog.references.files,
-      batch.deleted,
-      batch.saved,
-    )
-  }
-
-  claim if succeeds and Catalog.renumber called {
-    every name: Text {
-      @catalog.has_file(
-        name,
-        changed_file(old @catalog.references.files, name, batch.deleted, batch.saved),
-        old @catalog.chunks,
-      )
-    }
-  }
-
-  claim if succeeds {
-    every name: Text {
-      @catalog.references.files.has(name)
-        == (batch.saved.has(name)
-          or ((old @catalog).references.files.has(name) and not batch.deleted.has(name)))
-    }
-  }
-
-  claim if not may_renumber or batch.saved.is_empty() { Catalog.renumber never called }
-  claim if succeeds { has_never_failed() }
-  claim if batch.deleted.is_empty() and batch.saved.is_empty() { identical(@catalog, old @catalog) }
-  claim if succeeds and batch.saved.is_empty() {
-    old @catalog.chunks.stored_size - @catalog.chunks.stored_size
-      == (old @catalog).bytes_only_used_by(batch.deleted)
-  }
-
-  claim before Journal.commit { Containers.flush returned _ }
-  claim before Containers.release { Journal.commit returned _ }
-
-  // An old store is upgraded before its journal lists anything that its version lacks.
-  claim before Journal.commit {
-    (any Layout.upgrade(_, version) returned _ { version >= version_with_forms })
-      or every entry in batch.placed { entry.chunk.form is :untried }
-  }
-
-  claim before Journal.commit {
-    Layout.upgrade(_, version_with_sections) returned _
-      or every _, recipe in batch.saved { recipe.sections.is_empty() }
-  }
-
-  if batch.version() > oldest_version { @journal.layout.upgrade(batch.version()) }
-  @containers.flush()
-  freed = @catalog.change_files(batch.deleted, batch.saved)
-
-  // Only a save takes new ids. Renumbering changes every file, so it needs a snapshot.
-  if may_renumber and not batch.saved.is_empty() and @catalog.has_many_gaps() {
-    @catalog.renumber()
-    @index = FingerprintIndex.of(@catalog.chunks)
-    record(edit @journal, none, @catalog)
-  } else {
-    record(edit @journal, batch.encode(), @catalog)
-  }
-
-  for chunk in freed { @containers.release(chunk) }
-}
-
-// Commits the batch that has led to this catalog, or else a snapshot of it.
-fn record(edit journal: Journal, take batch: List<u8>?, catalog: Catalog) {
-  proved require catalog.encoded_size() <= journal.max_snapshot_size()
-  claim if succeeds { has_never_failed() and Journal.commit returned _ }
-
-  journal.commit(batch, () => {
-    snapshot = catalog.snapshot().encode()
-
-    // So the journal never finds a snapshot too large.
-    prove snapshot.size <= journal.max_snapshot_size()
-    snapshot
-  })
 }
 
 fn fingerprint_of(bytes: [u8]) -> u32 { u32.wrap(xxh.xxh64(bytes)) }

@@ -48,7 +48,10 @@ pub fn Store.save_from<E>(edit self, name: Str, next_piece: fn() -> List<u8>? fa
 // Commits the files that `fill` adds, or else takes back their chunks.
 fn Store.save_batch<E>(edit self, fill: fn(edit Store, edit Draft) fails E) {
   claim if old @is_stale { fails and @is_stale }
-  claim if Store.commit failed _ or Store.repack failed _ { @is_stale }
+  claim if Store.commit failed _ or Store.commit_save failed _ or Store.repack failed _ {
+    @is_stale
+  }
+
   claim if fails and not @is_stale { identical(@catalog.references, old @catalog.references) }
   claim if succeeds { @containers.mostly_dead().is_empty() }
 
@@ -84,7 +87,7 @@ fn Store.save_batch<E>(edit self, fill: fn(edit Store, edit Draft) fails E) {
   }
 
   prove identical(@catalog.references, old @catalog.references)
-  @commit(draft.batch, may_renumber: true)
+  @commit_save(draft.batch)
   prove every name: Text {
     not (old @catalog).references.files.has(name) or @catalog.references.files.has(name)
   }
