@@ -12,7 +12,8 @@ pub module
 part committing, repacking, saving
 
 import xxh
-import ./batch { Batch, entry_size, extra_if_compressed, places }
+import ./batch { Batch, places }
+import ./batch_size { entry_size, extra_if_compressed }
 import ./catalog { Catalog, changed_file, has_changed }
 import ./chunk_table { Chunk, Entry, same_chunks_same_counts }
 import ./chunker { Chunker }
@@ -68,11 +69,11 @@ pub unique type Store {
   }
 
 spec fn Store.fits_in_journal(self) -> Bool {
-  @catalog.encoded_size() <= @journal.max_snapshot_size()
+  @catalog.spec_snapshot_size() <= @journal.max_snapshot_size()
 }
 
 spec fn Store.has_journal_room_for(self, saved: Map<Text, Recipe>) -> Bool {
-  @catalog.encoded_size() + @catalog.growth_by(saved) <= @journal.max_snapshot_size()
+  @catalog.spec_snapshot_size() + @catalog.spec_added_size(saved) <= @journal.max_snapshot_size()
 }
 
 // It may have mended the journal's headers, but nothing else is different.
@@ -147,7 +148,7 @@ fn is_possible(entry: Entry, plan: Layout) -> Bool {
 
 fn Store.assemble(plan: Layout, take catalog: Catalog, take journal: Journal) -> Store {
   proved require catalog.has_just_used_chunks()
-  proved require catalog.encoded_size() <= journal.max_snapshot_size()
+  proved require catalog.spec_snapshot_size() <= journal.max_snapshot_size()
 
   index = FingerprintIndex.of(catalog.chunks)
   containers = Containers.of(plan, catalog.chunks)
@@ -294,7 +295,7 @@ pub fn Store.rename(edit self, old_name: Str, new_name: Str) fails DeviceFailed 
       fails Error.no_such_file(missing) and missing == old_name
     } else if new_name != old_name and files.has(new_name) {
       fails Error.name_taken(taken) and taken == new_name
-    } else if (old @catalog).encoded_size() - old_name.size + new_name.size
+    } else if (old @catalog).spec_snapshot_size() - old_name.size + new_name.size
         > (old @journal).max_snapshot_size() {
       fails Error.journal_full
     } else {

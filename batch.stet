@@ -1,8 +1,31 @@
 // The changes that one call makes, which the journal stores together or not at all.
-
-part proofs/batch
+//
+// A batch is encoded as three lists, each of which begins with its length. Every number is a
+// little-endian u32, so that moving a chunk never makes a snapshot larger. A name is its size and
+// then its bytes.
+//
+// 1. The placed chunks. An entry is the id, container, offset, size and fingerprint. The top two
+//    bits of the size are the form: 0 for :untried, which is all that version 2 wrote, 1 for :plain
+//    and 2 for :compressed. A compressed chunk's entry ends with its stored size.
+// 2. The names of the deleted files.
+// 3. The saved files. Each is its name, a count of pairs of numbers, and those pairs, which give
+//    its sections and then its loose runs.
+//
+// There are four kinds of pair. Versions 2 and 3 only have the first two.
+//
+//   first, end                    A run. This pair rises.
+//   length, period                The repeat of the run before it. This pair falls, but not to 0.
+//   first, end + end_of_section   A run that makes a section of itself and the loose runs before it.
+//   position, 0                   A section that this batch has already written, counting from 0.
+//
+// So a section's runs are only written once, and no file takes more room than it would without
+// sections. batch_size.stet says how much that is.
 
 import cursor { Cursor }
+import ./batch_size {
+  distinct_sections, has_section, pair_size, same_sections_same_size, spec_file_size,
+  spec_files_size, spec_runs_size, spec_sections_size,
+}
 import ./chunk_table { Chunk, Entry, Form, max_chunk_size }
 import ./layout { Version, oldest_version, version_with_forms, version_with_sections }
 import ./recipe { ChunkId, Recipe, Repeat, Run, Section, max_run_end }
@@ -30,101 +53,8 @@ pub fn Batch.version(self) -> Version {
   oldest_version
 }
 
-// Every number is a little-endian u32. Their width is fixed so that the size of a snapshot can be
-// known without encoding it, and so that moving a chunk never makes it larger.
-pub const empty_size = 3 * 4
-pub const entry_size = 5 * 4
-
-// A compressed chunk's entry ends with one more number, its stored size.
-pub const extra_if_compressed = 4
-
-// A chunk's form is in the top two bits of its size, which version 2 left as zeros. So its batches
-// are read as they are, and take no more room than they did.
 const form_shift = 30
-
-// A recipe is pairs of numbers. A run is a pair that rises, and its repeat is a pair that falls.
-const pair_size = 2 * 4
-
-// The first time that a batch has a section, it lists the runs, and adds this to the last one's
-// end.
-// After that, it's one pair: how many other sections came before it, and 0. So no file takes more
-// room than it would without sections, as versions 2 and 3 listed it.
 const end_of_section = max_run_end + 1
-
-// This counts one pair for each section, and `section_size` has the rest.
-pub fn file_size(name: Str, recipe: Recipe) -> Int {
-  4 + name.size + 4 + pair_size * (recipe.sections.size + pair_count(recipe.loose))
-}
-
-// The bytes that a section adds to a batch, however many of its files have it.
-pub fn section_size(section: Section) -> Int {
-  claim result == listed_section_size(section)
-
-  pair_size * (pair_count(section.runs.value) - 1)
-}
-
-fn pair_count(runs: [Run]) -> Int { runs.size + runs.count(run => run.repeat is not none) }
-
-// The bytes that these files take in a batch, apart from what their sections add.
-pub spec fn listed_size(files: Map<Text, Recipe>) -> Int {
-  files.entry_list().sum(file => listed_file_size(file.key, file.value))
-}
-
-pub spec fn listed_file_size(name: Str, recipe: Recipe) -> Int {
-  8 + name.size + 8 * recipe.sections.size + size_of_runs(recipe.loose)
-}
-
-// The bytes that these files' sections add, counting each distinct one once.
-pub spec fn shared_size(files: Map<Text, Recipe>) -> Int {
-  opaque
-
-  size_of_sections(distinct_sections(files))
-}
-
-pub spec fn distinct_sections(files: Map<Text, Recipe>) -> [Section] {
-  opaque
-
-  claim result.all_distinct(section => section)
-  claim every section: Section { result.has(section) == has_section(files, section) }
-
-  without_repeats(all_sections(files.values()))
-}
-
-spec fn all_sections(recipes: [Recipe]) -> [Section] {
-  claim every section: Section {
-    result.has(section) == any recipe in recipes { recipe.sections.has(section) }
-  }
-
-  last = recipes.last() else return []
-  all_sections(recipes[..recipes.size - 1]) + last.sections
-}
-
-spec fn without_repeats(sections: [Section]) -> [Section] {
-  claim result.all_distinct(section => section)
-  claim every section: Section { result.has(section) == sections.has(section) }
-
-  last = sections.last() else return []
-  earlier = without_repeats(sections[..sections.size - 1])
-  if earlier.has(last) { earlier } else { earlier + [last] }
-}
-
-pub spec fn has_section(files: Map<Text, Recipe>, section: Section) -> Bool {
-  any _, recipe in files { recipe.sections.has(section) }
-}
-
-pub spec fn size_of_sections(sections: [Section]) -> Int { sections.sum(listed_section_size) }
-
-pub spec fn listed_section_size(section: Section) -> Int {
-  opaque
-
-  claim result >= 0
-
-  size_of_runs(section.runs.value) - 8
-}
-
-spec fn size_of_runs(runs: [Run]) -> Int {
-  8 * runs.size + 8 * runs.count(run => run.repeat is not none)
-}
 
 pub fn Batch.encode(self) -> List<u8> {
   claim if @deleted.is_empty() {
@@ -132,8 +62,8 @@ pub fn Batch.encode(self) -> List<u8> {
       == 12
         + 20 * @placed.size
         + 4 * @placed.count(entry => entry.chunk.is_compressed())
-        + listed_size(@saved)
-        + shared_size(@saved)
+        + spec_files_size(@saved)
+        + spec_sections_size(distinct_sections(@saved))
   }
 
   var out = List<u8>()
@@ -149,24 +79,27 @@ pub fn Batch.encode(self) -> List<u8> {
 }
 
 fn put_files(edit out: List<u8>, files: Map<Text, Recipe>) {
-  claim out.size == old out.size + listed_size(files) + shared_size(files)
+  claim out.size
+    == old out.size + spec_files_size(files) + spec_sections_size(distinct_sections(files))
 
-  var listed = Set<Section>()
+  var written = Set<Section>()
   spec entries = files.entry_list()
   for at in 0..files.size {
-    invariant every section in listed { has_section(files, section) }
+    invariant every section in written { has_section(files, section) }
     invariant every file in entries[..at] {
-      every section in file.value.sections { listed.has(section) }
+      every section in file.value.sections { written.has(section) }
     }
 
-    invariant unshared_size(out, listed)
-      == old out.size + entries[..at].sum(file => listed_file_size(file.key, file.value))
+    invariant out.size
+      == old out.size
+        + spec_sections_size(written.keys())
+        + entries[..at].sum(file => spec_file_size(file.key, file.value))
 
     put_name(edit out, files.key_at(at))
-    put_recipe(edit out, files.value_at(at), edit listed)
+    put_recipe(edit out, files.value_at(at), edit written)
   }
 
-  proof shared_size_is(files, listed.keys())
+  proof same_sections_same_size(distinct_sections(files), written.keys())
 }
 
 fn put_entry(edit out: List<u8>, entry: Entry) {
@@ -187,47 +120,46 @@ fn put_entry(edit out: List<u8>, entry: Entry) {
   if chunk.form is :compressed(stored_size) { out.put_le32(stored_size) }
 }
 
-fn put_recipe(edit out: List<u8>, recipe: Recipe, edit listed: Set<Section>) {
+fn put_recipe(edit out: List<u8>, recipe: Recipe, edit written: Set<Section>) {
   claim every section: Section {
-    listed.has(section) == ((old listed).has(section) or recipe.sections.has(section))
+    written.has(section) == ((old written).has(section) or recipe.sections.has(section))
   }
 
-  claim unshared_size(out, listed)
-    == unshared_size(old out, old listed)
+  claim out.size - spec_sections_size(written.keys())
+    == old out.size
+      - spec_sections_size((old written).keys())
       + 4
       + 8 * recipe.sections.size
-      + size_of_runs(recipe.loose)
+      + spec_runs_size(recipe.loose)
 
   count_at = out.size
   out.put_le32(0)
   for at, section in recipe.sections {
-    invariant unshared_size(out, listed) == unshared_size(old out, old listed) + 4 + 8 * at
+    invariant out.size - spec_sections_size(written.keys())
+      == old out.size - spec_sections_size((old written).keys()) + 4 + 8 * at
 
-    put_section(edit out, section, edit listed)
+    put_section(edit out, section, edit written)
   }
 
   put_runs(edit out, recipe.loose, is_section: false)
   out.store_le32(count_at, u32((out.size - count_at - 4) / pair_size))
 }
 
-fn put_section(edit out: List<u8>, section: Section, edit listed: Set<Section>) {
+fn put_section(edit out: List<u8>, section: Section, edit written: Set<Section>) {
   claim every other: Section {
-    listed.has(other) == ((old listed).has(other) or other == section)
+    written.has(other) == ((old written).has(other) or other == section)
   }
 
-  claim unshared_size(out, listed) == unshared_size(old out, old listed) + 8
+  claim out.size - spec_sections_size(written.keys())
+    == old out.size - spec_sections_size((old written).keys()) + 8
 
-  if listed.position(section) is some(position) { return put_pair(edit out, u32(position), 0) }
+  if written.position(section) is some(position) { return put_pair(edit out, u32(position), 0) }
   put_runs(edit out, section.runs.value, is_section: true)
-  listed.add(section)
-}
-
-spec fn unshared_size(out: [u8], listed: Set<Section>) -> Int {
-  out.size - size_of_sections(listed.keys())
+  written.add(section)
 }
 
 fn put_runs(edit out: List<u8>, runs: [Run], is_section: Bool) {
-  claim out.size == old out.size + size_of_runs(runs)
+  claim out.size == old out.size + spec_runs_size(runs)
 
   for at, run in runs {
     ends_section = is_section and at == runs.size - 1
@@ -259,10 +191,10 @@ fn read_batch(edit input: Cursor) -> Batch {
   var batch = Batch {}
   for _ in 0..input.le32() { batch.placed.push(read_entry(edit input)) }
   for _ in 0..input.le32() { batch.deleted.add(read_name(edit input)) }
-  var listed = List<Section>()
+  var earlier_sections = List<Section>()
   for _ in 0..input.le32() {
     name = read_name(edit input)
-    batch.saved[name] = read_recipe(edit input, edit listed)
+    batch.saved[name] = read_recipe(edit input, edit earlier_sections)
   }
 
   batch
@@ -292,14 +224,14 @@ fn read_name(edit input: Cursor) -> Text {
   name
 }
 
-fn read_recipe(edit input: Cursor, edit listed: List<Section>) -> Recipe {
+fn read_recipe(edit input: Cursor, edit earlier_sections: List<Section>) -> Recipe {
   var recipe = Recipe {}, pairs = cursor.new(input.bytes(pair_size * Int(input.le32())))
   while not pairs.is_at_end() {
     first = pairs.le32()
     second = pairs.le32()
     if second == 0 {
       if not recipe.loose.is_empty() { fail Malformed {} }
-      recipe.sections.push(listed.get(first) else fail Malformed {})
+      recipe.sections.push(earlier_sections.get(first) else fail Malformed {})
       continue
     }
 
@@ -308,7 +240,7 @@ fn read_recipe(edit input: Cursor, edit listed: List<Section>) -> Recipe {
     recipe.loose.push(Run { first, end, repeat: read_any_repeat(edit pairs) })
     if second >= end_of_section {
       section = Section { runs: Frozen.of(replace(edit recipe.loose, [])) }
-      listed.push(section)
+      earlier_sections.push(section)
       recipe.sections.push(section)
     }
   }

@@ -1,3 +1,5 @@
+import ./batch_size { empty_size, entry_size, extra_if_compressed, file_size, section_size }
+
 test "a batch reads back as it was written" (batch: Batch) {
   expect Batch.decode(batch.encode()) == batch
 }
@@ -96,7 +98,7 @@ test recipe_from {
 
 test "no file takes more room than it would without sections" (recipe: Recipe) {
   sizes = [recipe, Recipe { loose: recipe.run_list() }].map(
-    listed => Batch { saved: Map.of_pairs([("", listed)]) }.encode().size
+    form => Batch { saved: Map.of_pairs([("", form)]) }.encode().size
   )
   expect sizes[0] <= sizes[1]
 }

@@ -2,14 +2,15 @@
 
 part proofs/catalog
 
-import ./batch {
-  Batch, empty_size, entry_size, extra_if_compressed, file_size, has_section, listed_file_size,
-  listed_size, places,
+import ./batch { Batch, places }
+import ./batch_size {
+  empty_size, entry_size, extra_if_compressed, file_size, has_section, spec_file_size,
+  spec_files_size,
 }
 import ./chunk_table { Chunk, ChunkTable, Entry, stored_size_by_ids }
 import ./recipe { ChunkId, Recipe, Run, Section, id_count }
 import ./references { References, are_renumbered, is_only_used_by, is_used }
-import ./section_table { grows_by_new_sections, renumbering_keeps_size, size_is_shared_size }
+import ./section_table { grows_by_new_sections, renumbering_keeps_size, size_follows_files }
 
 pub type Catalog {
   // While a save is under way, this also has its new chunks, which nothing refers to yet.
@@ -20,38 +21,7 @@ pub type Catalog {
   // The bytes that the files take in a snapshot, apart from what their sections add.
   files_size: Int,
 }
-  claim @files_size == listed_size(@references.files)
-
-// The bytes that a snapshot takes.
-pub spec fn Catalog.encoded_size(self) -> Int {
-  12
-    + 20 * @chunks.count
-    + 4 * @chunks.compressed_count
-    + listed_size(@references.files)
-    + @references.sections.size
-}
-
-// The most that it takes once these files have been deleted, and those saved.
-pub spec fn Catalog.size_after(self, deleted: Set<Text>, saved: Map<Text, Recipe>) -> Int {
-  @encoded_size() - listed_size_of(@references.files, deleted.keys()) + @growth_by(saved)
-}
-
-// The bytes that these files would add to it.
-pub spec fn Catalog.growth_by(self, saved: Map<Text, Recipe>) -> Int {
-  listed_size(saved) + @references.sections.growth_by(saved)
-}
-
-spec fn listed_size_of(files: Map<Text, Recipe>, names: [Text]) -> Int {
-  opaque
-
-  claim result >= 0
-
-  names.sum(name => if files.get(name) is some(recipe) {
-    listed_file_size(name, recipe)
-  } else {
-    0
-  })
-}
+  claim @files_size == spec_files_size(@references.files)
 
 // No chunk that a file uses is missing, and none has leaked.
 pub spec fn Catalog.has_just_used_chunks(self) -> Bool {
@@ -130,7 +100,7 @@ pub fn Catalog.change_files(
     deletion_frees(old self, self, deleted)
   }
 
-  claim @encoded_size() <= (old self).size_after(deleted, saved)
+  claim @spec_snapshot_size() <= (old self).spec_snapshot_size_after(deleted, saved)
   claim if every id: ChunkId {
     not is_used(old @references.files, id) or is_used(@references.files, id)
   } {
@@ -188,7 +158,7 @@ fn Catalog.remove_files(edit self, names: Set<Text>) -> List<Run> {
     any _, recipe in old @references.files { recipe.runs().has(run) }
   }
 
-  claim @files_size == old @files_size - listed_size_of(old @references.files, names.keys())
+  claim @files_size == old @files_size - spec_named_files_size(old @references.files, names.keys())
 
   spec before = @references.files
   var released = List<Run>()
@@ -224,7 +194,7 @@ fn Catalog.add_files(edit self, files: Map<Text, Recipe>) {
 
   claim every name, _ in files { not (old @references.files).has(name) }
 
-  claim @files_size == old @files_size + listed_size(files)
+  claim @files_size == old @files_size + spec_files_size(files)
 
   for name, recipe in files {
     @references.add(name, recipe)
@@ -284,8 +254,8 @@ pub fn Catalog.move(edit self, entry: Entry) {
   }
 
   // The snapshot only grows if the chunk has been compressed.
-  claim @encoded_size()
-    <= (old self).encoded_size()
+  claim @spec_snapshot_size()
+    <= (old self).spec_snapshot_size()
       + if entry.chunk.stored_size() < (old @chunks).stored_size_of(entry.id) { 4 } else { 0 }
 
   @chunks.put(entry.id, entry.chunk)
@@ -299,7 +269,7 @@ pub fn Catalog.has_many_gaps(self) -> Bool { @chunks.gaps() * entry_size > @snap
 pub fn Catalog.renumber(edit self) {
   proved require @has_just_used_chunks()
   claim @has_just_used_chunks() and @chunks.gaps() == 0
-  claim @encoded_size() == (old self).encoded_size()
+  claim @spec_snapshot_size() == (old self).spec_snapshot_size()
     and @chunks.total_size == old @chunks.total_size
     and @chunks.stored_size == old @chunks.stored_size
   claim every name: Text {
@@ -359,26 +329,59 @@ pub fn Catalog.content_size(self, recipe: Recipe) -> Int {
 
 // Returns one batch that turns an empty catalog into this one.
 pub fn Catalog.snapshot(self) -> Batch {
-  claim if result.encode() returns bytes { bytes.size == @encoded_size() }
+  claim if result.encode() returns bytes { bytes.size == @spec_snapshot_size() }
 
-  proof size_is_shared_size(@references.sections, @references.files)
+  proof size_follows_files(@references.sections, @references.files)
   Batch { placed: @chunks.entries(), saved: @references.files }
 }
 
+// Returns how many bytes a snapshot takes.
 pub fn Catalog.snapshot_size(self) -> Int {
-  claim result == @encoded_size()
+  claim result == @spec_snapshot_size()
 
   entries_size = @chunks.count * entry_size + @chunks.compressed_count * extra_if_compressed
   empty_size + entries_size + @files_size + @references.sections.size
 }
 
+pub spec fn Catalog.spec_snapshot_size(self) -> Int {
+  12
+    + 20 * @chunks.count
+    + 4 * @chunks.compressed_count
+    + spec_files_size(@references.files)
+    + @references.sections.size
+}
+
 // Returns how much larger these files would make a snapshot.
-pub fn Catalog.size_of_adding(self, saved: Map<Text, Recipe>) -> Int {
-  claim result == @growth_by(saved)
+pub fn Catalog.added_size(self, saved: Map<Text, Recipe>) -> Int {
+  claim result == @spec_added_size(saved)
 
   var size = 0
   for name, recipe in saved { size += file_size(name, recipe) }
-  size + @references.sections.size_of_new(saved)
+  size + @references.sections.new_sections_size(saved)
+}
+
+pub spec fn Catalog.spec_added_size(self, saved: Map<Text, Recipe>) -> Int {
+  spec_files_size(saved) + @references.sections.spec_new_sections_size(saved)
+}
+
+// The most that a snapshot takes once these files have been deleted, and those saved.
+pub spec fn Catalog.spec_snapshot_size_after(
+  self,
+  deleted: Set<Text>,
+  saved: Map<Text, Recipe>,
+) -> Int {
+  @spec_snapshot_size()
+    - spec_named_files_size(@references.files, deleted.keys())
+    + @spec_added_size(saved)
+}
+
+// The `files_size` of just the files that have these names.
+spec fn spec_named_files_size(files: Map<Text, Recipe>, names: [Text]) -> Int {
+  opaque
+
+  claim result >= 0
+
+  names.sum(name => if files.get(name) is some(recipe) { spec_file_size(name, recipe) } else { 0 })
 }
 
 // Applies a batch from the journal. Returns false if it doesn't follow from the ones before it, and

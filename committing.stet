@@ -72,7 +72,8 @@ fn Store.commit_save(edit self, batch: Batch) {
 spec fn Store.can_commit(self, batch: Batch) -> Bool {
   @is_stale
     and @catalog.is_ready_for(batch.saved)
-    and @catalog.size_after(batch.deleted, batch.saved) <= @journal.max_snapshot_size()
+    and @catalog.spec_snapshot_size_after(batch.deleted, batch.saved)
+      <= @journal.max_snapshot_size()
 }
 
 spec fn Store.has_changed_by(self, batch: Batch, before: Catalog) -> Bool {

@@ -59,8 +59,8 @@ pub fn Recipe.each_chunk<E>(self, visit: fn(ChunkId) fails E) fails E {
   for at, run in runs {
     for id in run.first..run.end { visit(id) }
     repeat = run.repeat else continue
-    listed = ids_in(runs[after_repeat..at + 1])
-    for n in repeat.period..repeat.length { visit(listed[repeat.position(n, listed.size)]) }
+    in_reach = ids_in(runs[after_repeat..at + 1])
+    for n in repeat.period..repeat.length { visit(in_reach[repeat.position(n, in_reach.size)]) }
     after_repeat = at + 1
   }
 }
@@ -69,17 +69,17 @@ fn ids_in(runs: [Run]) -> List<ChunkId> {
   runs.flat_map(run => List.filled_by(run.end - run.first, n => run.first + u32(n)))
 }
 
-// Returns where a repeat's nth chunk is, among those that were listed since the one before it.
-fn Repeat.position(self, n: u32, listed: Size) -> Int { listed - @period + n % @period }
+// Returns where a repeat's nth chunk is, among the `reach` chunks since the repeat before it.
+fn Repeat.position(self, n: u32, reach: Size) -> Int { reach - @period + n % @period }
 
 // Returns false if a repeat reaches back further than it may.
 pub fn Recipe.is_well_formed(self) -> Bool {
-  var listed = 0
+  var reach = 0
   for run in @run_list() {
-    listed += run.end - run.first
+    reach += run.end - run.first
     repeat = run.repeat else continue
-    if repeat.period > listed { return false }
-    listed = 0
+    if repeat.period > reach { return false }
+    reach = 0
   }
 
   true
@@ -163,9 +163,9 @@ pub type RecipeBuilder {
 
   // The chunks that the last run's repeat can reach, in order. A repeat starts as soon as one of
   // them comes again.
-  listed: Set<ChunkId> = Set(),
+  in_reach: Set<ChunkId> = Set(),
 }
-  claim every id in @listed { @recipe.uses(id) }
+  claim every id in @in_reach { @recipe.uses(id) }
 
 pub fn RecipeBuilder.new() -> RecipeBuilder {
   claim result.recipe.runs().is_empty()
@@ -184,14 +184,14 @@ pub fn RecipeBuilder.push(edit self, id: ChunkId) {
       return @recipe.end_with(Repeat { ..repeat, length })
     }
 
-    @listed = Set()
-  } else if @listed.position(id) is some(at) {
-    period = u32(@listed.size - at)
+    @in_reach = Set()
+  } else if @in_reach.position(id) is some(at) {
+    period = u32(@in_reach.size - at)
     return @recipe.end_with(Repeat { period, length: period + 1 })
   }
 
   @recipe.push(id)
-  @listed.add(id)
+  @in_reach.add(id)
 }
 
 // Returns the chunk that would continue the last run, or its repeat.
@@ -201,7 +201,7 @@ pub fn RecipeBuilder.likely_next(self) -> ChunkId? {
 }
 
 fn RecipeBuilder.next_in(self, repeat: Repeat) -> ChunkId {
-  @listed.key_at(repeat.position(repeat.length, @listed.size))
+  @in_reach.key_at(repeat.position(repeat.length, @in_reach.size))
 }
 
 fn Recipe.end_with(edit self, repeat: Repeat) {

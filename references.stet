@@ -1,6 +1,6 @@
 // The saved files, and how many references they hold to each chunk and each section.
 
-import ./batch { file_size, listed_size, same_shapes_same_size }
+import ./batch_size { file_size, spec_files_size, same_shapes_same_size }
 import ./recipe { ChunkId, Recipe, Run, Section, appearances }
 import ./section_table { SectionTable }
 
@@ -32,7 +32,7 @@ pub fn References.add(edit self, name: Str, take recipe: Recipe) {
     other == name or @files.get(other) == (old @files).get(other)
   }
 
-  claim listed_size(@files) == listed_size(old @files) + file_size(name, old recipe)
+  claim spec_files_size(@files) == spec_files_size(old @files) + file_size(name, old recipe)
 
   @counts.grow_to(recipe.id_limit(), 0)
   increment(edit @counts, recipe.run_list())
@@ -48,7 +48,7 @@ pub fn References.remove(edit self, name: Str) -> Recipe? {
   }
 
   claim if result is some(removed) {
-    listed_size(@files) == listed_size(old @files) - file_size(name, removed)
+    spec_files_size(@files) == spec_files_size(old @files) - file_size(name, removed)
   }
 
   recipe = try @files.swap_remove(name)
@@ -59,7 +59,7 @@ pub fn References.remove(edit self, name: Str) -> Recipe? {
 
 pub fn References.renumbered(self, new_ids: [ChunkId]) -> References {
   claim are_renumbered(@files, result.files, new_ids)
-  claim listed_size(result.files) == listed_size(@files)
+  claim spec_files_size(result.files) == spec_files_size(@files)
 
   var renumbered = References()
   for name, recipe in @files {

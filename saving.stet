@@ -120,7 +120,7 @@ fn Store.take_back(edit self, draft: Draft, head: Head?) {
 fn Store.check_journal_room(self, batch: Batch) {
   claim succeeds == @has_journal_room_for(batch.saved)
 
-  if @catalog.size_of_adding(batch.saved) > @journal_room() { fail Error.journal_full }
+  if @catalog.added_size(batch.saved) > @journal_room() { fail Error.journal_full }
 }
 
 fn Store.add_files(edit self, files: Map<Text, List<u8>>, edit draft: Draft) {

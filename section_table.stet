@@ -2,10 +2,9 @@
 
 part proofs/section_table
 
-import ./batch {
-  distinct_sections, has_section, section_size, shared_size, fewer_sections_take_less,
-  listed_section_size, same_sections_same_size, same_shapes_same_size, shared_size_is,
-  size_of_sections,
+import ./batch_size {
+  distinct_sections, fewer_sections_take_less, has_section, same_sections_same_size,
+  same_shapes_same_size, section_size, spec_section_size, spec_sections_size,
 }
 import ./recipe { ChunkId, Recipe, Section }
 
@@ -17,7 +16,7 @@ pub type SectionTable {
   pub readonly size: Int = 0,
 }
   claim every _, count in @uses { count > 0 }
-  claim @size == size_of_sections(@uses.keys())
+  claim @size == spec_sections_size(@uses.keys())
 
 pub spec fn SectionTable.uses_of(self, section: Section) -> Int { @uses.get(section) else 0 }
 
@@ -74,8 +73,8 @@ fn SectionTable.remove_one(edit self, section: Section) {
 }
 
 // Returns how much these files' sections would add to `size`.
-pub fn SectionTable.size_of_new(self, files: Map<Text, Recipe>) -> Int {
-  claim result == @growth_by(files)
+pub fn SectionTable.new_sections_size(self, files: Map<Text, Recipe>) -> Int {
+  claim result == @spec_new_sections_size(files)
 
   var new = Set<Section>()
   for _, recipe in files {
@@ -91,7 +90,7 @@ pub fn SectionTable.size_of_new(self, files: Map<Text, Recipe>) -> Int {
   new.keys().sum(section_size)
 }
 
-pub spec fn SectionTable.growth_by(self, files: Map<Text, Recipe>) -> Int {
+pub spec fn SectionTable.spec_new_sections_size(self, files: Map<Text, Recipe>) -> Int {
   opaque
 
   claim result >= 0
@@ -101,7 +100,7 @@ pub spec fn SectionTable.growth_by(self, files: Map<Text, Recipe>) -> Int {
     result == 0
   }
 
-  size_of_sections(@new_in(files))
+  spec_sections_size(@new_in(files))
 }
 
 spec fn SectionTable.new_in(self, files: Map<Text, Recipe>) -> [Section] {

@@ -2,11 +2,11 @@
 
 part of section_table
 
-pub proof fn size_is_shared_size(table: SectionTable, files: Map<Text, Recipe>) {
+pub proof fn size_follows_files(table: SectionTable, files: Map<Text, Recipe>) {
   require table.is_of(files)
-  claim table.size == shared_size(files)
+  claim table.size == spec_sections_size(distinct_sections(files))
 
-  shared_size_is(files, table.uses.keys())
+  same_sections_same_size(distinct_sections(files), table.uses.keys())
 }
 
 // Whatever was deleted, only the saved files' new sections can have made the table larger.
@@ -19,7 +19,7 @@ pub proof fn grows_by_new_sections(
     after.uses_of(section) == 0 or before.uses_of(section) > 0 or has_section(saved, section)
   }
 
-  claim after.size <= before.size + before.growth_by(saved)
+  claim after.size <= before.size + before.spec_new_sections_size(saved)
 
   fewer_sections_take_less(
     after.uses.keys(),
@@ -50,7 +50,7 @@ pub proof fn renumbering_keeps_size(before: SectionTable, after: SectionTable, n
 
   prove every was in before.sections() {
     every now in after.sections() {
-      if was.becomes(now, new_ids) { listed_section_size(was) == listed_section_size(now) }
+      if was.becomes(now, new_ids) { spec_section_size(was) == spec_section_size(now) }
     }
   } by {
     same_shapes_same_size(was.runs.value, now.runs.value)

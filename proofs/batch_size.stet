@@ -1,20 +1,11 @@
 // Lemmas about the room that shared sections take.
 
-part of batch
-
-// A list that has just the files' sections, once each, takes what they share.
-pub proof fn shared_size_is(files: Map<Text, Recipe>, sections: [Section]) {
-  require sections.all_distinct(section => section)
-  require every section: Section { sections.has(section) == has_section(files, section) }
-  claim shared_size(files) == size_of_sections(sections)
-
-  same_sections_same_size(distinct_sections(files), sections)
-}
+part of batch_size
 
 pub proof fn same_sections_same_size(these: [Section], those: [Section]) {
   require these.all_distinct(section => section) and those.all_distinct(section => section)
   require every section: Section { these.has(section) == those.has(section) }
-  claim size_of_sections(these) == size_of_sections(those)
+  claim spec_sections_size(these) == spec_sections_size(those)
 
   fewer_sections_take_less(these, those, (a, b) => a == b)
   fewer_sections_take_less(those, these, (a, b) => a == b)
@@ -29,7 +20,7 @@ pub proof fn fewer_sections_take_less(
   require fewer.all_distinct(section => section)
   require every a in fewer {
     any b in more {
-      are_partners(a, b) and listed_section_size(a) == listed_section_size(b)
+      are_partners(a, b) and spec_section_size(a) == spec_section_size(b)
     }
   }
 
@@ -41,11 +32,11 @@ pub proof fn fewer_sections_take_less(
     }
   }
 
-  claim size_of_sections(fewer) <= size_of_sections(more)
+  claim spec_sections_size(fewer) <= spec_sections_size(more)
 
   if fewer.last() is some(last)
       and more.find_where(b => {
-        are_partners(last, b) and listed_section_size(last) == listed_section_size(b)
+        are_partners(last, b) and spec_section_size(last) == spec_section_size(b)
       }) is some(at) {
     fewer_sections_take_less(fewer[..fewer.size - 1], more.without(at), are_partners)
   }
@@ -53,5 +44,5 @@ pub proof fn fewer_sections_take_less(
 
 pub proof fn same_shapes_same_size(a: [Run], b: [Run]) {
   require a.size == b.size and every at, run in a { run.has_shape_of(b[at]) }
-  claim size_of_runs(a) == size_of_runs(b)
+  claim spec_runs_size(a) == spec_runs_size(b)
 }
