@@ -64,23 +64,27 @@ pub fn mend(place: Place) {
   Device.sync()
 }
 
-pub fn erase(place: Place, mark: u64 = 0) {
-  write_mark(place, mark)
-  Device.write(place.second, [u8(0); sector_size])
+// Leaves a blank in both copies. A blank is zeros, but for one number at the start of its first
+// copy. It has no checksum, so it's never taken for a header.
+pub fn erase(place: Place, number: u64 = 0) {
+  set_blank_number(place, number)
+  write_blank(place.second, 0)
 }
 
-// A place that has no header can hold one number, which isn't a header since it has no checksum.
-pub fn write_mark(place: Place, mark: u64) {
-  var sector = [u8(0); sector_size]
-  sector.store_le64(0, mark)
-  Device.write(place.first, sector)
-}
+// Changes the number in a place that's already blank.
+pub fn set_blank_number(place: Place, number: u64) { write_blank(place.first, number) }
 
-// If the place has a header, this is its first number.
-pub fn read_mark(place: Place) -> u64 {
+// Returns the number that a blank or a header starts with, without checking which it is.
+pub fn first_number(place: Place) -> u64 {
   var bytes = [u8(0); 8]
   Device.read(place.first, edit bytes)
   bytes.load_le64(0)
+}
+
+fn write_blank(at: Size, number: u64) {
+  var sector = [u8(0); sector_size]
+  sector.store_le64(0, number)
+  Device.write(at, sector)
 }
 
 fn write_both(place: Place, sector: Sector) {

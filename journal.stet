@@ -10,6 +10,16 @@
 //
 // A header's first copy comes just before its body. The second copies go backward from the end of
 // the half, and the half is full when only a block is left between the two.
+//
+// Readers take no lock, so the writer may reuse a half while they read it. Its first step in that
+// is to replace the half's snapshot header with a blank that has the new generation, which is the
+// half's mark. The next header there starts with the same number, so a mark only changes when its
+// half is reused. A reader trusts what it has read only if it then finds that this hasn't happened:
+// - `open` compares both halves' marks before and after it reads the records.
+// - `is_current` looks for a later record, and last of all for its own generation's snapshot.
+//
+// The blank at the end of the log has a number too, which isn't a mark. It counts the attempts at a
+// change since the last commit, so that a save that's waiting for its source can notice another.
 
 import xxh
 import ./device { Device, block_size, has_never_failed, pad_to_sector, sector_size }
@@ -34,7 +44,7 @@ pub spec fn Journal.has_records_of(self, other: Journal) -> Bool {
 data Record { at: Place, generation: u64, size: Size, checksum: u64 }
 
 pub fn Journal.create(layout: Layout, take snapshot: List<u8>) -> Journal {
-  erase_snapshot(layout, 1)
+  mark_half(layout, 1)
   newest = write_record(snapshot_place(layout, 0), 0, 0, snapshot)
   Journal { layout, newest, headers: [newest.at], is_mended: true }
 }
@@ -45,12 +55,12 @@ pub fn Journal.create(layout: Layout, take snapshot: List<u8>) -> Journal {
 pub fn Journal.open<E>(layout: Layout, replay: fn([u8]) fails E) -> Journal {
   claim if succeeds { has_never_failed() }
 
-  started = started_generations(layout)
+  marks = read_marks(layout)
   journal = Journal.read(layout, replay) catch Error.damaged {
-    fail if started_generations(layout) == started { Error.damaged } else { Error.stale }
+    fail if read_marks(layout) == marks { Error.damaged } else { Error.stale }
   }
 
-  if started_generations(layout) != started { fail Error.stale }
+  if read_marks(layout) != marks { fail Error.stale }
 
   // The last header may only be in the disk's cache, and a power cut mustn't take it back.
   Device.sync()
@@ -58,14 +68,15 @@ pub fn Journal.open<E>(layout: Layout, replay: fn([u8]) fails E) -> Journal {
 }
 
 // Returns the generation that each half was last given to, whether or not it has been committed.
-fn started_generations(layout: Layout) -> (u64, u64) {
-  (header.read_mark(snapshot_place(layout, 0)), header.read_mark(snapshot_place(layout, 1)))
+fn read_marks(layout: Layout) -> (u64, u64) {
+  (header.first_number(snapshot_place(layout, 0)), header.first_number(snapshot_place(layout, 1)))
 }
 
 fn Journal.read<E>(layout: Layout, replay: fn([u8]) fails E) -> Journal {
   claim if succeeds { has_never_failed() }
 
-  snapshot = newest_snapshot(layout) else fail Error.damaged
+  // Any order will do, since `open` checks the marks afterward.
+  snapshot = newer_of(read_snapshot(layout, 1), read_snapshot(layout, 0)) else fail Error.damaged
   replay(read_body(layout, snapshot, 0))
   var newest = snapshot, headers: List<Place> = [snapshot.at]
   while read_record(newest.next_place()) is some(batch) {
@@ -92,23 +103,31 @@ pub fn Journal.mend(edit self) {
   @is_mended = true
 }
 
-// Returns false if someone else has written to the journal, or if this is another disk.
+// Returns false if someone else has committed a record since this Journal's newest, or if the disk
+// has another layout or another history. A different disk with the same history passes for this
+// one.
+//
+// A later record is either a batch after the newest, or a snapshot in the other half. The writer
+// may wipe out either while this is looking, but only after it has marked this Journal's half for a
+// new generation. So if that half's snapshot is still there at the end, neither has been missed.
 pub fn Journal.is_current(self) -> Bool {
   claim if succeeds { has_never_failed() }
+  claim if succeeds and result {
+    last read_record(at) returned _ and at == snapshot_place(@layout, @newest.generation)
+  }
 
   layout = Layout.read() catch Error.other_version { return false }
-
-  // A blank only ends the log if its half hasn't been reused, so that's checked last.
-  layout == @layout
-    and read_record(@newest.at) == @newest
-    and read_record(@newest.next_place()) is none
-    and newest_snapshot(@layout, read_last: @newest.generation)?.generation == @newest.generation
+  if layout != @layout or read_record(@newest.at) != @newest { return false }
+  if read_record(@newest.next_place()) is not none { return false }
+  in_other_half = read_snapshot(@layout, @newest.generation +% 1)
+  in_own_half = read_snapshot(@layout, @newest.generation)  // This has to be the last read.
+  newer_of(in_other_half, in_own_half)?.generation == @newest.generation
 }
 
 // A change that's abandoned has written to the containers, and yet leaves no record. So each change
 // starts by changing this number, which is kept where the next header will go. It needn't be
 // durable, since it only matters to a call that's under way.
-pub fn Journal.attempt_number(self) -> u64 { header.read_mark(@newest.next_place()) }
+pub fn Journal.attempt_number(self) -> u64 { header.first_number(@newest.next_place()) }
 
 // A commit leaves the number at 0. Otherwise, nothing has synced what the last attempt wrote, and
 // the disk would have to keep track of more after each one. Syncing it here, and not when that
@@ -116,7 +135,7 @@ pub fn Journal.attempt_number(self) -> u64 { header.read_mark(@newest.next_place
 pub fn Journal.count_attempt(self) {
   abandoned = @attempt_number()
   if abandoned > 0 { Device.sync() }
-  header.write_mark(@newest.next_place(), abandoned +% 1)
+  header.set_blank_number(@newest.next_place(), abandoned +% 1)
 }
 
 pub fn Journal.max_snapshot_size(self) -> Int { room_at(snapshot_place(@layout, 0)) }
@@ -125,8 +144,8 @@ pub fn Journal.max_snapshot_size(self) -> Int { room_at(snapshot_place(@layout, 
 // it doesn't fit, this writes a snapshot instead, which has to include the batch's changes.
 pub fn Journal.commit(edit self, take batch: List<u8>?, snapshot: fn() -> List<u8>) {
   claim if succeeds { write_record returned _ and has_never_failed() }
-  claim never uses Device except [write_record, erase_snapshot, snapshot]
-  claim before erase_snapshot { write_record never called }
+  claim never uses Device except [write_record, mark_half, snapshot]
+  claim before mark_half { write_record never called }
 
   if take batch is some(bytes) and bytes.size <= room_at(@newest.next_place()) {
     @newest = write_record(@newest.next_place(), @newest.generation, @newest.checksum, bytes)
@@ -137,16 +156,18 @@ pub fn Journal.commit(edit self, take batch: List<u8>?, snapshot: fn() -> List<u
   body = snapshot()
   if body.size > @max_snapshot_size() { panic("a save is refused unless its snapshot would fit") }
   generation = @newest.generation +% 1
-  erase_snapshot(@layout, generation)
+  mark_half(@layout, generation)
   @newest = write_record(snapshot_place(@layout, generation), generation, 0, body)
+
+  // The last generation's places will be reused, and mending one could then overwrite a record.
   @headers = [@newest.at]
 }
 
-// Blanks the place for a generation's header. A crash could otherwise leave an old header in one
-// copy and the new one in the other, and decay would then decide which counts. The mark warns
-// readers before anything else in that half is overwritten.
-fn erase_snapshot(layout: Layout, generation: u64) {
-  header.erase(snapshot_place(layout, generation), mark: generation)
+// Marks a half as this generation's, before anything else in it is overwritten. Blanking both
+// copies of its old header also means that a crash can't leave that in one copy and the new one in
+// the other, where decay would decide which counts.
+fn mark_half(layout: Layout, generation: u64) {
+  header.erase(snapshot_place(layout, generation), number: generation)
 }
 
 fn snapshot_place(layout: Layout, generation: u64) -> Place {
@@ -201,17 +222,18 @@ fn read_body(layout: Layout, record: Record, seed: u64) -> List<u8> {
   body
 }
 
-// The half of the generation `read_last` is read last. If it's still there, the next generation
-// can't have been erased yet, and so hasn't been missed.
-fn newest_snapshot(layout: Layout, read_last: u64 = 0) -> Record? {
+// Returns the header of whichever snapshot is in this generation's half.
+fn read_snapshot(layout: Layout, generation: u64) -> Record? {
   claim if succeeds { has_never_failed() }
 
-  first = read_record(snapshot_place(layout, read_last +% 1))
-  last = read_record(snapshot_place(layout, read_last))
-  if first is some(a) and last is some(b) {
+  read_record(snapshot_place(layout, generation))
+}
+
+fn newer_of(first: Record?, second: Record?) -> Record? {
+  if first is some(a) and second is some(b) {
     // Generations wrap around, so the newer is the one that's a little way ahead.
     return if Int.wrap(b.generation -% a.generation) > 0 { b } else { a }
   }
 
-  first else last
+  first else second
 }

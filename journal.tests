@@ -147,7 +147,8 @@ fn with_sector(image: [u8], at: Size, sector: [u8]) -> List<u8> {
 }
 
 // Appends a batch, and goes on in the same way from each disk that a cut could have left. If the
-// batch is lost, a Journal that was open all along may go on too, and so nothing mends the headers.
+// batch is lost, a Journal that was open all along may go on too. That one only mends the headers
+// that it knew, so it leaves what the cut did to the lost batch's.
 fn cut_in_every_way(image: [u8], batch_sizes: [Size], still_open: (Journal, List<u8>)? = none) {
   size = batch_sizes.first() else return
   batch = List.filled(size, u8(batch_sizes.size))
