@@ -54,6 +54,7 @@ fn Store.commit_save(edit self, batch: Batch) {
     }
   }
 
+  claim if succeeds { Store.commit never failed }
   claim if batch.saved.is_empty() { Catalog.renumber never called }
   claim before Journal.commit { was_disk_prepared_for(batch) }
   claim before Containers.release { Journal.commit returned _ }
@@ -92,6 +93,8 @@ spec fn was_disk_prepared_for(batch: Batch) -> Bool {
 
 // Prepares the disk for a batch, and changes the files in memory. Returns the chunks that it frees.
 fn Store.apply(edit self, batch: Batch) -> List<Chunk> {
+  proved require @is_stale
+
   version = batch.version()
   if version > oldest_version { @journal.layout.upgrade(version) }
   @containers.flush()
