@@ -9,9 +9,9 @@ None.
 2. Two pieces of artwork are only stored as one if their original bytes have compared equal, and a
    chunk that's already stored, in whichever form, isn't stored again.
 3. A call that has returned stays done, and one that a crash interrupted happened completely or not
-   at all, so a renamed file has exactly one of its two names. Once the store is open again, it holds
-   just the chunks that files use: none is lost, however often a file repeats it, and none leaks.
-   That includes a crash while an old store is being converted.
+   at all, so a renamed file has exactly one of its two names. Once the store is open again, it
+   holds just the chunks that files use: none is lost, however often a file repeats it, and none
+   leaks. That includes a crash while an old store is being converted.
 4. The saving that's predicted for a deletion is the stored size of the chunks that only those files
    use. It's what the deletion then frees, and `stored_bytes` falls by that much.
 5. A deletion never harms another file, however alike the two are. A rename never loses a file,
@@ -40,8 +40,8 @@ None.
 ## Other rules
 - A name is any text, even an empty one, and names are compared by their bytes. A file may be empty.
 - A selection with an unknown name is refused as a whole. A name that's repeated counts once.
-- A new chunk is stored compressed if LZ4 makes it smaller, even by a byte. It then takes 24 bytes of
-  the journal's list, where any other takes 20.
+- A new chunk is stored compressed if LZ4 makes it smaller, even by a byte. It then takes 24 bytes
+  of the journal's list, where any other takes 20.
 - `compact` compresses old chunks until the journal's list is full, so a save may then fail with
   `:journal_full`. A chunk that it has found not to compress isn't tried again.
 - A container is mostly dead, and is repacked, when more than half of it is dead, going by stored
@@ -59,14 +59,14 @@ None.
 - Renaming a file to the name that it has commits nothing, so other Stores don't become stale.
 - A `save_from` fails with `:stale` if another Store has so much as begun a change while it waited
   for a piece, even one that was refused or committed nothing.
-- A Store's changes and reads fail with `:stale` on a disk whose layout or journal isn't the one that
-  it knows. A wrong disk that has the same history, such as an exact backup, passes for its own.
+- A Store only knows the wrong disk by its layout and its journal's history. If those are the same,
+  as on an exact backup or another new store of the same sizes, it reads and changes that disk.
 - After a commit or a repacking has failed with `DeviceFailed`, every call fails with `:stale`. If
   the device fails a save before its commit, nothing has changed and the Store can still be used.
 - A damaged chunk fails the reads of its files with `:damaged`, and saving such a file again stores
-  a good copy for that file alone. A damaged batch fails `open`. Neither is repaired.
-- A change mends headers even if it's then refused. A Store's first change looks at every header. Its
-  later ones look at the layout's and the journal's oldest and newest, and at the rest if either of
-  those two has lost a copy.
+  a good copy for that file alone. The damaged chunk isn't repaired.
+- A change mends headers even if it's then refused. A Store's first change looks at every header.
+  Its later ones look at the layout's and the journal's oldest and newest, and at the rest if either
+  of those two has lost a copy.
 - `open` syncs the disk, so that a power cut can't take back what it has shown.
-- A new store is version 4. Besides its journal and its containers, it takes 16 KiB of the disk.
+- Besides its journal and its containers, a store takes 16 KiB of the disk.

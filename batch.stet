@@ -15,7 +15,7 @@
 //
 //   first, end                    A run. This pair rises.
 //   length, period                The repeat of the run before it. This pair falls, but not to 0.
-//   first, end + end_of_section   A run that makes a section of itself and the loose runs before it.
+//   first, end + end_of_section   A run that makes a section with the loose runs before it.
 //   position, 0                   A section that this batch has already written, counting from 0.
 //
 // So a section's runs are only written once, and no file takes more room than it would without
