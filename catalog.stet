@@ -357,6 +357,7 @@ pub fn Catalog.added_size(self, saved: Map<Text, Recipe>) -> Int {
 
   var size = 0
   for name, recipe in saved { size += file_size(name, recipe) }
+  prove size == spec_files_size(saved)  // Without this step, the proof needs a long search.
   size + @references.sections.new_sections_size(saved)
 }
 
